@@ -1,0 +1,102 @@
+// The cave, and how it changes from month to month. Nothing here depends on the olm.
+import random
+import ./calendar { Month, lifespan, year }
+import ./dice { Dice }
+import ./grid { Chamber, Exit, chamber_count, wall_count }
+
+// What's in a wall. A crack dissolves open, an open passage silts up, and a flood may scour it open
+// again. Rock and the stream never change.
+pub type Passage = rock | stream | crack(opens: Int) | open(closes: Int) | silt
+
+pub fn Passage.is_open(self) -> Bool { self is :stream | :open(_) }
+
+pub data Cave {
+  seed: u64,
+  month: Month = 0,
+  passages: [Passage; wall_count],
+  // The chambers that the stream runs through, from its source to the spring where it leaves.
+  stream: List<Chamber>,
+  is_flooding: Bool = false,
+  next_flood: Int,
+}
+
+pub fn Cave.new(seed: u64) -> Cave {
+  var rng = random.new(seed)
+  stream = lay_stream(edit rng)
+  passages = lay_passages(stream, edit rng)
+  Cave { seed, passages, stream, next_flood: rng.between(2 * year, 4 * year) }
+}
+
+// The stream crosses the cave from left to right, wandering among the lower three rows.
+fn lay_stream(edit rng: random.Rng) -> List<Chamber> {
+  var stream = List<Chamber>(), row = grid.rows - 2
+  for column in 0..grid.columns {
+    stream.push(grid.chamber_at(column, row))
+    next_row = row + rng.between(-1, 1)
+    is_inside = 0 < column < grid.columns - 1 and grid.rows - 3 <= next_row < grid.rows
+    if is_inside and next_row != row {
+      row = next_row
+      stream.push(grid.chamber_at(column, row))
+    }
+  }
+
+  stream
+}
+
+fn lay_passages(stream: [Chamber], edit rng: random.Rng) -> [Passage; wall_count] {
+  var passages = [Passage.rock; wall_count]
+  for from in 0..chamber_count {
+    for way in grid.exits(from) {
+      if way.to < from { continue }
+      passages[way.wall] = match rng.below(100) {
+        0..=19 => :rock
+        20..=54 => :crack(rng.between(2 * year, 45 * year))
+        55..=87 => :open(rng.between(3 * year, 40 * year))
+        else => :silt
+      }
+    }
+  }
+
+  for index in 1..stream.size {
+    for way in grid.exits(stream[index]) {
+      if way.to == stream[index - 1] { passages[way.wall] = :stream }
+    }
+  }
+
+  passages
+}
+
+pub fn Cave.dice(self) -> Dice { Dice { seed: @seed, month: @month } }
+
+pub fn Cave.open_exits(self, from: Chamber) -> List<Exit> {
+  grid.exits(from).filter(way => @passages[way.wall].is_open())
+}
+
+pub fn Cave.pass_month(edit self) {
+  require @month < lifespan
+  claim @month == old @month + 1
+
+  @month += 1
+  @is_flooding = @month == @next_flood
+  if @is_flooding {
+    @next_flood = @month + 3 * year + @dice().below(6 * year, :next_flood)
+  }
+
+  for wall in 0..wall_count {
+    @passages[wall] = weathered(@passages[wall], u8(wall), @is_flooding, @dice())
+  }
+}
+
+// Returns what a month makes of a passage.
+fn weathered(passage: Passage, wall: u8, is_flooding: Bool, dice: Dice) -> Passage {
+  match passage {
+    :crack(opens) if opens <= dice.month => newly_open(wall, dice)
+    :silt if is_flooding and dice.one_in(3, :scouring, wall) => newly_open(wall, dice)
+    :open(closes) if closes <= dice.month => :silt
+    else => passage
+  }
+}
+
+fn newly_open(wall: u8, dice: Dice) -> Passage {
+  :open(dice.month + 6 * year + dice.below(24 * year, :silting, wall))
+}

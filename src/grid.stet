@@ -1,0 +1,61 @@
+// The cave's geometry: a cross-section of chambers, with a wall between each pair of neighbors.
+
+pub const columns = 11
+pub const rows = 5
+pub const chamber_count = columns * rows
+pub const wall_count = 2 * chamber_count
+
+// Chambers are numbered row by row, from the top left.
+pub type Chamber = Int where 0 <= it < chamber_count
+
+// Each chamber has two walls of its own: the one to its right, and the one below it.
+pub type Wall = Int where 0 <= it < wall_count
+
+pub type Direction = up | right | down | left
+
+// A way out of a chamber, which may or may not be open.
+pub data Exit { direction: Direction, wall: Wall, to: Chamber }
+
+pub fn chamber_at(column: Int, row: Int) -> Chamber {
+  require 0 <= column < columns and 0 <= row < rows
+
+  row * columns + column
+}
+
+pub fn column_of(at: Chamber) -> Int { at % columns }
+
+pub fn row_of(at: Chamber) -> Int { at / columns }
+
+// Returns none at the edge of the cave.
+pub fn exit(from: Chamber, direction: Direction) -> Exit? {
+  match direction {
+    :up if row_of(from) > 0 => Exit {
+      direction,
+      wall: 2 * (from - columns) + 1,
+      to: from - columns,
+    }
+    :right if column_of(from) < columns - 1 => Exit { direction, wall: 2 * from, to: from + 1 }
+    :down if row_of(from) < rows - 1 => Exit { direction, wall: 2 * from + 1, to: from + columns }
+    :left if column_of(from) > 0 => Exit { direction, wall: 2 * (from - 1), to: from - 1 }
+    else => none
+  }
+}
+
+pub fn exits(from: Chamber) -> List<Exit> {
+  Direction.all.filter_map(direction => exit(from, direction))
+}
+
+expect exits(chamber_at(0, 0)).map(way => way.direction) == [:right, :down]
+expect exits(chamber_at(10, 4)).map(way => way.to) == [chamber_at(10, 3), chamber_at(9, 4)]
+
+test "two neighbors share one wall, which nobody else has" {
+  var uses_of_wall = Map<Int, Int>()
+  for from in 0..chamber_count {
+    for way in exits(from) {
+      expect exits(way.to).count(back => back.to == from and back.wall == way.wall) == 1
+      uses_of_wall.increment(way.wall)
+    }
+  }
+
+  expect uses_of_wall.size == 10 * 5 + 11 * 4 and uses_of_wall.all((_, count) => count == 2)
+}
