@@ -4,6 +4,8 @@ import ./calendar { Month, lifespan, year }
 import ./dice { Dice }
 import ./grid { Chamber, Exit, chamber_count, wall_count }
 
+const colony_count = 4
+
 // What's in a wall. A crack dissolves open, an open passage silts up, and a flood may scour it open
 // again. Rock and the stream never change.
 pub type Passage = rock | stream | crack(opens: Int) | open(closes: Int) | silt
@@ -16,6 +18,9 @@ pub data Cave {
   passages: [Passage; wall_count],
   // The chambers that the stream runs through, from its source to the spring where it leaves.
   stream: List<Chamber>,
+  // The safe pools, which lie high above the stream.
+  pools: List<Chamber>,
+  colonies: [Chamber; colony_count],
   is_flooding: Bool = false,
   next_flood: Int,
 }
@@ -24,7 +29,18 @@ pub fn Cave.new(seed: u64) -> Cave {
   var rng = random.new(seed)
   stream = lay_stream(edit rng)
   passages = lay_passages(stream, edit rng)
-  Cave { seed, passages, stream, next_flood: rng.between(2 * year, 4 * year) }
+  pools = [
+    grid.chamber_at(rng.between(2, 5), rng.below(2)),
+    grid.chamber_at(rng.between(7, grid.columns - 1), 0),
+  ]
+
+  var colonies = [Chamber(0); colony_count]
+  for index in 0..colony_count {
+    colonies[index] =
+      grid.chamber_at(rng.between(2 * index + 1, 2 * index + 3), rng.below(grid.rows))
+  }
+
+  Cave { seed, passages, stream, pools, colonies, next_flood: rng.between(2 * year, 4 * year) }
 }
 
 // The stream crosses the cave from left to right, wandering among the lower three rows.
@@ -72,6 +88,43 @@ pub fn Cave.open_exits(self, from: Chamber) -> List<Exit> {
   grid.exits(from).filter(way => @passages[way.wall].is_open())
 }
 
+// Returns the chambers within `range` passages of `from`, nearest first.
+pub fn Cave.within(
+  self,
+  range: Int,
+  from: Chamber,
+  leads_on: fn(Passage) -> Bool,
+) -> List<Chamber> {
+  var found: List<Chamber> = [from], done = 0
+  for _ in 0..range {
+    frontier_end = found.size
+    for index in done..frontier_end {
+      for way in grid.exits(found[index]) {
+        if leads_on(@passages[way.wall]) { found.push_unique(way.to) }
+      }
+    }
+
+    done = frontier_end
+  }
+
+  found
+}
+
+// Whether a shrimp passes through this chamber in this month.
+pub fn Cave.has_shrimp(self, at: Chamber) -> Bool {
+  odds = if @is_flooding or @colonies.has(at) {
+    4
+  } else if @open_exits(at).any(way => @colonies.has(way.to)) {
+    2 * year
+  } else if @stream.has(at) {
+    8 * year
+  } else {
+    return false
+  }
+
+  @dice().one_in(odds, :shrimp, u8(at))
+}
+
 pub fn Cave.pass_month(edit self) {
   require @month < lifespan
   claim @month == old @month + 1
@@ -85,6 +138,16 @@ pub fn Cave.pass_month(edit self) {
   for wall in 0..wall_count {
     @passages[wall] = weathered(@passages[wall], u8(wall), @is_flooding, @dice())
   }
+
+  for index in 0..colony_count {
+    @colonies[index] = @shifted_colony(@colonies[index], u8(index))
+  }
+}
+
+fn Cave.shifted_colony(self, at: Chamber, colony: u8) -> Chamber {
+  if not @dice().one_in(6 * year, :colony_timing, colony) { return at }
+  ways = @open_exits(at)
+  if ways.is_empty() { at } else { ways[@dice().below(ways.size, :colony_route, colony)].to }
 }
 
 // Returns what a month makes of a passage.

@@ -50,3 +50,45 @@ test "floods come three to nine years apart" {
   expect floods.size >= 11
   for index in 1..floods.size { expect 36 <= floods[index] - floods[index - 1] < 108 }
 }
+
+test "the pools are apart, and off the stream" (seed: u64) {
+  cave = Cave.new(seed)
+  expect Set.of(cave.pools).size == 2 and cave.pools.all(pool => not cave.stream.has(pool))
+}
+
+test "colonies shift, but only through open passages" {
+  var shifts = 0
+  each_month(
+    u64(each(0..4)),
+    (before, after) => for index, from in before.colonies {
+      if after.colonies[index] == from { continue }
+      expect after.open_exits(from).any(way => way.to == after.colonies[index])
+      shifts += 1
+    },
+  )
+
+  expect shifts > 10
+}
+
+test "shrimp are common at a colony, and only a flood takes them far from one or from the stream" {
+  var at_colony = 0
+  each_month(1, (_, cave) => {
+    if cave.has_shrimp(cave.colonies[0]) { at_colony += 1 }
+    for at in 0..chamber_count {
+      if cave.is_flooding or cave.stream.has(at) or not cave.has_shrimp(at) { continue }
+      expect cave.within(1, at, Passage.is_open).any(near => cave.colonies.has(near))
+    }
+  })
+
+  expect 250 < at_colony < 350
+}
+
+test "a range follows the passages, and not the distance through rock" {
+  var cave = Cave { ..Cave.new(1), passages: [Passage.rock; wall_count] }
+
+  // These join 0 to 11, 11 to 12 and 12 to 1, which is next to 0.
+  for wall in [1, 22, 3] { cave.passages[wall] = :open(lifespan) }
+  expect cave.within(0, 0, Passage.is_open) == [0]
+  expect cave.within(2, 0, Passage.is_open) == [0, 11, 12]
+  expect cave.within(9, 0, Passage.is_open) == [0, 11, 12, 1]
+}
