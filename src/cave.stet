@@ -6,11 +6,27 @@ import ./grid { Chamber, Exit, chamber_count, wall_count }
 
 const colony_count = 4
 
+// Every threat can be felt for this many months before it strikes.
+pub const warning_months = 4
+
+// How many chambers a flood carries an olm. It washes one that's nearer the spring out of the cave.
+pub const flood_reach = 3
+
 // What's in a wall. A crack dissolves open, an open passage silts up, and a flood may scour it open
 // again. Rock and the stream never change.
 pub type Passage = rock | stream | crack(opens: Int) | open(closes: Int) | silt
 
 pub fn Passage.is_open(self) -> Bool { self is :stream | :open(_) }
+
+fn Passage.is_open_through(self, month: Int) -> Bool {
+  self is :stream or (self is :open(closes) and closes > month)
+}
+
+pub type Peril = rockfall | trout | washout
+
+// A threat kills whatever is in its chamber from the month that it's due until the month before it
+// ends.
+pub data Threat { peril: Peril, due: Int, ends: Int }
 
 pub data Cave {
   seed: u64,
@@ -21,6 +37,8 @@ pub data Cave {
   // The safe pools, which lie high above the stream.
   pools: List<Chamber>,
   colonies: [Chamber; colony_count],
+  // The rockfalls and trout in each chamber. `threat` adds the floods.
+  hazards: [Threat?; chamber_count] = [none; chamber_count],
   is_flooding: Bool = false,
   next_flood: Int,
 }
@@ -125,9 +143,36 @@ pub fn Cave.has_shrimp(self, at: Chamber) -> Bool {
   @dice().one_in(odds, :shrimp, u8(at))
 }
 
+pub fn Cave.is_flood_coming(self) -> Bool { @next_flood <= @month + warning_months }
+
+fn Cave.is_near_spring(self, at: Chamber) -> Bool { @stream.last_items(flood_reach).has(at) }
+
+// Returns where a flood leaves an olm that it doesn't wash out.
+pub fn Cave.downstream(self, from: Chamber) -> Chamber {
+  if @stream.find(from) is some(index) and index + flood_reach < @stream.size {
+    @stream[index + flood_reach]
+  } else {
+    from
+  }
+}
+
+pub fn Cave.threat(self, at: Chamber) -> Threat? {
+  if not @is_near_spring(at) { return @hazards[at] }
+  if not @is_flooding and not @is_flood_coming() { return none }
+  due = if @is_flooding { @month } else { @next_flood }
+  Threat { peril: :washout, due, ends: due + 1 }
+}
+
 pub fn Cave.pass_month(edit self) {
   require @month < lifespan
   claim @month == old @month + 1
+
+  // A threat that's new gives its full warning.
+  claim every at: Chamber {
+    if @threat(at) is some(now) and now.due < @month + warning_months {
+      (old self).threat(at) is some(was) and was.due <= now.due
+    }
+  }
 
   @month += 1
   @is_flooding = @month == @next_flood
@@ -142,6 +187,38 @@ pub fn Cave.pass_month(edit self) {
   for index in 0..colony_count {
     @colonies[index] = @shifted_colony(@colonies[index], u8(index))
   }
+
+  @end_hazards()
+  @begin_hazard()
+}
+
+// A flood flushes the trout out, so it never carries the olm to one.
+fn Cave.end_hazards(edit self) {
+  for at in 0..chamber_count {
+    hazard = @hazards[at] else continue
+    if hazard.ends <= @month or (@is_flooding and hazard.peril is :trout) { @hazards[at] = none }
+  }
+}
+
+fn Cave.begin_hazard(edit self) {
+  if @is_flooding or not @dice().one_in(5, :hazard_timing) { return }
+  at = @dice().below(chamber_count, :hazard_place)
+  due = @month + warning_months
+  if not @is_fair_place_for_hazard(at, due) { return }
+  @hazards[at] = if @stream.has(at) {
+    Threat { peril: :trout, due, ends: due + year }
+  } else {
+    Threat { peril: :rockfall, due, ends: due + 1 }
+  }
+}
+
+// The pools are spared. Anywhere else, there has to be a way out that stays open and leads to
+// safety.
+fn Cave.is_fair_place_for_hazard(self, at: Chamber, due: Int) -> Bool {
+  is_calm =
+    @within(1, at, _ => true).all(near => @hazards[near] is none and not @is_near_spring(near))
+  has_way_out = grid.exits(at).any(way => @passages[way.wall].is_open_through(due))
+  is_calm and has_way_out and not @pools.has(at)
 }
 
 fn Cave.shifted_colony(self, at: Chamber, colony: u8) -> Chamber {
