@@ -175,7 +175,7 @@ pub fn Cave.pass_month(edit self) {
   }
 
   @month += 1
-  @is_flooding = @month == @next_flood
+  @is_flooding = @month >= @next_flood
   if @is_flooding {
     @next_flood = @month + 3 * year + @dice().below(6 * year, :next_flood)
   }

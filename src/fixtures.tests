@@ -1,0 +1,24 @@
+// Small caves for tests to dig in.
+import ./cave { Cave, Passage }
+import ./grid { Chamber, Direction, wall_count }
+
+pub const never_due = 9999
+
+// Returns solid rock, with a stream along the bottom row (44 to 54) and no floods. The colonies are
+// sealed in the top right corner (10), and the pool is next to it (9). No hazard can begin in a
+// chamber that has no lasting way out.
+pub fn solid_cave() -> Cave {
+  Cave {
+    seed: 1,
+    passages: [Passage.rock; wall_count],
+    stream: List.filled_by(11, column => grid.chamber_at(column, 4)),
+    pools: [9],
+    colonies: [10; 4],
+    next_flood: never_due,
+  }
+}
+
+pub fn dig(edit cave: Cave, from: Chamber, direction: Direction, passage: Passage) {
+  way = grid.exit(from, direction) else panic("that's the edge of the cave")
+  cave.passages[way.wall] = passage
+}

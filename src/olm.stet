@@ -1,0 +1,100 @@
+// The olm's body: its energy, its steps, and how its life can end.
+import ./calendar { Month, lifespan, year }
+import ./cave { Cave, Peril }
+import ./grid { Chamber, Direction }
+
+// Energy is counted in months of lying still. A step also takes a month, so it uses 25 in all.
+pub const step_cost = 24
+pub const full_steps = 40
+
+// With the 1 that's left, the last of the forty steps doesn't starve the olm.
+pub const full_energy = full_steps * (step_cost + 1) + 1
+pub const meal_energy = 3 * (step_cost + 1)
+pub const digestion_months = 4 * year
+
+pub type Fate = starved | old_age | killed(Peril)
+
+// Why the olm won't take a step.
+pub type Refusal = solid_rock | only_a_crack | silted_up | too_weak | deadly(Peril)
+
+pub type Olm {
+  pub readonly at: Chamber,
+  pub readonly age: Month = 0,
+  pub readonly energy: Size = full_energy,
+  pub readonly steps: Size = 0,
+  pub readonly meals: Size = 0,
+  // The age at which it will have digested its last meal.
+  can_eat_at: Int = 1,
+  pub readonly fate: Fate? = none,
+}
+  // Energy changes only through time, steps and meals.
+  claim @energy == full_energy - @age - step_cost * @steps + meal_energy * @meals
+  claim @energy <= full_energy
+  // However well it eats, no olm takes more than six dozen steps.
+  claim @steps <= 72
+  claim digestion_months * @meals < @can_eat_at <= max(@age + digestion_months, 1)
+  claim if @fate is none { @energy > 0 and @age < lifespan }
+
+pub fn Olm.new(at: Chamber) -> Olm { Olm { at } }
+
+// How many steps it could take in a row, starting now.
+pub fn Olm.steps_left(self) -> Int { max(@energy - 1, 0) / (step_cost + 1) }
+
+pub fn Olm.has_appetite(self) -> Bool {
+  @age >= @can_eat_at and @energy + meal_energy <= full_energy
+}
+
+// Moves to the next chamber. The caller then passes the month that the step takes.
+pub fn Olm.step(edit self, cave: Cave, direction: Direction) {
+  require @fate is none
+  claim if fails { self == old self }
+  claim if succeeds {
+    @energy == old @energy - step_cost
+      and @steps == old @steps + 1
+      and (grid.exit(old @at, direction) is some(way)
+        and @at == way.to
+        and cave.passages[way.wall].is_open())
+  }
+
+  way = grid.exit(@at, direction) else fail Refusal.solid_rock
+  match cave.passages[way.wall] {
+    :rock => fail Refusal.solid_rock
+    :crack(_) => fail Refusal.only_a_crack
+    :silt => fail Refusal.silted_up
+    :stream | :open(_) => {}
+  }
+
+  if @steps_left() == 0 { fail Refusal.too_weak }
+  if cave.threat(way.to) is some(threat) and threat.due <= cave.month + 1 {
+    fail Refusal.deadly(threat.peril)
+  }
+
+  @at = way.to
+  @energy -= step_cost
+  @steps += 1
+}
+
+// Lives through the month that the cave has just passed.
+pub fn Olm.live_month(edit self, cave: Cave) {
+  require @fate is none
+  claim @age == old @age + 1 and @steps == old @steps
+
+  // Every meal is a shrimp that really passed.
+  claim @meals == old @meals or (@meals == old @meals + 1 and cave.has_shrimp(@at))
+
+  @age += 1
+  @energy -= 1
+  if cave.threat(@at) is some(threat) and threat.due <= cave.month {
+    @fate = :killed(threat.peril)
+    return
+  }
+
+  if cave.is_flooding { @at = cave.downstream(@at) }
+  if @age >= @can_eat_at and @energy + meal_energy <= full_energy and cave.has_shrimp(@at) {
+    @energy += meal_energy
+    @meals += 1
+    @can_eat_at = @age + digestion_months
+  }
+
+  if @energy == 0 { @fate = :starved } else if @age == lifespan { @fate = :old_age }
+}
