@@ -2,6 +2,7 @@
 import ./calendar { Month, lifespan, year }
 import ./cave { Cave, Peril }
 import ./grid { Chamber, Direction }
+import ./mate { Mate, roam }
 
 // Energy is counted in months of lying still. A step also takes a month, so it uses 25 in all.
 pub const step_cost = 24
@@ -12,7 +13,7 @@ pub const full_energy = full_steps * (step_cost + 1) + 1
 pub const meal_energy = 3 * (step_cost + 1)
 pub const digestion_months = 4 * year
 
-pub type Fate = starved | old_age | killed(Peril)
+pub type Fate = nested | starved | old_age | killed(Peril)
 
 // Why the olm won't take a step.
 pub type Refusal = solid_rock | only_a_crack | silted_up | too_weak | deadly(Peril)
@@ -23,8 +24,9 @@ pub type Olm {
   pub readonly energy: Size = full_energy,
   pub readonly steps: Size = 0,
   pub readonly meals: Size = 0,
-  // The age at which it will have digested its last meal.
+  // The age at which it will have digested its last meal, or the egg's yolk.
   can_eat_at: Int = 1,
+  pub readonly mate: Mate,
   pub readonly fate: Fate? = none,
 }
   // Energy changes only through time, steps and meals.
@@ -35,7 +37,7 @@ pub type Olm {
   claim digestion_months * @meals < @can_eat_at <= max(@age + digestion_months, 1)
   claim if @fate is none { @energy > 0 and @age < lifespan }
 
-pub fn Olm.new(at: Chamber) -> Olm { Olm { at } }
+pub fn Olm.new(at: Chamber, mate_at: Chamber) -> Olm { Olm { at, mate: :wandering(mate_at) } }
 
 // How many steps it could take in a row, starting now.
 pub fn Olm.steps_left(self) -> Int { max(@energy - 1, 0) / (step_cost + 1) }
@@ -82,6 +84,10 @@ pub fn Olm.live_month(edit self, cave: Cave) {
   // Every meal is a shrimp that really passed.
   claim @meals == old @meals or (@meals == old @meals + 1 and cave.has_shrimp(@at))
 
+  // It wins just when it's alive in a pool with a mate.
+  claim (@fate is :nested)
+    == (@mate is :following and cave.pools.has(@at) and @fate is not :killed(_) and @energy > 0)
+
   @age += 1
   @energy -= 1
   if cave.threat(@at) is some(threat) and threat.due <= cave.month {
@@ -96,5 +102,16 @@ pub fn Olm.live_month(edit self, cave: Cave) {
     @can_eat_at = @age + digestion_months
   }
 
-  if @energy == 0 { @fate = :starved } else if @age == lifespan { @fate = :old_age }
+  if @mate is :wandering(from) {
+    mate_at = if from == @at { from } else { roam(cave, from, @at) }
+    @mate = if mate_at == @at { :following } else { :wandering(mate_at) }
+  }
+
+  if @energy == 0 {
+    @fate = :starved
+  } else if @mate is :following and cave.pools.has(@at) {
+    @fate = :nested
+  } else if @age == lifespan {
+    @fate = :old_age
+  }
 }

@@ -1,6 +1,9 @@
 import ./cave { Passage, Threat }
 import ./fixtures { dig, never_due, solid_cave }
 
+// The mate is sealed in where nobody goes.
+fn alone_at(at: Chamber) -> Olm { Olm.new(at, mate_at: 32) }
+
 fn rest(edit olm: Olm, edit cave: Cave, months: Int) {
   for _ in 0..months {
     if olm.fate is not none { return }
@@ -10,7 +13,7 @@ fn rest(edit olm: Olm, edit cave: Cave, months: Int) {
 }
 
 test "a full olm has exactly forty steps in it" {
-  var cave = solid_cave(), olm = Olm.new(0)
+  var cave = solid_cave(), olm = alone_at(0)
   dig(edit cave, 0, :right, :open(never_due))
   for taken in 0..40 {
     expect olm.steps_left() == 40 - taken
@@ -23,21 +26,21 @@ test "a full olm has exactly forty steps in it" {
 }
 
 test "only an open passage lets it through" {
-  var cave = solid_cave(), olm = Olm.new(11)
+  var cave = solid_cave(), olm = alone_at(11)
   dig(edit cave, 11, :up, :crack(5))
   dig(edit cave, 11, :down, :silt)
   expect olm.step(cave, :left) fails :solid_rock
   expect olm.step(cave, :right) fails :solid_rock
   expect olm.step(cave, :up) fails :only_a_crack
   expect olm.step(cave, :down) fails :silted_up
-  expect olm == Olm.new(11)
+  expect olm == alone_at(11)
   rest(edit olm, edit cave, 5)
   olm.step(cave, :up)
   expect olm.at == 0 and olm.energy == 1001 - 5 - 24
 }
 
 test "it won't swim to its death" {
-  var cave = solid_cave(), olm = Olm.new(0)
+  var cave = solid_cave(), olm = alone_at(0)
   dig(edit cave, 0, :right, :open(never_due))
   cave.hazards[1] = Threat { peril: :trout, due: 1, ends: 3 }
   expect olm.step(cave, :right) fails :deadly(:trout)
@@ -46,13 +49,13 @@ test "it won't swim to its death" {
 }
 
 test "with no food it starves in its eighty-fourth year" {
-  var cave = solid_cave(), olm = Olm.new(0)
+  var cave = solid_cave(), olm = alone_at(0)
   rest(edit olm, edit cave, lifespan)
   expect olm.fate == :starved and olm.age == 1001
 }
 
 test "at a colony it eats every four years or so, and dies at a hundred" {
-  var cave = solid_cave(), olm = Olm.new(10), meal_ages = List<Int>()
+  var cave = solid_cave(), olm = alone_at(10), meal_ages = List<Int>()
   while olm.fate is none {
     rest(edit olm, edit cave, 1)
     if olm.meals > meal_ages.size { meal_ages.push(olm.age) }
@@ -64,14 +67,14 @@ test "at a colony it eats every four years or so, and dies at a hundred" {
 }
 
 test "a rockfall kills in the month that it's due" {
-  var cave = solid_cave(), olm = Olm.new(0)
+  var cave = solid_cave(), olm = alone_at(0)
   cave.hazards[0] = Threat { peril: :rockfall, due: 4, ends: 5 }
   rest(edit olm, edit cave, 10)
   expect olm.fate == :killed(:rockfall) and olm.age == 4
 }
 
 fn after_flood(start: Chamber) -> Olm {
-  var cave = Cave { ..solid_cave(), next_flood: 6 }, olm = Olm.new(start)
+  var cave = Cave { ..solid_cave(), next_flood: 6 }, olm = alone_at(start)
   rest(edit olm, edit cave, 6)
   olm
 }
@@ -81,4 +84,41 @@ test "a flood is a free ride down the stream, unless the spring is too near" {
   expect after_flood(44).at == 47 and after_flood(44).energy == 1001 - 6
   expect after_flood(51).at == 54 and after_flood(51).fate is none
   expect after_flood(52).fate == :killed(:washout)
+}
+
+// Returns a cave whose top row is one open gallery, with the pool at 9.
+fn gallery() -> Cave {
+  var cave = solid_cave()
+  for from in 0..9 { dig(edit cave, from, :right, :open(never_due)) }
+  cave
+}
+
+test "a mate that can smell the olm comes straight to it" {
+  var cave = Cave { ..gallery(), seed: u64(each(0..5)) }, olm = Olm.new(2, mate_at: 5), last = 5
+  while olm.mate is :wandering(at) {
+    expect at == last or at == last - 1
+    last = at
+    rest(edit olm, edit cave, 1)
+  }
+
+  expect olm.age < 15 * year and olm.fate is none
+}
+
+test "a mate can't pass through rock" {
+  var cave = solid_cave(), olm = Olm.new(0, mate_at: 1)
+  rest(edit olm, edit cave, lifespan)
+  expect olm.mate == :wandering(1)
+}
+
+test "a pool wins the game with a mate, and not without" {
+  has_mate = each(true, false)
+  var cave = gallery(), olm = Olm.new(7, mate_at: if has_mate { 8 } else { 32 })
+  for _ in 0..2 {
+    expect olm.fate is none
+    olm.step(cave, :right)
+    rest(edit olm, edit cave, 1)
+    expect (olm.mate is :following) == has_mate
+  }
+
+  expect (olm.fate is :nested) == has_mate
 }
