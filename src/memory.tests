@@ -1,0 +1,52 @@
+import ./fixtures { dig, never_due, solid_cave }
+
+fn first_impression(cave: Cave, olm: Olm) -> Memory {
+  var memory = Memory {}
+  memory.sense(cave, olm)
+  memory
+}
+
+// Returns a cave whose top row is joined by this kind of passage, up to the pool at 9.
+fn gallery(passage: Passage) -> Cave {
+  var cave = solid_cave()
+  for from in 0..9 { dig(edit cave, from, :right, passage) }
+  cave
+}
+
+test "it feels threats and walls one open passage away, and no farther" {
+  var cave = gallery(:open(never_due))
+  threat = Threat { peril: :rockfall, due: 4, ends: 5 }
+  for at in [1, 2, 11] { cave.hazards[at] = threat }
+  memory = first_impression(cave, Olm.new(0, mate_at: 32))
+  expect memory.felt == [0, 1] and memory.threats == [FeltThreat { at: 1, threat }]
+  expect memory.passages.count(passage => passage is not none) == 4
+}
+
+test "a scent crosses three open passages" {
+  cave = gallery(:open(never_due))
+  expect first_impression(cave, Olm.new(5, mate_at: 2)).scents == [Scent { source: :mate, at: 2 }]
+  expect first_impression(cave, Olm.new(6, mate_at: 2)).scents == [Scent { source: :pool, at: 9 }]
+  expect first_impression(gallery(:silt), Olm.new(8, mate_at: 7)).scents == []
+}
+
+test "a flood carries a scent six passages, through anything but rock" {
+  cave = Cave { ..gallery(each(:silt, :crack(50), :open(50))), is_flooding: true }
+  expect first_impression(cave, Olm.new(3, mate_at: 14)).scents == [Scent { source: :pool, at: 9 }]
+  expect first_impression(cave, Olm.new(2, mate_at: 13)).scents == []
+}
+
+test "a scent is remembered until the olm can tell that it has gone" {
+  cave = gallery(:open(never_due))
+  var memory = first_impression(cave, Olm.new(4, mate_at: 1))
+  memory.sense(cave, Olm.new(5, mate_at: 0))
+  expect memory.scents == [Scent { source: :mate, at: 1 }]
+  memory.sense(cave, Olm.new(4, mate_at: 0))
+  expect memory.scents == []
+}
+
+test "it never remembers the mate in two places" {
+  cave = gallery(:open(never_due))
+  var memory = first_impression(cave, Olm.new(4, mate_at: 1))
+  memory.sense(cave, Olm.new(5, mate_at: 3))
+  expect memory.scents == [Scent { source: :mate, at: 3 }]
+}
