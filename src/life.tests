@@ -1,0 +1,87 @@
+import ./calendar { decade, lifespan }
+import ./fixtures { dig, never_due, solid_cave }
+import ./memory { Scent }
+
+fn life_at(at: Chamber, cave: Cave) -> Life { Life.new(cave, Olm.new(at, mate_at: 32)) }
+
+fn after_wait(take life: Life, chosen: [Event]) -> Life {
+  life.wait(chosen, lifespan)
+  life
+}
+
+test "a wait ends at the first thing chosen, and passes over the rest" {
+  var cave = Cave { ..solid_cave(), next_flood: 30 }
+  dig(edit cave, 0, :right, :crack(20))
+  dig(edit cave, 0, :down, :open(25))
+  life = life_at(0, cave)
+  expect after_wait(life, [:flood, :passage]).latest == [:passage(:right, :dissolved)]
+  expect after_wait(life, [:flood, :passage]).age() == 20
+  expect after_wait(after_wait(life, [:passage]), [:passage]).latest == [:passage(:down, :silted)]
+  expect after_wait(life, [:flood]).age() == 30
+  expect after_wait(life, [:flood]).journal.first_items(3).map(entry => entry.month) == [20, 25, 30]
+}
+
+test "a scent arrives when a passage that the olm can't feel opens" {
+  var cave = solid_cave()
+  for from in [6, 7] { dig(edit cave, from, :right, :open(never_due)) }
+  dig(edit cave, 8, :right, :crack(40))
+  life = after_wait(life_at(6, cave), [:scent, :passage])
+  expect life.age() == 40 and life.latest == [:scent(Scent { source: :pool, at: 9 })]
+}
+
+test "a wait for a shrimp ends in a meal" {
+  life = after_wait(life_at(10, solid_cave()), [:shrimp])
+  expect life.latest == [:meal] and life.now.olm.energy == 1001 - life.age() + 75
+}
+
+test "what's out of reach doesn't end a wait" {
+  var cave = solid_cave()
+  dig(edit cave, 1, :right, :crack(3))
+  cave.hazards[1] = Threat { peril: :rockfall, due: 4, ends: 5 }
+  var life = life_at(0, cave)
+  life.wait(Event.all, decade)
+  expect life.age() == decade and life.journal == []
+}
+
+test "hunger and age end a wait for nothing, long before they end the life" {
+  var life = life_at(0, solid_cave()), stops = List<(Int, List<News>)>()
+  while not life.is_over() {
+    life.wait([], lifespan)
+    stops.push((life.age(), life.latest))
+  }
+
+  expect stops == [
+    (726, [:danger(:hunger(10))]),
+    (901, [:danger(:hunger(3))]),
+    (960, [:danger(:age(80))]),
+    (976, [:danger(:hunger(0))]),
+    (1001, [:ended(:starved)]),
+  ]
+}
+
+test "in the stream, a wait ends as the water rises, and again when it carries the olm off" {
+  warned = after_wait(life_at(44, Cave { ..solid_cave(), next_flood: 30 }), [])
+  expect warned.age() == 26 and warned.latest == [:danger(:rising_water)]
+  swept = after_wait(warned, [])
+  expect swept.age() == 30 and swept.now.olm.at == 47 and swept.latest.has(:danger(:swept_away))
+}
+
+test "under a threat, every wait lasts one month" {
+  var life = life_at(54, Cave { ..solid_cave(), next_flood: 30 })
+  for age in 26..=30 {
+    life.wait([], lifespan)
+    expect life.age() == age
+  }
+
+  expect life.now.olm.fate == :killed(:washout)
+}
+
+test "a step takes a month, and one that's refused takes nothing" {
+  var cave = solid_cave()
+  dig(edit cave, 0, :right, :open(never_due))
+  var life = life_at(0, cave)
+  expect life.step(:down) fails :solid_rock
+  expect life == life_at(0, cave)
+  life.step(:right)
+  expect life.age() == 1 and life.now.olm.at == 1 and life.now.olm.energy == 1001 - 25
+}
