@@ -1,0 +1,20 @@
+import ./calendar { lifespan }
+import ./life { Life }
+
+test "following a cave's solution wins the real game, after fifteen years at least" {
+  start = fair_start(u64(each(1..=12)))
+  var life = Life.new(start.cave, start.olm)
+  for step in start.solution.steps {
+    while life.age() < step.age { life.wait([], step.age - life.age()) }
+    life.step(step.direction)
+  }
+
+  while not life.is_over() { life.wait([], lifespan) }
+  expect life.now.olm == start.solution.olm and life.now.olm.fate == :nested
+  expect 15 * 12 < life.age() <= 50 * 12
+}
+
+test "a number always gives the same cave, and another gives another" {
+  expect fair_start(7) == fair_start(7)
+  expect fair_start(7).cave != fair_start(8).cave
+}
