@@ -17,7 +17,7 @@ pub data Route { olm: Olm, steps: List<PlannedStep> = [] }
 
 pub data Start { cave: Cave, olm: Olm, solution: Route }
 
-// Returns the same start for the same number, every time. About one cave in fifteen is fair.
+// Returns the same start for the same number, every time. About one cave in twenty is fair.
 pub fn fair_start(number: u64) -> Start {
   var rng = random.new(number)
   loop {
