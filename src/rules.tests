@@ -1,0 +1,104 @@
+// The spec's three rules, tried on whole lives of random moves. The models here are written from
+// the spec's words, and look at the cave itself and not at the olm's news.
+import random
+import ./calendar { lifespan }
+import ./cave { Cave, Passage }
+import ./grid { Direction }
+import ./life { Life }
+import ./news { Event }
+import ./olm { Olm }
+
+// Plays a life at random, and calls `check` with each wait before it's made.
+fn each_wait(seed: u64, check: fn(Life, [Event], Int)) -> Life {
+  var rng = random.new(seed)
+  var life = Life.new(Cave.new(seed), Olm.new(rng.below(55), mate_at: rng.below(55)))
+  while not life.is_over() {
+    if rng.chance(0.5) {
+      life.step(Direction.all[rng.below(4)]) catch _ {}
+      continue
+    }
+
+    chosen = rng.sample(Event.all, rng.below(5))
+    limit = [1, 12, 120, lifespan][rng.below(4)]
+    check(life, chosen, limit)
+    life.wait(chosen, limit)
+  }
+
+  life
+}
+
+fn after_wait(take life: Life, chosen: [Event], limit: Int) -> Life {
+  life.wait(chosen, limit)
+  life
+}
+
+test "a long wait gives the same life as the same time month by month" (seed: u64) {
+  _ = each_wait(seed, (life, chosen, limit) => {
+    at_once = after_wait(life, chosen, limit)
+    var by_months = copy life
+    for _ in life.age()..at_once.age() { by_months.wait([], 1) }
+    expect by_months == at_once
+  })
+}
+
+test "the cave comes out the same whatever the olm does" (seed: u64) {
+  life = each_wait(seed, (_, _, _) => {})
+  var untouched = Cave.new(seed)
+  for _ in 0..life.age() { untouched.pass_month() }
+  expect life.now.cave == untouched
+}
+
+fn happened(event: Event, before: Life, after: Life) -> Bool {
+  match event {
+    :flood => after.now.cave.is_flooding
+    :shrimp => after.now.olm.energy > before.now.olm.energy
+    :passage =>
+      before.now.cave.open_exits(before.now.olm.at) != after.now.cave.open_exits(before.now.olm.at)
+    :scent => after.now.memory.scents.any(scent => not before.now.memory.scents.has(scent))
+      or (after.now.olm.mate is :following and before.now.olm.mate is not :following)
+  }
+}
+
+// The rockfalls and trout that are in the olm's chamber, or one open passage from it.
+fn hazards_in_reach(life: Life) -> List<Int> {
+  cave = life.now.cave
+  near = cave.open_exits(life.now.olm.at).map(way => Int(way.to)) + [life.now.olm.at]
+  near.filter(at => cave.hazards[at] is not none)
+}
+
+fn is_water_rising(life: Life) -> Bool {
+  cave = life.now.cave
+  last_three = cave.stream[cave.stream.size - 3..]
+  cave.next_flood - cave.month <= 4
+    and (cave.stream.has(life.now.olm.at)
+      or cave.open_exits(life.now.olm.at).any(way => last_three.has(way.to)))
+}
+
+fn is_in_danger(before: Life, after: Life) -> Bool {
+  after.now.cave.threat(after.now.olm.at) is not none
+    or hazards_in_reach(after).any(at => not hazards_in_reach(before).has(at))
+    or (is_water_rising(after) and not is_water_rising(before))
+    or after.now.olm.at != before.now.olm.at
+    or (after.now.olm.energy is 275 | 100 | 25 and before.now.olm.energy > after.now.olm.energy)
+    or after.age() is 960 | 1140
+}
+
+test "a wait ends at the first chosen event or danger, and no sooner" (seed: u64) {
+  _ = each_wait(seed, (life, chosen, limit) => {
+    var slow = copy life
+    for _ in 0..limit {
+      before = slow
+      slow.wait([], 1)
+      if slow.is_over() or is_in_danger(before, slow) { break }
+      if chosen.any(event => happened(event, before, slow)) { break }
+    }
+
+    expect after_wait(life, chosen, limit).age() == slow.age()
+  })
+}
+
+test "energy is what time, steps and the journal's meals leave" (seed: u64) {
+  life = each_wait(seed, (_, _, _) => {})
+  meals = life.journal.count(entry => entry.news is :meal)
+  expect life.now.olm.energy == 1001 - life.age() - 24 * life.now.olm.steps + 75 * meals
+}
