@@ -6,7 +6,8 @@ import ./memory { Memory }
 import ./news { Event, News, Situation }
 import ./olm { Olm }
 
-pub data Entry { month: Month, news: News }
+// A line of the journal. `at` is where the olm was.
+pub data Entry { month: Month, at: Chamber, news: News }
 
 pub type Life {
   pub readonly now: Situation,
@@ -68,6 +69,7 @@ fn Life.month_later(self, resting: Olm) -> Life {
   next.olm.live_month(next.cave)
   next.memory.sense(next.cave, next.olm)
   latest = news.between(@now, next, resting.at)
-  journal = @journal + latest.map(item => Entry { month: next.olm.age, news: item })
+  journal =
+    @journal + latest.map(item => Entry { month: next.olm.age, at: next.olm.at, news: item })
   Life { now: next, latest, journal }
 }

@@ -1,0 +1,190 @@
+// Draws the cave as the olm knows it. This module is never given the real cave.
+import extra/tui { Color, Frame, Style }
+import ./calendar { Month, year }
+import ./cave { Passage, Peril }
+import ./grid { Chamber, Direction, chamber_count }
+import ./memory { Memory, Scent, Source }
+import ./palette { Ink }
+
+// A chamber is five cells by two, with a wall two cells thick on its left and one thick above it.
+const chamber_width = 7
+const chamber_height = 3
+pub const width = grid.columns * chamber_width + 2
+pub const height = grid.rows * chamber_height + 1
+
+// An open passage shows its silt for this long before it closes.
+pub const narrowing_months = 9 * year
+
+pub data Scene {
+  memory: Memory,
+  month: Month,
+  olm_at: Chamber,
+  faces_left: Bool = false,
+  has_mate: Bool = false,
+  is_flooding: Bool = false,
+}
+
+data Figure { text: Str, ink: Ink }
+
+table threat_shape(peril: Peril) -> Str {
+  :rockfall => "!▼▼▼!"
+  :trout    => "!<><!"
+  :washout  => "!≈≈≈!"
+}
+
+pub fn draw(scene: Scene) -> Frame {
+  var frame = Frame.new((width, height))
+  for y in 0..height { frame.put(0, y, " ".repeat(width), Ink.plain.style()) }
+  for at in 0..chamber_count {
+    if scene.memory.is_known[at] {
+      scene.draw_chamber(edit frame, at)
+    } else {
+      (x, y) = corner_of(at)
+      frame.put(x + 4, y + 1, "·", Ink.unknown.style())
+    }
+  }
+
+  for at in 0..chamber_count { scene.draw_contents(edit frame, at) }
+  frame
+}
+
+// The top left cell of a chamber's walls.
+fn corner_of(at: Chamber) -> (Int, Int) {
+  (grid.column_of(at) * chamber_width, grid.row_of(at) * chamber_height)
+}
+
+// What the olm expects of a wall by now. It can feel how fast a crack or silt is growing, but it
+// can't know what floods have done since it left.
+pub fn Scene.passage(self, at: Chamber, direction: Direction) -> Passage {
+  way = grid.exit(at, direction) else return :rock
+  passage = @memory.passages[way.wall] else return :rock
+  match passage {
+    :crack(opens) if opens <= @month => :open(Int.max_value())
+    :open(closes) if closes <= @month => :silt
+    else => passage
+  }
+}
+
+fn Scene.is_stream(self, at: Chamber) -> Bool {
+  Direction.all.any(direction => @passage(at, direction) is :stream)
+}
+
+fn Scene.water(self, at: Chamber) -> Color {
+  if not @memory.is_known[at] { return palette.dark }
+  if @is_stream(at) {
+    return if @is_flooding { palette.flood_water } else { palette.stream_water }
+  }
+
+  if @memory.felt.has(at) { palette.felt_water } else { palette.remembered_water }
+}
+
+fn Scene.draw_chamber(self, edit frame: Frame, at: Chamber) {
+  (x, y) = corner_of(at)
+  water = @water(at)
+  draw_rock(edit frame, x, y, ["██     ██", "██▛   ▜██", "██▙   ▟██", "██     ██"], water)
+  @draw_wall(edit frame, at, :up, x + 2, y)
+  @draw_wall(edit frame, at, :down, x + 2, y + chamber_height)
+  @draw_wall(edit frame, at, :left, x, y + 1)
+  @draw_wall(edit frame, at, :right, x + chamber_width, y + 1)
+}
+
+// The shade depends on the cell, so that a wall looks the same from both of its sides.
+fn draw_rock(edit frame: Frame, left: Int, top: Int, lines: [Str], background: Color) {
+  for row, line in lines {
+    for column, char in line.char_list() {
+      (x, y) = (left + column, top + row)
+      color = palette.rock_shades[(x * x / 3 + 5 * y + x * y / 7) % palette.rock_shades.size]
+      frame.put(x, y, "{char}", Style { color, background })
+    }
+  }
+}
+
+fn Scene.draw_wall(self, edit frame: Frame, at: Chamber, direction: Direction, x: Int, y: Int) {
+  is_flat = direction is :up | :down
+  water = @water(at)
+  match @passage(at, direction) {
+    :rock =>
+      draw_rock(edit frame, x, y, if is_flat { ["█████"][..] } else { ["██", "██"][..] }, water)
+    :crack(opens) => {
+      count = (opens - @month).ceil_div(year)
+      years = if count < 10 { "▒{count}" } else { "{count}" }
+      put_lines(
+        edit frame,
+        x,
+        y,
+        if is_flat { "▒▒{years}▒" } else { "▒▒\n{years}" },
+        Ink.crack.style(),
+      )
+    }
+    :silt => put_lines(edit frame, x, y, if is_flat { ":::::" } else { "::\n::" }, Ink.silt.style())
+    :open(closes) if closes <= @month + narrowing_months => {
+      years = (closes - @month).ceil_div(year)
+      put_lines(
+        edit frame,
+        x,
+        y,
+        if is_flat { ". {years} ." } else { "  \n.{years}" },
+        Ink.silt.style(water),
+      )
+    }
+    :open(_) | :stream => {
+      draw_rock(edit frame, x, y, if is_flat { ["▌   ▐"][..] } else { ["▀▀", "▄▄"][..] }, water)
+    }
+  }
+}
+
+fn put_lines(edit frame: Frame, x: Int, y: Int, text: Str, style: Style) {
+  for row, line in text.lines() { frame.put(x, y + row, line, style) }
+}
+
+fn Scene.smells(self, source: Source, at: Chamber) -> Bool {
+  @memory.scents.has(Scent { source, at })
+}
+
+// A chamber has room for two figures, so these are in order of importance.
+fn Scene.figures(self, at: Chamber) -> List<Figure> {
+  var figures = List<Figure>()
+  if at == @olm_at {
+    figures.push(Figure { text: if @faces_left { "@\}~~~" } else { "~~~\{@" }, ink: :olm })
+  }
+
+  for felt in @memory.threats {
+    if felt.at == at {
+      figures.push(Figure { text: threat_shape(felt.threat.peril), ink: :danger })
+    }
+  }
+
+  is_following = at == @olm_at and @has_mate
+  if is_following or @smells(:mate, at) {
+    figures.push(Figure {
+      text: if is_following and @faces_left { "&\}~~~" } else { "~~~\{&" },
+      ink: :mate,
+    })
+  }
+
+  if @smells(:colony, at) { figures.push(Figure { text: "s§s", ink: :colony }) }
+  figures
+}
+
+fn Scene.draw_contents(self, edit frame: Frame, at: Chamber) {
+  figures = @figures(at)
+  if figures.first() is some(upper) { @draw_figure(edit frame, at, 1, upper) }
+  if figures.get(1) is some(lower) and (lower.ink is :mate or not @smells(:pool, at)) {
+    @draw_figure(edit frame, at, 2, lower)
+  } else if @smells(:pool, at) {
+    @draw_figure(edit frame, at, 2, Figure { text: "╰───╯", ink: :pool })
+  } else if @memory.is_known[at] and @is_stream(at) {
+    ripples = if (@month + at) % 2 == 0 { "≈ ≈" } else { " ≈ " }
+    @draw_figure(edit frame, at, 2, Figure { text: ripples, ink: :ripple })
+  }
+}
+
+fn Scene.draw_figure(self, edit frame: Frame, at: Chamber, row: Int, figure: Figure) {
+  (x, y) = corner_of(at)
+  frame.put(
+    x + 4 - figure.text.char_count() / 2,
+    y + row,
+    figure.text,
+    figure.ink.style(@water(at)),
+  )
+}
