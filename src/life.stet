@@ -61,15 +61,14 @@ fn Life.ends_wait(self, chosen: [Event]) -> Bool {
 }
 
 // This is the only way that time passes. `resting` is the olm after any step.
-fn Life.month_later(self, resting: Olm) -> Life {
+fn Life.month_later(take self, resting: Olm) -> Life {
   require resting.fate is none and resting.age == @now.cave.month
 
-  var next = Situation { cave: @now.cave, olm: resting, memory: @now.memory }
+  var next = Situation { cave: copy @now.cave, olm: resting, memory: copy @now.memory }
   next.cave.pass_month()
   next.olm.live_month(next.cave)
   next.memory.sense(next.cave, next.olm)
   latest = news.between(@now, next, resting.at)
-  journal =
-    @journal + latest.map(item => Entry { month: next.olm.age, at: next.olm.at, news: item })
-  Life { now: next, latest, journal }
+  entries = latest.map(item => Entry { month: next.olm.age, at: next.olm.at, news: item })
+  Life { now: next, latest, journal: @journal + entries }
 }

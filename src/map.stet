@@ -33,8 +33,7 @@ table threat_shape(peril: Peril) -> Str {
 }
 
 pub fn draw(scene: Scene) -> Frame {
-  var frame = Frame.new((width, height))
-  for y in 0..height { frame.put(0, y, " ".repeat(width), Ink.plain.style()) }
+  var frame = palette.blank_frame(width, height)
   for at in 0..chamber_count {
     if scene.memory.is_known[at] {
       scene.draw_chamber(edit frame, at)

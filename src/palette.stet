@@ -1,5 +1,5 @@
 // The screen's colors. Everything also has a shape of its own, for terminals that have none.
-import extra/tui { Color, Style }
+import extra/tui { Color, Frame, Run, Style }
 
 pub const dark: Color = :numbered(232)
 pub const remembered_water: Color = :numbered(234)
@@ -25,4 +25,13 @@ pub table Ink | code: u8 | is_bold: Bool {
 
 pub fn Ink.style(self, background: Color = dark) -> Style {
   Style { color: :numbered(@code), background, bold: @is_bold }
+}
+
+pub fn Ink.run(self, text: Str) -> Run { Run { text, style: @style() } }
+
+// The cave is dark even in a terminal whose own background is light.
+pub fn blank_frame(width: Size, height: Size) -> Frame {
+  var frame = Frame.new((width, height))
+  for y in 0..height { frame.put(0, y, " ".repeat(width), Ink.plain.style()) }
+  frame
 }

@@ -1,0 +1,188 @@
+// Lays out the playing screen: energy, the map, the ways out, the journal and the keys.
+import extra/tui { Frame, Run }
+import ./app { App }
+import ./calendar { year }
+import ./grid { Direction }
+import ./life { Entry, Life }
+import ./map { Scene }
+import ./memory { Memory }
+import ./news { Event, News }
+import ./olm { Fate, full_steps }
+import ./palette { Ink }
+import ./words
+
+pub const width = 80
+pub const min_height = 24
+
+pub table event_key(event: Event) -> Char {
+  :flood   => 'f'
+  :shrimp  => 's'
+  :scent   => 'n'
+  :passage => 'p'
+}
+
+table event_title(event: Event) -> Str {
+  :flood   => "flood"
+  :shrimp  => "shrimp"
+  :scent   => "new scent"
+  :passage => "passage changing"
+}
+
+// A taller screen shows more of the journal.
+pub fn draw(state: App, height: Int) -> Frame {
+  require height >= min_height
+
+  life = state.life
+  scene = scene_of(life, state.faces_left)
+  var frame = palette.blank_frame(width, height)
+  frame.put_row(0, 0, header(life, state.cave_number))
+  frame.put_frame(0, 1, map.draw(scene))
+  below_map = 1 + map.height
+  for row, line in journal(life, state.fresh_after, height - below_map - 4) {
+    frame.put_row(0, below_map + 2 + row, line)
+  }
+
+  if life.now.olm.fate is some(fate) {
+    frame.put_row(0, below_map, epitaph(life, fate))
+    frame.put_row(0, below_map + 1, [Ink.faint.run("This is the whole cave, as it is now.")])
+    frame.put_row(0, height - 2, [Ink.faint.run(par(state))])
+    frame.put_row(0, height - 1, key_row([
+      ("r", "this cave again"),
+      ("c", "next cave"),
+      ("q", "quit"),
+    ]))
+  } else {
+    frame.put_row(0, below_map, ways_out(scene))
+    frame.put_row(0, below_map + 1, status(state, life))
+    frame.put_row(0, height - 2, choices(state.chosen))
+    frame.put_row(0, height - 1, key_row([
+      ("←↑↓→", "step"),
+      ("space", "wait"),
+      ("m y d", "wait a month/year/decade at most"),
+      ("?", "help"),
+      ("q", "quit"),
+    ]))
+  }
+
+  frame
+}
+
+fn scene_of(life: Life, faces_left: Bool) -> Scene {
+  now = life.now
+  Scene {
+    memory: if life.is_over() { Memory.of_everything(now.cave, now.olm) } else { now.memory },
+    month: life.age(),
+    olm_at: now.olm.at,
+    faces_left,
+    has_mate: now.olm.mate is :following,
+    is_flooding: now.cave.is_flooding,
+  }
+}
+
+fn header(life: Life, cave_number: u64) -> List<Run> {
+  steps = life.now.olm.steps_left()
+  [
+    Ink.plain.run("Age {life.age() / year}y {life.age() % year}m".pad_end(13)),
+    (if steps <= 10 { Ink.danger } else { Ink.olm }).run("●".repeat(steps)),
+    Ink.unknown.run("·".repeat(full_steps - steps)),
+    Ink.plain.run(" {steps.with_noun("step", "steps")} left".pad_end(16)),
+    Ink.faint.run("Cave {cave_number}".pad_start(10)),
+  ]
+}
+
+fn ways_out(scene: Scene) -> List<Run> {
+  Direction.all.map(direction => {
+    passage = scene.passage(scene.olm_at, direction)
+    ink: Ink = match passage {
+      :rock => :faint
+      :crack(_) => :crack
+      :silt => :silt
+      :open(_) | :stream => :key
+    }
+
+    ink.run("{words.arrow(direction)} {words.passage(passage, scene.month).pad_end(18)}")
+  })
+}
+
+// One line on what matters most just now. Nothing hides a threat to the olm's life.
+fn status(state: App, life: Life) -> List<Run> {
+  if life.threat() is some(threat) { return [Ink.danger.run(words.countdown(threat, life.age()))] }
+  if life.now.olm.steps_left() == 0 {
+    left = words.span(life.now.olm.energy)
+    return [Ink.danger.run("You're too weak to swim, and will starve in {left}.")]
+  }
+
+  match state.outcome {
+    :refused(reason) => [Ink.silt.run(words.refusal(reason))]
+    :nothing_chosen => [Ink.silt.run("Choose something to wait for first, with f, s, n or p.")]
+    _ if life.now.feels_rising_water() and life.now.cave.stream.has(life.now.olm.at) => {
+      left = words.span(life.now.cave.next_flood - life.age())
+      [Ink.key.run("A flood is {left} away. Stay to ride it downstream, or step aside.")]
+    }
+    :waited(months) => [Ink.faint.run("You waited {words.span(months)}. "), goal(life)]
+    :nothing_yet | :stepped => [goal(life)]
+  }
+}
+
+fn goal(life: Life) -> Run {
+  body = life.now.olm
+  aim = if body.mate is :following { "Lead your mate to a pool" } else { "Find a mate, and a pool" }
+  Ink.plain.run("{aim}.{if body.has_appetite() { " You could eat." } else { "" }}")
+}
+
+fn news_ink(item: News) -> Ink {
+  match item {
+    :danger(_) => :danger
+    :ended(fate) => if fate is :nested { :pool } else { :danger }
+    :met_mate => :mate
+    :scent(scent) => match scent.source {
+      :mate => :mate
+      :pool => :pool
+      :colony => :colony
+    }
+    :meal => :colony
+    :flood | :passage(_, _) => :plain
+  }
+}
+
+// Returns the journal's last rows. Each month that had any news is a paragraph.
+fn journal(life: Life, fresh_after: Int, row_count: Int) -> List<List<Run>> {
+  var rows = List<List<Run>>()
+  for entries in life.journal.chunks_by(entry => entry.month).list().last_items(row_count) {
+    month = entries[0].month
+    sentences = entries.map(entry => {
+      (if month > fresh_after { news_ink(entry.news) } else { Ink.faint }).run(
+        "{words.entry(entry)} "
+      )
+    })
+
+    for index, row in tui.wrap(sentences, width - 5) {
+      label = if index == 0 { "{month / year}y " } else { "" }
+      rows.push([Ink.faint.run(label.pad_start(5))] + row)
+    }
+  }
+
+  copy rows.last_items(row_count)
+}
+
+fn choices(chosen: [Event]) -> List<Run> {
+  [Ink.plain.run("Wait for:")] + Event.all.flat_map(event => {
+    (ink, mark) = if chosen.has(event) { (Ink.plain, "x") } else { (Ink.faint, " ") }
+    [Ink.key.run("  {event_key(event)}"), ink.run(" [{mark}] {event_title(event)}")]
+  })
+}
+
+fn key_row(keys: [(Str, Str)]) -> List<Run> {
+  keys.flat_map(((key, action)) => [Ink.key.run(key), Ink.faint.run(" {action}  ")])
+}
+
+fn epitaph(life: Life, fate: Fate) -> List<Run> {
+  body = life.now.olm
+  tally = "{body.steps.with_noun("step", "steps")} and {body.meals.with_noun("meal", "meals")}"
+  [news_ink(:ended(fate)).run("{words.verdict(fate)} at {words.span(body.age)}, after {tally}.")]
+}
+
+fn par(state: App) -> Text {
+  best = state.scouted
+  "An olm that knew the future could have nested at {best.age / year}, in {best.steps} steps."
+}
