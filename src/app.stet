@@ -9,9 +9,14 @@ import ./scout
 // What came of the player's last key.
 pub type Outcome = nothing_yet | stepped | waited(months: Int) | refused(Refusal) | nothing_chosen
 
+// A time-lapse has about this many frames at most, however long the wait was.
+const lapse_frames = 50
+
 pub type App {
   pub readonly cave_number: u64,
   pub readonly life: Life,
+  // While a wait plays back as a time-lapse, this is the life on its way to catching up.
+  pub readonly lapse: Life? = none,
   // How the scout's olm ended up in this cave.
   pub readonly scouted: Olm,
   pub readonly chosen: List<Event> = [:flood, :scent, :passage],
@@ -54,11 +59,28 @@ pub fn App.wait_at_most(edit self, limit: Int) {
 
   if @life.is_over() { return }
   @fresh_after = @life.age()
+  before = @life
   @life.wait(@chosen, limit)
-  @outcome = :waited(@life.age() - @fresh_after)
+  months = @life.age() - @fresh_after
+  @outcome = :waited(months)
+  @lapse = if months > 1 { before } else { none }
 }
 
 // With nothing chosen, this would only sleep the olm's life away.
 pub fn App.wait(edit self) {
   if @chosen.is_empty() { @outcome = :nothing_chosen } else { @wait_at_most(calendar.lifespan) }
 }
+
+pub fn App.shown_life(self) -> Life { @lapse else @life }
+
+// Living the same months again one by one gives the same cave, so the frames needn't be stored.
+pub fn App.advance_lapse(edit self) {
+  edit shown = @lapse else return
+  for _ in 0..(@life.age() - @fresh_after).ceil_div(lapse_frames) {
+    if shown.age() < @life.age() { shown.wait([], 1) }
+  }
+
+  if shown.age() == @life.age() { @end_lapse() }
+}
+
+pub fn App.end_lapse(edit self) { @lapse = none }

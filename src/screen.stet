@@ -32,7 +32,7 @@ table event_title(event: Event) -> Str {
 pub fn draw(state: App, height: Int) -> Frame {
   require height >= min_height
 
-  life = state.life
+  life = state.shown_life()
   scene = scene_of(life, state.faces_left)
   var frame = palette.blank_frame(width, height)
   frame.put_row(0, 0, header(life, state.cave_number))
@@ -106,6 +106,7 @@ fn ways_out(scene: Scene) -> List<Run> {
 
 // One line on what matters most just now. Nothing hides a threat to the olm's life.
 fn status(state: App, life: Life) -> List<Run> {
+  if state.lapse is not none { return [Ink.faint.run("You lie still…")] }
   if life.threat() is some(threat) { return [Ink.danger.run(words.countdown(threat, life.age()))] }
   if life.now.olm.steps_left() == 0 {
     left = words.span(life.now.olm.energy)

@@ -7,6 +7,8 @@ import ./news
 import ./palette
 import ./screen
 
+const lapse_frame_time = 40ms
+
 // This runs again after every key or timer, so change the state only inside a handler.
 pub fn show(edit state: App) {
   ui.with_size((columns, rows) => {
@@ -29,11 +31,14 @@ pub fn show(edit state: App) {
     })
   })
 
+  if state.lapse is not none and ui.every("lapse", lapse_frame_time) { state.advance_lapse() }
   if ui.is_pressed(:char('q')) { ui.quit() }
 }
 
 fn press(edit state: App, key: Key) {
   match key {
+    // The player hasn't seen how the wait ended, so a key mustn't act on it yet.
+    _ if state.lapse is not none => state.end_lapse()
     :char('r') if state.life.is_over() => state.hatch_again(state.cave_number)
     :char('c') if state.life.is_over() => state.hatch_again(state.cave_number +% 1)
     :up | :char('k') => state.step(:up)

@@ -4,11 +4,15 @@ fn render(edit session: ui.Session, edit state: App) -> Text {
   session.render((edit provider) => with ui.View = edit provider { show(edit state) }).text()
 }
 
-// Returns the screen after these keys are typed.
+// Returns the screen after these keys are typed, and any time-lapse has played out.
 fn type_keys(edit state: App, keys: Str) -> Text {
   var session = ui.Session.new((80, 24))
   session.send_keys(keys)
-  render(edit session, edit state)
+  loop {
+    shown = render(edit session, edit state)
+    if state.lapse is none { return shown }
+    session.advance(lapse_frame_time)
+  }
 }
 
 fn screen_after(keys: Str) -> Text {
@@ -62,4 +66,24 @@ test "a terminal that's too small says so, and takes no steps" {
   session.send_keys("lq")
   expect render(edit session, edit state).contains("needs a terminal of 80 by 24")
   expect state.life.age() == 0 and session.has_quit()
+}
+
+test "a wait plays back month by month, and leaves the life as it was decided" {
+  var state = App.new(1), session = ui.Session.new((80, 24))
+  session.send_keys("fnpy")
+  expect render(edit session, edit state).starts_with("Age 0y 0m")
+  decided = state.life
+  for month in 1..12 {
+    session.advance(lapse_frame_time)
+    shown = render(edit session, edit state)
+    expect shown.starts_with("Age 0y {month}m") and shown.contains("You lie still")
+  }
+
+  session.advance(lapse_frame_time)
+  expect render(edit session, edit state).contains("You waited 1 year.")
+  expect state.life == decided
+}
+
+test "a key during a time-lapse skips it, and does nothing else" {
+  expect screen_after("fnpyl") == screen_after("fnpy")
 }
