@@ -24,6 +24,7 @@ pub type App {
   // The olm's age before its last step or wait. Later news is shown as fresh.
   pub readonly fresh_after: Month = 0,
   pub readonly faces_left: Bool = false,
+  pub shows_guide: Bool = false,
 }
 
 pub fn App.new(cave_number: u64) -> App {

@@ -40,6 +40,7 @@ fn run_on_screen(edit app: App) -> ui.Ending {
 fn main() -> u8 {
   options = cli.read<Options>("olm") catch e { return cli.report(e) }
   var app = App.new(options.cave else u64(1 + Random.below(random_caves)))
+  app.shows_guide = true
   ending = run_on_screen(edit app) catch e {
     return io.report(1, "olm: can't use the terminal: {e}")
   }

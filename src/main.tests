@@ -16,7 +16,7 @@ test "q quits, and the terminal is put back" {
   Stdin.after(1s, "m")
   Stdin.after(2s, "q")
   expect main() == 0 and Terminal.mode is :normal
-  expect Stdout.out.contains("steps left")
+  expect Stdout.out.contains("Forty Steps a Century") and Stdout.out.contains("steps left")
 }
 
 test "Ctrl-C isn't a success" {

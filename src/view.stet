@@ -3,6 +3,7 @@ import extra/term_ui as ui
 import extra/tui { Event, Frame, Key }
 import ./app { App }
 import ./calendar { decade, year }
+import ./guide
 import ./news
 import ./palette
 import ./screen
@@ -27,7 +28,13 @@ pub fn show(edit state: App) {
 
     ui.canvas((edit frame) => {
       frame.put_frame(0, 0, palette.blank_frame(columns, rows))
-      frame.put_frame((columns - screen.width) / 2, 0, screen.draw(state, rows))
+      page = if state.shows_guide {
+        guide.draw(screen.width, rows)
+      } else {
+        screen.draw(state, rows)
+      }
+
+      frame.put_frame((columns - screen.width) / 2, 0, page)
     })
   })
 
@@ -37,8 +44,10 @@ pub fn show(edit state: App) {
 
 fn press(edit state: App, key: Key) {
   match key {
+    _ if state.shows_guide => state.shows_guide = false
     // The player hasn't seen how the wait ended, so a key mustn't act on it yet.
     _ if state.lapse is not none => state.end_lapse()
+    :char('?') => state.shows_guide = true
     :char('r') if state.life.is_over() => state.hatch_again(state.cave_number)
     :char('c') if state.life.is_over() => state.hatch_again(state.cave_number +% 1)
     :up | :char('k') => state.step(:up)

@@ -87,3 +87,8 @@ test "a wait plays back month by month, and leaves the life as it was decided" {
 test "a key during a time-lapse skips it, and does nothing else" {
   expect screen_after("fnpyl") == screen_after("fnpy")
 }
+
+test "? shows the guide, and the key that closes it does nothing else" {
+  expect screen_after("?").contains("You are an olm")
+  expect screen_after("?l") == screen_after("")
+}
