@@ -48,11 +48,42 @@ pub fn Life.step(edit self, direction: Direction) {
 // Lies still until something chosen happens or there's a danger, for `limit` months at most.
 pub fn Life.wait(edit self, chosen: [Event], limit: Int) {
   require not @is_over() and limit >= 1
+  spec began = old @age()
 
-  for _ in 0..limit {
-    self = @month_later(@now.olm)
+  // What's chosen, and the limit, decide only how long it lasts.
+  claim began < @age() <= began + limit
+  claim identical(self, rested(old self, @age() - began))
+
+  // It ends in the first month that gives it a reason to.
+  claim @age() == began + limit or @ends_wait(chosen)
+  claim every earlier in 1..@age() - began { not rested(old self, earlier).ends_wait(chosen) }
+
+  // It can't kill an olm that had no warning when it began.
+  claim if @now.olm.fate is some(:killed(_)) {
+    @age() == began + 1 and (old self).threat() is not none
+  }
+
+  claim if @now.olm.fate is some(:starved) { (old @now.olm).steps_left() == 0 }
+
+  for done in 0..limit {
+    invariant not @is_over() and @age() == began + done
+    invariant identical(self, rested(old self, done))
+    invariant every earlier in 1..=done { not rested(old self, earlier).ends_wait(chosen) }
+    invariant done == 0 or @threat() is none
+    invariant (old @now.olm).steps_left() == 0 or @now.olm.steps_left() > 0
+
+    self = @next_month()
     if @ends_wait(chosen) { return }
   }
+}
+
+// The life after lying still for this long, one month at a time.
+spec fn rested(life: Life, months: Int) -> Life {
+  if months <= 0 { life } else { rested(life, months - 1).next_month() }
+}
+
+fn Life.next_month(take self) -> Life {
+  if @is_over() { self } else { @month_later(@now.olm) }
 }
 
 // A threat to the olm's own chamber ends every month's wait, and not only the first.

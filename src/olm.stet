@@ -50,6 +50,12 @@ pub fn Olm.has_appetite(self) -> Bool {
 pub fn Olm.step(edit self, cave: Cave, direction: Direction) {
   require @fate is none
   claim if fails { self == old self }
+
+  // An olm with the energy can always take an open way that nothing threatens.
+  claim if grid.exit(old @at, direction) is some(way) and (old self).steps_left() > 0 {
+    succeeds or not cave.passages[way.wall].is_open() or cave.threat(way.to) is not none
+  }
+
   claim if succeeds {
     @energy == old @energy - step_cost
       and @steps == old @steps + 1
