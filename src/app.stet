@@ -4,7 +4,7 @@ import ./grid { Direction }
 import ./life { Life }
 import ./news { Event }
 import ./olm { Olm, Refusal }
-import ./scout
+import ./scout { CaveNumber }
 
 // What came of the player's last key.
 pub type Outcome = nothing_yet | stepped | waited(months: Int) | refused(Refusal) | nothing_chosen
@@ -13,7 +13,7 @@ pub type Outcome = nothing_yet | stepped | waited(months: Int) | refused(Refusal
 const lapse_frames = 50
 
 pub type App {
-  pub readonly cave_number: u64,
+  pub readonly cave_number: CaveNumber,
   pub readonly life: Life,
   // While a wait plays back as a time-lapse, this is the life on its way to catching up.
   pub readonly lapse: Life? = none,
@@ -27,12 +27,12 @@ pub type App {
   pub shows_guide: Bool = false,
 }
 
-pub fn App.new(cave_number: u64) -> App {
+pub fn App.new(cave_number: CaveNumber) -> App {
   start = scout.fair_start(cave_number)
   App { cave_number, life: Life.new(start.cave, start.olm), scouted: start.solution.olm }
 }
 
-pub fn App.hatch_again(edit self, cave_number: u64) {
+pub fn App.hatch_again(edit self, cave_number: CaveNumber) {
   self = App { ..App.new(cave_number), chosen: @chosen }
 }
 

@@ -52,7 +52,7 @@ fn try_step(edit life: Life, way: Exit?) -> Bool {
   true
 }
 
-fn play(number: u64) -> Life {
+fn play(number: scout.CaveNumber) -> Life {
   start = scout.fair_start(number)
   var life = Life.new(start.cave, start.olm)
   while not life.is_over() {
@@ -70,11 +70,11 @@ fn play(number: u64) -> Life {
 }
 
 test "a player who never looks for food wins most caves, but not all" {
-  lives = List.filled_by(40, number => play(u64(number)))
+  lives = List.filled_by(40, index => play(index + 1))
   expect 20 <= lives.count(life => life.now.olm.fate is some(:nested)) <= 35
 }
 
 test "a player who heeds warnings is killed only when too weak to swim" {
-  olm = play(u64(each(100..140))).now.olm
+  olm = play(each(100..140)).now.olm
   expect olm.fate is not some(:killed(_)) or olm.steps_left() == 0
 }

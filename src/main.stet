@@ -7,17 +7,15 @@ import screen_io { ScreenIo }
 import terminal
 import extra/term_ui as ui
 import ./app { App }
+import ./scout
 import ./view
 
 // Forty Steps a Century: live a cave salamander's long life with very few moves.
 data Options {
-  cave: u64?,  // play cave number N, and not a random one
+  cave: scout.CaveNumber?,  // play cave N, and not a random one
 }
 
 Options is cli.Cli { cave as "--cave N" }
-
-// A random cave's number is short enough to tell a friend.
-const random_caves = 9999
 
 // How long the program has to finish after a signal such as SIGTERM.
 const time_to_stop = 5s
@@ -39,7 +37,7 @@ fn run_on_screen(edit app: App) -> ui.Ending {
 
 fn main() -> u8 {
   options = cli.read<Options>("olm") catch e { return cli.report(e) }
-  var app = App.new(options.cave else u64(1 + Random.below(random_caves)))
+  var app = App.new(options.cave else (1 + Random.below(scout.cave_count)))
   app.shows_guide = true
   ending = run_on_screen(edit app) catch e {
     return io.report(1, "olm: can't use the terminal: {e}")

@@ -10,6 +10,10 @@ import ./olm { Olm }
 const sealed_until = 15 * year
 const winnable_by = 50 * year
 
+// A cave's number is short enough to tell a friend, and there are few enough to check them all.
+pub const cave_count = 9999
+pub type CaveNumber = Int where 1 <= it <= cave_count
+
 pub data PlannedStep { age: Month, direction: Direction }
 
 // An olm, and the steps that made it what it is. It lay still in every other month.
@@ -18,7 +22,7 @@ pub data Route { olm: Olm, steps: List<PlannedStep> = [] }
 pub data Start { cave: Cave, olm: Olm, solution: Route }
 
 // Returns the same start for the same number, every time. About one cave in twenty is fair.
-pub fn fair_start(number: u64) -> Start {
+pub fn fair_start(number: CaveNumber) -> Start {
   var rng = random.new(number)
   loop {
     cave = Cave.new(rng.next())

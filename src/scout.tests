@@ -2,7 +2,7 @@ import ./calendar { lifespan }
 import ./life { Life }
 
 test "following a cave's solution wins the real game, after fifteen years at least" {
-  start = fair_start(u64(each(1..=12)))
+  start = fair_start(each(1..=12))
   var life = Life.new(start.cave, start.olm)
   for step in start.solution.steps {
     while life.age() < step.age { life.wait([], step.age - life.age()) }

@@ -79,7 +79,7 @@ fn scene_of(life: Life, faces_left: Bool) -> Scene {
   }
 }
 
-fn header(life: Life, cave_number: u64) -> List<Run> {
+fn header(life: Life, cave_number: Int) -> List<Run> {
   steps = life.now.olm.steps_left()
   [
     Ink.plain.run("Age {life.age() / year}y {life.age() % year}m".pad_end(13)),

@@ -6,6 +6,7 @@ import ./calendar { decade, year }
 import ./guide
 import ./news
 import ./palette
+import ./scout
 import ./screen
 
 const lapse_frame_time = 40ms
@@ -49,7 +50,8 @@ fn press(edit state: App, key: Key) {
     _ if state.lapse is not none => state.end_lapse()
     :char('?') => state.shows_guide = true
     :char('r') if state.life.is_over() => state.hatch_again(state.cave_number)
-    :char('c') if state.life.is_over() => state.hatch_again(state.cave_number +% 1)
+    :char('c') if state.life.is_over() =>
+      state.hatch_again(state.cave_number % scout.cave_count + 1)
     :up | :char('k') => state.step(:up)
     :right | :char('l') => state.step(:right)
     :down | :char('j') => state.step(:down)

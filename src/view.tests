@@ -92,3 +92,9 @@ test "? shows the guide, and the key that closes it does nothing else" {
   expect screen_after("?").contains("You are an olm")
   expect screen_after("?l") == screen_after("")
 }
+
+test "the last cave is followed by the first" {
+  var state = App.new(9999)
+  while not state.life.is_over() { _ = type_keys(edit state, " ") }
+  expect type_keys(edit state, "c") == screen_after("")
+}

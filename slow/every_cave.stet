@@ -1,0 +1,21 @@
+// Deals every cave, and wins it by playing the scout's route in the real game. It takes minutes.
+import /src/calendar { lifespan, year }
+import /src/life { Life }
+import /src/scout
+
+fn main() {
+  for number in 1..=scout.cave_count {
+    start = scout.fair_start(number)
+    var life = Life.new(start.cave, start.olm)
+    for step in start.solution.steps {
+      while life.age() < step.age { life.wait([], step.age - life.age()) }
+      life.step(step.direction)
+    }
+
+    while not life.is_over() { life.wait([], lifespan) }
+    if life.now.olm.fate is not some(:nested) { panic("cave {number} wasn't won") }
+    if life.age() <= 15 * year { panic("cave {number} was won too soon") }
+  }
+
+  Console.print("All {scout.cave_count} caves can be won.")
+}
