@@ -1,11 +1,18 @@
-// Types into the built program, PROGRAM, on a terminal of its own, and checks what it draws.
-//
-// Keep this to starting, a key or two and quitting. Test whole screens with a ui.Session.
+// Wins a whole game in the built program, PROGRAM, on a terminal of its own.
 import exec
 import net
 import settings
 import tasks
 import extra/tui
+import /src/grid { Direction }
+import /src/scout
+
+table key_for(direction: Direction) -> Str {
+  :up    => "\x1b[A"
+  :down  => "\x1b[B"
+  :right => "\x1b[C"
+  :left  => "\x1b[D"
+}
 
 // Plays the program's output on `screen`, which is a terminal emulator, until that shows `text`.
 fn wait_for(terminal: net.Conn, edit screen: tui.Pane, text: Str) {
@@ -25,15 +32,24 @@ fn main() {
     input_permit: exec.any_input(),
   }
 
-  // To pass arguments, write "{program} ARG" in place of `program`.
   :started(child) = exec.start(program, options) else panic("it didn't start")
   terminal = Exec.stream(child, :input) else panic("it has no terminal")
   var screen = tui.Pane.new(80, 24, 0)
   wait_for(terminal, edit screen, "Forty Steps a Century")
   terminal.add(" ".bytes)
-  wait_for(terminal, edit screen, "Age 0y 0m")
-  terminal.add("m".bytes)
-  wait_for(terminal, edit screen, "Age 0y 1m")
+
+  // The program picks a cave at random, and shows its number at the end of the top row.
+  wait_for(terminal, edit screen, "? help")
+  top_row = screen.frame(0).text().lines()[0]
+  number = top_row.cut_last(' ').1?.to_int() else panic("there's no cave number in {top_row}")
+  solution = scout.fair_start(number).solution
+  for age in 0..solution.olm.age {
+    wait_for(terminal, edit screen, "Age {age / 12}y {age % 12}m")
+    step = solution.steps.first_where(planned => planned.age == age)
+    terminal.add((if step is some(planned) { key_for(planned.direction) } else { "m" }).bytes)
+  }
+
+  wait_for(terminal, edit screen, "You win!")
   terminal.add("q".bytes)
 
   // Read to the end, since it can't end while the terminal's buffer is full.
