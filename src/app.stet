@@ -69,6 +69,7 @@ pub fn App.wait_at_most(edit self, limit: Int) {
 
 // With nothing chosen, this would only sleep the olm's life away.
 pub fn App.wait(edit self) {
+  if @life.is_over() { return }
   if @chosen.is_empty() { @outcome = :nothing_chosen } else { @wait_at_most(calendar.lifespan) }
 }
 

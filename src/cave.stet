@@ -156,16 +156,35 @@ pub fn Cave.downstream(self, from: Chamber) -> Chamber {
   }
 }
 
+// What kills an olm that spends this month in the chamber.
+pub fn Cave.strike(self, at: Chamber) -> Peril? {
+  if @is_near_spring(at) {
+    return if @is_flooding { :washout } else { none }
+  }
+
+  hazard = try @hazards[at]
+  if hazard.due <= @month { hazard.peril } else { none }
+}
+
+// What's going to strike the chamber in a later month.
 pub fn Cave.threat(self, at: Chamber) -> Threat? {
-  if not @is_near_spring(at) { return @hazards[at] }
-  if not @is_flooding and not @is_flood_coming() { return none }
-  due = if @is_flooding { @month } else { @next_flood }
-  Threat { peril: :washout, due, ends: due + 1 }
+  if @is_near_spring(at) {
+    if not @is_flood_coming() { return none }
+    return Threat { peril: :washout, due: @next_flood, ends: @next_flood + 1 }
+  }
+
+  hazard = try @hazards[at]
+  if hazard.ends > @month + 1 { hazard } else { none }
 }
 
 pub fn Cave.pass_month(edit self) {
   require @month < lifespan
   claim @month == old @month + 1
+
+  // Nothing strikes that wasn't a threat the month before.
+  claim every at: Chamber {
+    if @strike(at) is not none { (old self).threat(at) is some(was) and was.due <= @month }
+  }
 
   // A threat that's new gives its full warning.
   claim every at: Chamber {

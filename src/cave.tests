@@ -95,8 +95,9 @@ test "a range follows the passages, and not the distance through rock" {
 
 // Whether an olm that starts to swim now can reach a chamber with no threat before one strikes.
 fn can_escape(cave: Cave, from: Chamber, steps_left: Int) -> Bool {
-  threat = cave.threat(from) else return true
-  if threat.due <= cave.month or steps_left == 0 { return false }
+  if cave.strike(from) is not none { return false }
+  if cave.threat(from) is none { return true }
+  if steps_left == 0 { return false }
   if cave.month == lifespan { return true }
   var next = copy cave
   next.pass_month()
@@ -121,7 +122,7 @@ test "every threat gives four months of warning, and can be escaped" {
 
 test "nothing threatens a pool" {
   each_month(u64(each(0..8)), (_, cave) => {
-    expect cave.pools.all(pool => cave.threat(pool) is none)
+    expect cave.pools.all(pool => cave.threat(pool) is none and cave.strike(pool) is none)
   })
 }
 
@@ -129,9 +130,11 @@ test "a flood washes out the last three chambers, and carries the rest to where 
   each_month(u64(each(0..8)), (_, cave) => if cave.is_flooding {
     for index, at in cave.stream {
       if index >= cave.stream.size - 3 {
-        expect cave.threat(at) == Threat { peril: :washout, due: cave.month, ends: cave.month + 1 }
+        expect cave.strike(at) == :washout and cave.threat(at) is none
       } else {
-        expect cave.threat(at) is none and cave.downstream(at) == cave.stream[index + 3]
+        expect cave.strike(at) is none
+          and cave.threat(at) is none
+          and cave.downstream(at) == cave.stream[index + 3]
       }
     }
   })

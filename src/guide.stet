@@ -41,18 +41,18 @@ const keys = [
 pub fn draw(width: Size, height: Size) -> Frame {
   var frame = palette.blank_frame(width, height)
   frame.put_row(0, 0, [Ink.olm.run("~~~\{@  Forty Steps a Century")])
+  frame.put_row(42, 0, [Ink.key.run("Press any key to play, or q to quit.")])
   for row, line in story.lines() { frame.put_row(0, 2 + row, [Ink.plain.run(line)]) }
   for index, symbol in legend {
     runs = [symbol.ink.run(symbol.shape), Ink.faint.run("  {symbol.meaning}")]
-    frame.put_row(2 + 38 * (index % 2), 11 + index / 2, runs)
+    frame.put_row(2 + 38 * (index % 2), 12 + index / 2, runs)
   }
 
   for row, (key, action) in keys {
-    frame.put_row(2, 18 + row, [Ink.key.run(key)])
-    frame.put_row(20, 18 + row, [Ink.faint.run(action)])
+    frame.put_row(2, 19 + row, [Ink.key.run(key)])
+    frame.put_row(20, 19 + row, [Ink.faint.run(action)])
   }
 
-  frame.put_row(0, 23, [Ink.plain.run("Press any key to play, or q to quit.")])
   frame
 }
 

@@ -85,3 +85,11 @@ test "a step takes a month, and one that's refused takes nothing" {
   life.step(:right)
   expect life.age() == 1 and life.now.olm.at == 1 and life.now.olm.energy == 1001 - 25
 }
+
+test "an olm that's swept to the spring isn't threatened by the flood that has just passed" {
+  var cave = Cave { ..solid_cave(), next_flood: 30 }
+  dig(edit cave, 54, :left, :stream)
+  var life = after_wait(after_wait(life_at(51, cave), []), [])
+  expect life.now.olm.at == 54 and life.threat() is none and life.now.memory.threats == []
+  life.step(:left)
+}

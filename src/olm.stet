@@ -96,8 +96,8 @@ pub fn Olm.live_month(edit self, cave: Cave) {
 
   @age += 1
   @energy -= 1
-  if cave.threat(@at) is some(threat) and threat.due <= cave.month {
-    @fate = :killed(threat.peril)
+  if cave.strike(@at) is some(peril) {
+    @fate = :killed(peril)
     return
   }
 

@@ -44,7 +44,9 @@ test "it won't swim to its death" {
   dig(edit cave, 0, :right, :open(never_due))
   cave.hazards[1] = Threat { peril: :trout, due: 1, ends: 3 }
   expect olm.step(cave, :right) fails :deadly(:trout)
-  rest(edit olm, edit cave, 3)
+  rest(edit olm, edit cave, 1)
+  expect olm.step(cave, :right) fails :deadly(:trout)
+  rest(edit olm, edit cave, 1)
   olm.step(cave, :right)
 }
 

@@ -63,7 +63,7 @@ fn happened(event: Event, before: Life, after: Life) -> Bool {
 fn hazards_in_reach(life: Life) -> List<Int> {
   cave = life.now.cave
   near = cave.open_exits(life.now.olm.at).map(way => Int(way.to)) + [life.now.olm.at]
-  near.filter(at => cave.hazards[at] is not none)
+  near.filter(at => cave.hazards[at] is some(hazard) and hazard.ends > cave.month + 1)
 }
 
 fn is_water_rising(life: Life) -> Bool {

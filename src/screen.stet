@@ -1,6 +1,6 @@
 // Lays out the playing screen: energy, the map, the ways out, the journal and the keys.
 import extra/tui { Frame, Run }
-import ./app { App }
+import ./app { App, Outcome }
 import ./calendar { year }
 import ./grid { Direction }
 import ./life { Entry, Life }
@@ -38,9 +38,10 @@ pub fn draw(state: App, height: Int) -> Frame {
   frame.put_row(0, 0, header(life, state.cave_number))
   frame.put_frame(0, 1, map.draw(scene))
   below_map = 1 + map.height
-  for row, line in journal(life, state.fresh_after, height - below_map - 4) {
-    frame.put_row(0, below_map + 2 + row, line)
-  }
+  journal_height = height - below_map - 4
+  var lines = journal(life, state.fresh_after, journal_height)
+  if complaint(state.outcome) is some(text) { lines.push([Ink.silt.run(text)]) }
+  for row, line in lines.last_items(journal_height) { frame.put_row(0, below_map + 2 + row, line) }
 
   if life.now.olm.fate is some(fate) {
     frame.put_row(0, below_map, epitaph(life, fate))
@@ -114,14 +115,21 @@ fn status(state: App, life: Life) -> List<Run> {
   }
 
   match state.outcome {
-    :refused(reason) => [Ink.silt.run(words.refusal(reason))]
-    :nothing_chosen => [Ink.silt.run("Choose something to wait for first, with f, s, n or p.")]
     _ if life.now.feels_rising_water() and life.now.cave.stream.has(life.now.olm.at) => {
       left = words.span(life.now.cave.next_flood - life.age())
       [Ink.key.run("A flood is {left} away. Stay to ride it downstream, or step aside.")]
     }
     :waited(months) => [Ink.faint.run("You waited {words.span(months)}. "), goal(life)]
-    :nothing_yet | :stepped => [goal(life)]
+    :nothing_yet | :stepped | :refused(_) | :nothing_chosen => [goal(life)]
+  }
+}
+
+// Why the last key did nothing.
+fn complaint(outcome: Outcome) -> Str? {
+  match outcome {
+    :refused(reason) => words.refusal(reason)
+    :nothing_chosen => "Choose something to wait for first, with f, s, n or p."
+    :nothing_yet | :stepped | :waited(_) => none
   }
 }
 
@@ -151,11 +159,12 @@ fn journal(life: Life, fresh_after: Int, row_count: Int) -> List<List<Run>> {
   var rows = List<List<Run>>()
   for entries in life.journal.chunks_by(entry => entry.month).list().last_items(row_count) {
     month = entries[0].month
-    sentences = entries.map(entry => {
-      (if month > fresh_after { news_ink(entry.news) } else { Ink.faint }).run(
-        "{words.entry(entry)} "
-      )
-    })
+    var sentences = List<Run>()
+    for entry in entries {
+      // A flood may bring the scents of two colonies that lie the same way.
+      ink = if month > fresh_after { news_ink(entry.news) } else { Ink.faint }
+      sentences.push_unique(ink.run("{words.entry(entry)} "))
+    }
 
     for index, row in tui.wrap(sentences, width - 5) {
       label = if index == 0 { "{month / year}y " } else { "" }

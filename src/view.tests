@@ -98,3 +98,21 @@ test "the last cave is followed by the first" {
   while not state.life.is_over() { _ = type_keys(edit state, " ") }
   expect type_keys(edit state, "c") == screen_after("")
 }
+
+test "a step that's refused under a threat shows both the reason and the countdown" {
+  var state = App.new(1)
+  while state.life.threat() is none { _ = type_keys(edit state, " ") }
+  blocked = type_keys(edit state, "j")
+  expect blocked.contains("That's solid rock.")
+    and blocked.contains("wash you out of the cave in 4 months")
+}
+
+test "no keys break the screen" (presses: List<u8>) {
+  keys = "hjkllll   fsnpmyd?rc"
+  var state = App.new(3)
+  for press in presses {
+    index = press % keys.size
+    shown = type_keys(edit state, keys[index..index + 1])
+    expect shown.contains("q quit") or shown.contains("q to quit")
+  }
+}
