@@ -80,7 +80,7 @@ fn Scene.water(self, at: Chamber) -> Color {
 fn Scene.draw_chamber(self, edit frame: Frame, at: Chamber) {
   (x, y) = corner_of(at)
   water = @water(at)
-  draw_rock(edit frame, x, y, ["██     ██", "██▛   ▜██", "██▙   ▟██", "██     ██"], water)
+  draw_rock(edit frame, x, y, ["██     ██", "██▘   ▝██", "██▖   ▗██", "██     ██"], water)
   @draw_wall(edit frame, at, :up, x + 2, y)
   @draw_wall(edit frame, at, :down, x + 2, y + chamber_height)
   @draw_wall(edit frame, at, :left, x, y + 1)
@@ -112,10 +112,16 @@ fn Scene.draw_wall(self, edit frame: Frame, at: Chamber, direction: Direction, x
         x,
         y,
         if is_flat { "▒▒{years}▒" } else { "▒▒\n{years}" },
-        Ink.crack.style(),
+        Ink.crack.style(palette.rock_shades[0]),
       )
     }
-    :silt => put_lines(edit frame, x, y, if is_flat { ":::::" } else { "::\n::" }, Ink.silt.style())
+    :silt => put_lines(
+      edit frame,
+      x,
+      y,
+      if is_flat { ":::::" } else { "::\n::" },
+      Ink.silt.style(palette.mud),
+    )
     :open(closes) if closes <= @month + narrowing_months => {
       years = (closes - @month).ceil_div(year)
       put_lines(
