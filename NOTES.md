@@ -17,3 +17,31 @@
 5. I win when I'm in a safe pool with a mate, within one lifetime, and in no other way.
 6. Every cave that I'm given can be won, and none can be won without years of waiting.
 7. I'm blind: while I live, the screen shows only what I sense or remember.
+
+## Other rules
+- A full olm has 1,001 energy. A month costs 1, a step 24 besides its month, and a meal gives 75. It
+  starves at 0, and dies of old age at 100.
+- The olm eats by itself, during any wait or step, if four years have passed since its last meal and
+  the whole meal fits.
+- Shrimp pass about every 4 months at a colony, every 2 years one open passage from one, and every 8
+  years in the stream. A flood brings one to a quarter of all chambers.
+- The olm feels its own chamber and those one open passage away, and can tell when their cracks will
+  open and their passages close. The map keeps counting those years after it has left.
+- Scents cross three open passages, or in a flood six of anything but rock. A scent is new if the
+  olm didn't already remember it in that chamber. Meeting the mate counts as one.
+- "A passage changing" means one of those that lead out of the olm's own chamber.
+- The stream never closes. Floods come three to nine years apart, and each clears about a third of
+  the silt and flushes out the trout. One carries an olm in the stream three chambers for free, but
+  kills an olm in the last three.
+- Rockfalls strike off the stream. A trout hunts in one chamber of the stream for a year. Neither
+  comes to a pool, or harms a mate that's on its own.
+- These dangers end any wait: a newly felt rockfall or trout, the stream starting to rise in or near
+  the olm's chamber, being swept downstream, getting down to 10, 3 and 0 steps, and turning 80 and 95.
+  While the olm's own chamber is under threat, every wait lasts one month.
+- The olm refuses to step into a chamber that will be struck in that month.
+- The mate wanders a step about every four years, or comes a step a year toward an olm that it can
+  smell. Once they meet, it follows for good, at no cost.
+- A wait plays back as a time-lapse of two seconds at most. Any key but q skips it, and does nothing
+  else.
+- When a life ends, the whole cave is shown, with the age and steps of a route that would have won.
+- Nothing is saved, and q quits at once.
