@@ -37,6 +37,16 @@ pub fn Life.step(edit self, direction: Direction) {
   require not @is_over()
   claim if fails { identical(self, old self) }
 
+  claim if succeeds {
+    @age() == old @age() + 1 and @now.olm.steps == old @now.olm.steps + 1
+  }
+
+  claim if fails and grid.exit(@now.olm.at, direction) is some(way) {
+    @now.olm.steps_left() == 0
+      or not @now.cave.passages[way.wall].is_open()
+      or @now.cave.threat(way.to) is not none
+  }
+
   // A step never kills the olm, though it may take its last month.
   claim @now.olm.fate is none | some(:nested | :old_age)
 
