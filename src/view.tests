@@ -108,6 +108,7 @@ test "a step that's refused under a threat shows both the reason and the countdo
 }
 
 test "no keys break the screen" (presses: List<u8>) {
+  set_time_limit(120s)  // Every frame of every time-lapse is drawn.
   keys = "hjkllll   fsnpmyd?rc"
   var state = App.new(3)
   for press in presses {
