@@ -35,9 +35,12 @@
   kills an olm in the last three.
 - Rockfalls strike off the stream. A trout hunts in one chamber of the stream for a year. Neither
   comes to a pool, or harms a mate that's on its own.
-- These dangers end any wait: a newly felt rockfall or trout, the stream starting to rise in or near
-  the olm's chamber, being swept downstream, getting down to 10, 3 and 0 steps, and turning 80 and 95.
-  While the olm's own chamber is under threat, every wait lasts one month.
+- These dangers end any wait: a newly felt rockfall or trout, newly felt rising water, being swept
+  downstream, getting down to 10, 3 and 0 steps, and turning 80 and 95. While the olm's own chamber
+  is under threat, every wait lasts one month.
+- The water rises for the four months before a flood. The olm feels that if it's in the stream, or
+  one open passage from one of the stream's last three chambers. Anywhere else, even beside the rest
+  of the stream, it's in no danger and waits through the rise.
 - The olm refuses to step into a chamber that will be struck in that month.
 - The mate wanders a step about every four years, or comes a step a year toward an olm that it can
   smell. Once they meet, it follows for good, at no cost.

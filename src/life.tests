@@ -1,4 +1,5 @@
 import ./calendar { decade, lifespan }
+import ./cave { Passage }
 import ./fixtures { dig, never_due, solid_cave }
 import ./memory { Scent }
 
@@ -64,6 +65,27 @@ test "in the stream, a wait ends as the water rises, and again when it carries t
   expect warned.age() == 26 and warned.latest == [:danger(:rising_water)]
   swept = after_wait(warned, [])
   expect swept.age() == 30 and swept.now.olm.at == 47 and swept.latest.has(:danger(:swept_away))
+}
+
+test "beside the stream, rising water ends a wait only by an open way to its last three chambers" {
+  (column, passage) = (each(0..11), each(Passage.open(never_due), :silt, :crack(never_due)))
+  var cave = Cave { ..solid_cave(), next_flood: 6 }
+  at = grid.chamber_at(column, 3)
+  dig(edit cave, at, :down, passage)
+  var life = life_at(at, cave)
+  life.wait([], 8)
+  if column >= 8 and passage is :open(_) {
+    expect life.age() == 2 and life.latest == [:danger(:rising_water)]
+  } else {
+    expect life.age() == 8
+  }
+}
+
+test "water that's already rising ends a wait when a passage opens onto it" {
+  var cave = Cave { ..solid_cave(), next_flood: 6 }
+  dig(edit cave, 43, :down, :crack(4))
+  life = after_wait(life_at(43, cave), [])
+  expect life.age() == 4 and life.latest == [:passage(:down, :dissolved), :danger(:rising_water)]
 }
 
 test "under a threat, every wait lasts one month" {

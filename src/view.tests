@@ -47,6 +47,13 @@ test "a year's wait is twelve of a month" {
   expect by_year.life == by_month.life
 }
 
+test "in cave 12, an olm one open passage above the stream's source waits through a rise" {
+  var state = App.new(12)
+  expect type_keys(edit state, "kfnp").contains("↓ open for 8 yr")
+  expect state.life.now.cave.next_flood == 24
+  expect type_keys(edit state, "d").contains("You waited 10 years.")
+}
+
 test "the end shows the whole cave, and offers another life" {
   var state = App.new(1)
   while not state.life.is_over() { _ = type_keys(edit state, " ") }
