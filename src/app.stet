@@ -1,7 +1,7 @@
 // The state of the interface, and what the player can do to it.
 import ./calendar { Month }
 import ./grid { Direction }
-import ./life { Life }
+import ./life { Life, is_wait, rested }
 import ./news { Event }
 import ./olm { Olm, Refusal }
 import ./scout { CaveNumber }
@@ -26,6 +26,11 @@ pub type App {
   pub readonly faces_left: Bool = false,
   pub shows_guide: Bool = false,
 }
+  claim every event: Event { @chosen.count_of(event) <= 1 }
+  // A time-lapse shows months that the wait really went through.
+  claim if @lapse is some(shown) {
+    shown.age() < @life.age() and identical(@life, rested(shown, @life.age() - shown.age()))
+  }
 
 pub fn App.new(cave_number: CaveNumber) -> App {
   start = scout.fair_start(cave_number)
@@ -37,11 +42,17 @@ pub fn App.hatch_again(edit self, cave_number: CaveNumber) {
 }
 
 pub fn App.toggle(edit self, event: Event) {
+  claim every other: Event {
+    (@chosen.has(other) != (old @chosen).has(other)) == (other == event)
+  }
+
   if @chosen.find(event) is some(index) { _ = @chosen.remove(index) } else { @chosen.push(event) }
   if @outcome is :nothing_chosen { @outcome = :nothing_yet }
 }
 
 pub fn App.step(edit self, direction: Direction) {
+  proved require @lapse is none
+
   if @life.is_over() { return }
   age = @life.age()
   @life.step(direction) catch reason {
@@ -57,6 +68,7 @@ pub fn App.step(edit self, direction: Direction) {
 // Waits for whatever is chosen, for `limit` months at most.
 pub fn App.wait_at_most(edit self, limit: Int) {
   require limit >= 1
+  claim (old @life).is_over() or is_wait(old @life, @life, old @chosen, limit)
 
   if @life.is_over() { return }
   @fresh_after = @life.age()
@@ -79,10 +91,14 @@ pub fn App.shown_life(self) -> Life { @lapse else @life }
 pub fn App.advance_lapse(edit self) {
   edit shown = @lapse else return
   for _ in 0..(@life.age() - @fresh_after).ceil_div(lapse_frames) {
+    invariant shown.age() <= @life.age()
+    invariant identical(@life, rested(shown, @life.age() - shown.age()))
+
+    proof life.first_month(shown, @life.age() - shown.age())
     if shown.age() < @life.age() { shown.wait([], 1) }
   }
 
-  if shown.age() == @life.age() { @end_lapse() }
+  if shown.age() == @life.age() { @lapse = none }
 }
 
 pub fn App.end_lapse(edit self) { @lapse = none }

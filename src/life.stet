@@ -60,13 +60,7 @@ pub fn Life.wait(edit self, chosen: [Event], limit: Int) {
   require not @is_over() and limit >= 1
   spec began = old @age()
 
-  // What's chosen, and the limit, decide only how long it lasts.
-  claim began < @age() <= began + limit
-  claim identical(self, rested(old self, @age() - began))
-
-  // It ends in the first month that gives it a reason to.
-  claim @age() == began + limit or @ends_wait(chosen)
-  claim every earlier in 1..@age() - began { not rested(old self, earlier).ends_wait(chosen) }
+  claim is_wait(old self, self, chosen, limit)
 
   // It can't kill an olm that had no warning when it began.
   claim if @now.olm.fate is some(:killed(_)) {
@@ -87,9 +81,28 @@ pub fn Life.wait(edit self, chosen: [Event], limit: Int) {
   }
 }
 
+// Whether a wait for `chosen`, of `limit` months at most, leads from one life to the other.
+pub spec fn is_wait(before: Life, after: Life, chosen: [Event], limit: Int) -> Bool {
+  months = after.age() - before.age()
+
+  // What's chosen, and the limit, decide only how long it lasts.
+  is_its_months = 1 <= months <= limit and identical(after, rested(before, months))
+
+  // It ends in the first month that gives it a reason to.
+  is_its_months
+    and (months == limit or after.ends_wait(chosen))
+    and every earlier in 1..months { not rested(before, earlier).ends_wait(chosen) }
+}
+
 // The life after lying still for this long, one month at a time.
-spec fn rested(life: Life, months: Int) -> Life {
+pub spec fn rested(life: Life, months: Int) -> Life {
   if months <= 0 { life } else { rested(life, months - 1).next_month() }
+}
+
+pub proof fn first_month(life: Life, months: Int) {
+  claim if months >= 1 {
+    identical(rested(life, months), rested(rested(life, 1), months - 1))
+  }
 }
 
 fn Life.next_month(take self) -> Life {

@@ -4,6 +4,7 @@ import extra/tui { Event, Frame, Key }
 import ./app { App }
 import ./calendar { decade, year }
 import ./guide
+import ./life { is_wait }
 import ./news
 import ./palette
 import ./scout
@@ -43,7 +44,29 @@ pub fn show(edit state: App) {
   if ui.is_pressed(:char('q')) { ui.quit() }
 }
 
+// How many months a key waits at most, or none if it doesn't wait.
+spec fn months_of(key: Key, chosen: [news.Event]) -> Int? {
+  match key {
+    :char('m') => 1
+    :char('y') => 12
+    :char('d') => 120
+    :enter | :char(' ') if chosen.size > 0 => 1200
+    else => none
+  }
+}
+
 fn press(edit state: App, key: Key) {
+  spec was = old state
+  spec is_playing = not was.shows_guide and was.lapse is none and not was.life.is_over()
+
+  // A wait's key makes that wait, for just what the player has chosen.
+  claim if is_playing and months_of(key, was.chosen) is some(limit) {
+    is_wait(was.life, state.life, was.chosen, limit) and state.chosen == was.chosen
+  }
+
+  // No time passes while the player can't see the latest warning.
+  claim if was.shows_guide or was.lapse is not none { identical(state.life, was.life) }
+
   match key {
     _ if state.shows_guide => state.shows_guide = false
     // The player hasn't seen how the wait ended, so a key mustn't act on it yet.

@@ -47,6 +47,45 @@ test "a year's wait is twelve of a month" {
   expect by_year.life == by_month.life
 }
 
+test "a decade's wait is 120 of a month" {
+  var by_decade = App.new(12), by_month = App.new(12)
+  _ = type_keys(edit by_decade, "kfnpd")
+  for char in "k{"m".repeat(120)}".chars { press(edit by_month, :char(char)) }
+  expect by_decade.life.age() == 121 and by_decade.life == by_month.life
+}
+
+test "each wait's key stops for just what's chosen, or else at its own limit" {
+  // One step up from where it hatches, this olm meets no danger for over a decade.
+  var start = App.new(12)
+  press(edit start, :up)
+  (key, limit) = each(
+    (Key.char('m'), 1),
+    (Key.char('y'), 12),
+    (Key.char('d'), 120),
+    (Key.char(' '), 1200),
+    (Key.enter, 1200),
+  )
+
+  choices: List<(Str, List<news.Event>)> = [
+    ("np", [:flood]),
+    ("fnps", [:shrimp]),
+    ("fp", [:scent]),
+    ("fn", [:passage]),
+    ("ffs", [:flood, :shrimp, :scent, :passage]),
+  ]
+
+  for (letters, chosen) in choices {
+    var state = copy start, expected = copy start.life
+    for letter in letters.chars { press(edit state, :char(letter)) }
+    for _ in 0..3 {
+      press(edit state, key)
+      state.end_lapse()
+      expected.wait(chosen, limit)
+      expect state.life == expected
+    }
+  }
+}
+
 test "in cave 12, an olm one open passage above the stream's source waits through a rise" {
   var state = App.new(12)
   expect type_keys(edit state, "kfnp").contains("↓ open for 8 yr")
