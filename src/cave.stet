@@ -102,6 +102,10 @@ fn lay_passages(stream: [Chamber], edit rng: random.Rng) -> [Passage; wall_count
 
 pub fn Cave.dice(self) -> Dice { Dice { seed: @seed, month: @month } }
 
+pub spec fn Cave.is_open_between(self, a: Chamber, b: Chamber) -> Bool {
+  grid.wall_between(a, b) is some(wall) and @passages[wall] is :stream | :open(_)
+}
+
 pub fn Cave.open_exits(self, from: Chamber) -> List<Exit> {
   grid.exits(from).filter(way => @passages[way.wall].is_open())
 }

@@ -1,6 +1,9 @@
-// Small caves for tests to dig in.
+// Small caves for tests to dig in, and whole lives for them to watch.
+import random
 import ./cave { Cave, Passage }
 import ./grid { Chamber, Direction, wall_count }
+import ./life { Life }
+import ./olm { Olm }
 
 pub const never_due = 9999
 
@@ -21,4 +24,20 @@ pub fn solid_cave() -> Cave {
 pub fn dig(edit cave: Cave, from: Chamber, direction: Direction, passage: Passage) {
   way = grid.exit(from, direction) else panic("that's the edge of the cave")
   cave.passages[way.wall] = passage
+}
+
+// Calls `check` with the life before and after each of its months. This olm steps at random, but
+// seldom unless it's threatened, so that it usually grows old.
+pub fn each_month(seed: u64, check: fn(Life, Life)) {
+  var rng = random.new(seed)
+  var life = Life.new(Cave.new(seed), Olm.new(rng.below(55), mate_at: rng.below(55)))
+  while not life.is_over() {
+    before = life
+    if life.threat() is not none or rng.below(60) == 0 {
+      life.step(Direction.all[rng.below(4)]) catch _ {}
+    }
+
+    if life.age() == before.age() { life.wait([], 1) }
+    check(before, life)
+  }
 }

@@ -26,6 +26,13 @@ pub fn column_of(at: Chamber) -> Int { at % columns }
 
 pub fn row_of(at: Chamber) -> Int { at / columns }
 
+// The wall that two chambers share, if they're neighbors.
+pub spec fn wall_between(a: Chamber, b: Chamber) -> Wall? {
+  (first, last) = (min(a, b), max(a, b))
+  if last == first + 1 and last % columns != 0 { return 2 * first }
+  if last == first + columns { 2 * first + 1 } else { none }
+}
+
 // Returns none at the edge of the cave.
 pub fn exit(from: Chamber, direction: Direction) -> Exit? {
   match direction {
@@ -42,6 +49,11 @@ pub fn exit(from: Chamber, direction: Direction) -> Exit? {
 }
 
 pub fn exits(from: Chamber) -> List<Exit> {
+  claim every way in result { wall_between(from, way.to) == way.wall }
+  claim every to: Chamber {
+    wall_between(from, to) is none or any way in result { way.to == to }
+  }
+
   Direction.all.filter_map(direction => exit(from, direction))
 }
 

@@ -16,9 +16,18 @@ pub type Life {
   pub readonly journal: List<Entry> = [],
 }
   claim @now.olm.age == @now.cave.month
+  // However a life is played, it's won just when the olm has survived, in a pool with its mate.
+  claim if @now.olm.fate is not some(:killed(_) | :starved) {
+    (@now.olm.fate is some(:nested))
+      == (@now.olm.mate is :following and @now.cave.pools.has(@now.olm.at))
+  }
+  claim every method {
+    if old @now.olm.mate is :following { @now.olm.mate is :following }
+  }
 
 pub fn Life.new(take cave: Cave, olm: Olm) -> Life {
   require olm.age == cave.month
+  proved require olm.is_hatchling()
 
   var memory = Memory {}
   memory.sense(cave, olm)
@@ -117,6 +126,11 @@ fn Life.ends_wait(self, chosen: [Event]) -> Bool {
 // This is the only way that time passes. `resting` is the olm after any step.
 fn Life.month_later(take self, resting: Olm) -> Life {
   require resting.fate is none and resting.age == @now.cave.month
+  proved require resting.mate == @now.olm.mate
+
+  claim if old @now.olm.mate is :wandering(from) {
+    result.now.olm.has_mate_come_from(from, result.now.cave)
+  }
 
   var next = Situation { cave: copy @now.cave, olm: resting, memory: copy @now.memory }
   next.cave.pass_month()

@@ -11,6 +11,8 @@ pub type Mate = wandering(Chamber) | following
 // Returns where a wandering mate is after this month. It takes a step about once a year toward an
 // olm that it can smell, and otherwise about once in four years.
 pub fn roam(cave: Cave, from: Chamber, olm_at: Chamber) -> Chamber {
+  claim result == from or cave.is_open_between(from, result)
+
   roll = cave.dice().below(4 * year, :mate_timing)
   if roll >= 4 { return from }
   ways = cave.open_exits(from)

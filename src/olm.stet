@@ -36,8 +36,22 @@ pub type Olm {
   claim @steps <= 72
   claim digestion_months * @meals < @can_eat_at <= max(@age + digestion_months, 1)
   claim if @fate is none { @energy > 0 and @age < lifespan }
+  // A mate that follows does so for good, and only the passing of a month can move one that
+  // doesn't.
+  claim every method {
+    if old @mate is :following { @mate is :following }
+  }
+  claim every method except [live_month] { @mate == old @mate and @fate == old @fate }
 
-pub fn Olm.new(at: Chamber, mate_at: Chamber) -> Olm { Olm { at, mate: :wandering(mate_at) } }
+pub fn Olm.new(at: Chamber, mate_at: Chamber) -> Olm {
+  claim result.is_hatchling()
+
+  Olm { at, mate: :wandering(mate_at) }
+}
+
+pub spec fn Olm.is_hatchling(self) -> Bool {
+  @age == 0 and @steps == 0 and @meals == 0 and @mate is :wandering(_) and @fate is none
+}
 
 // How many steps it could take in a row, starting now.
 pub fn Olm.steps_left(self) -> Int { max(@energy - 1, 0) / (step_cost + 1) }
@@ -94,6 +108,11 @@ pub fn Olm.live_month(edit self, cave: Cave) {
   claim (@fate is :nested)
     == (@mate is :following and cave.pools.has(@at) and @fate is not :killed(_) and @energy > 0)
 
+  claim if old @mate is :wandering(from) { @has_mate_come_from(from, cave) }
+
+  // Only a flood moves an olm that lies still.
+  claim @at == old @at or (cave.is_flooding and cave.stream.has(old @at) and cave.stream.has(@at))
+
   @age += 1
   @energy -= 1
   if cave.strike(@at) is some(peril) {
@@ -120,4 +139,13 @@ pub fn Olm.live_month(edit self, cave: Cave) {
   } else if @age == lifespan {
     @fate = :old_age
   }
+}
+
+// What a month makes of a mate that was wandering in `from`. It crosses one open passage at most,
+// and follows just if it begins or ends the month in the chamber of an olm that wasn't killed.
+pub spec fn Olm.has_mate_come_from(self, from: Chamber, cave: Cave) -> Bool {
+  if @fate is some(:killed(_)) { return @mate == :wandering(from) }
+  to = if from == @at { from } else { roam(cave, from, @at) }
+  (to == from or cave.is_open_between(from, to))
+    and if to == @at { @mate is :following } else { @mate == :wandering(to) }
 }

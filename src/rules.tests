@@ -3,6 +3,7 @@
 import random
 import ./calendar { lifespan }
 import ./cave { Cave, Passage }
+import ./fixtures { each_month }
 import ./grid { Direction }
 import ./life { Life }
 import ./news { Event }
@@ -94,6 +95,20 @@ test "a wait ends at the first chosen event or danger, and no sooner" (seed: u64
     }
 
     expect after_wait(life, chosen, limit).age() == slow.age()
+  })
+}
+
+test "the mate comes only through open passages, and then follows for good" (seed: u64) {
+  each_month(seed, (before, after) => {
+    now = after.now
+    match (before.now.olm.mate, now.olm.mate) {
+      (:following, mate) => expect mate is :following
+      (:wandering(from), mate) => {
+        to = if mate is :wandering(at) { at } else { now.olm.at }
+        expect to == from or now.cave.open_exits(from).any(way => way.to == to)
+        expect (mate is :following) == (from == now.olm.at or to == now.olm.at)
+      }
+    }
   })
 }
 

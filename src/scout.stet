@@ -23,6 +23,8 @@ pub data Start { cave: Cave, olm: Olm, solution: Route }
 
 // Returns the same start for the same number, every time. About one cave in twenty is fair.
 pub fn fair_start(number: CaveNumber) -> Start {
+  claim result.olm.is_hatchling()
+
   var rng = random.new(number)
   loop {
     cave = Cave.new(rng.next())
