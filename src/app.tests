@@ -4,7 +4,7 @@ import ./screen
 
 // Returns the cave with everything changed that's beyond an olm's senses at this place.
 fn with_distance_changed(take cave: Cave, at: grid.Chamber) -> Cave {
-  smelled = cave.within(3, at, passage => passage.is_open())
+  smelled = cave.within(3, at, :open_passages)
   near_walls = smelled.flat_map(near => grid.exits(near).map(way => way.wall))
   far = List
     .filled_by(grid.chamber_count, index => grid.Chamber(index))

@@ -18,6 +18,16 @@ pub type Passage = rock | stream | crack(opens: Int) | open(closes: Int) | silt
 
 pub fn Passage.is_open(self) -> Bool { self is :stream | :open(_) }
 
+// What a range is measured through.
+pub type Medium = open_passages | all_but_rock | any_wall
+
+table leads_on(through: Medium, passage: Passage) -> Bool {
+  :open_passages | :stream or :open(_) => true
+  :open_passages | _                   => false
+  :all_but_rock  | :rock               => false
+  _              | _                   => true
+}
+
 fn Passage.is_open_through(self, month: Int) -> Bool {
   self is :stream or (self is :open(closes) and closes > month)
 }
@@ -110,26 +120,69 @@ pub fn Cave.open_exits(self, from: Chamber) -> List<Exit> {
   grid.exits(from).filter(way => @passages[way.wall].is_open())
 }
 
+// Whether a path of at most `range` passages joins the two chambers.
+pub spec fn Cave.is_within(self, range: Int, from: Chamber, to: Chamber, through: Medium) -> Bool {
+  if range <= 0 { return to == from }
+  @is_within(range - 1, from, to, through) or any via: Chamber {
+    @is_within(range - 1, from, via, through) and @leads(via, to, through)
+  }
+}
+
+spec fn Cave.leads(self, from: Chamber, to: Chamber, through: Medium) -> Bool {
+  match through {
+    :open_passages => @is_open_between(from, to)
+    :all_but_rock => grid.wall_between(from, to) is some(wall) and @passages[wall] is not :rock
+    :any_wall => grid.wall_between(from, to) is not none
+  }
+}
+
 // Returns the chambers within `range` passages of `from`, nearest first.
-pub fn Cave.within(
-  self,
-  range: Int,
-  from: Chamber,
-  leads_on: fn(Passage) -> Bool,
-) -> List<Chamber> {
+pub fn Cave.within(self, range: Int, from: Chamber, through: Medium) -> List<Chamber> {
+  claim every to: Chamber { result.has(to) == @is_within(range, from, to, through) }
+
   var found: List<Chamber> = [from], done = 0
-  for _ in 0..range {
+  for reach in 0..range {
+    invariant 0 <= done <= found.size
+    invariant every to: Chamber { found.has(to) == @is_within(reach, from, to, through) }
+    invariant every inner in 0..done {
+      every to: Chamber {
+        if @leads(found[inner], to, through) { found.has(to) }
+      }
+    }
+
+    spec nearer = found
     frontier_end = found.size
     for index in done..frontier_end {
-      for way in grid.exits(found[index]) {
-        if leads_on(@passages[way.wall]) { found.push_unique(way.to) }
+      invariant nearer.is_prefix_of(found)
+      invariant every to: Chamber {
+        if found.has(to) { @is_within(reach + 1, from, to, through) }
       }
+
+      invariant every inner in 0..index {
+        every to: Chamber {
+          if @leads(nearer[inner], to, through) { found.has(to) }
+        }
+      }
+
+      prove @is_within(reach, from, found[index], through)
+      @add_neighbors(edit found, found[index], through)
     }
 
     done = frontier_end
   }
 
   found
+}
+
+fn Cave.add_neighbors(self, edit found: List<Chamber>, from: Chamber, through: Medium) {
+  claim (old found).is_prefix_of(found)
+  claim every to: Chamber {
+    found.has(to) == ((old found).has(to) or @leads(from, to, through))
+  }
+
+  for way in grid.exits(from) {
+    if leads_on(through, @passages[way.wall]) { found.push_unique(way.to) }
+  }
 }
 
 // Whether a shrimp passes through this chamber in this month.
@@ -239,7 +292,7 @@ fn Cave.begin_hazard(edit self) {
 // safety.
 fn Cave.is_fair_place_for_hazard(self, at: Chamber, due: Int) -> Bool {
   is_calm =
-    @within(1, at, _ => true).all(near => @hazards[near] is none and not @is_near_spring(near))
+    @within(1, at, :any_wall).all(near => @hazards[near] is none and not @is_near_spring(near))
   has_way_out = grid.exits(at).any(way => @passages[way.wall].is_open_through(due))
   is_calm and has_way_out and not @pools.has(at)
 }

@@ -76,7 +76,7 @@ test "shrimp are common at a colony, and only a flood takes them far from one or
     if cave.has_shrimp(cave.colonies[0]) { at_colony += 1 }
     for at in 0..chamber_count {
       if cave.is_flooding or cave.stream.has(at) or not cave.has_shrimp(at) { continue }
-      expect cave.within(1, at, Passage.is_open).any(near => cave.colonies.has(near))
+      expect cave.within(1, at, :open_passages).any(near => cave.colonies.has(near))
     }
   })
 
@@ -88,9 +88,9 @@ test "a range follows the passages, and not the distance through rock" {
 
   // These join 0 to 11, 11 to 12 and 12 to 1, which is next to 0.
   for wall in [1, 22, 3] { cave.passages[wall] = :open(lifespan) }
-  expect cave.within(0, 0, Passage.is_open) == [0]
-  expect cave.within(2, 0, Passage.is_open) == [0, 11, 12]
-  expect cave.within(9, 0, Passage.is_open) == [0, 11, 12, 1]
+  expect cave.within(0, 0, :open_passages) == [0]
+  expect cave.within(2, 0, :open_passages) == [0, 11, 12]
+  expect cave.within(9, 0, :open_passages) == [0, 11, 12, 1]
 }
 
 // Whether an olm that starts to swim now can reach a chamber with no threat before one strikes.

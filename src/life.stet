@@ -16,6 +16,7 @@ pub type Life {
   pub readonly journal: List<Entry> = [],
 }
   claim @now.olm.age == @now.cave.month
+  claim @now.memory.has_felt_threats(@now.cave, @now.olm)
   // However a life is played, it's won just when the olm has survived, in a pool with its mate.
   claim if @now.olm.fate is not some(:killed(_) | :starved) {
     (@now.olm.fate is some(:nested))
@@ -28,6 +29,8 @@ pub type Life {
 pub fn Life.new(take cave: Cave, olm: Olm) -> Life {
   require olm.age == cave.month
   proved require olm.is_hatchling()
+
+  claim result.now.memory.is_update_of(Memory {}, result.now.cave, olm)
 
   var memory = Memory {}
   memory.sense(cave, olm)
@@ -128,6 +131,7 @@ fn Life.month_later(take self, resting: Olm) -> Life {
   require resting.fate is none and resting.age == @now.cave.month
   proved require resting.mate == @now.olm.mate
 
+  claim result.now.memory.is_update_of(old @now.memory, result.now.cave, result.now.olm)
   claim if old @now.olm.mate is :wandering(from) {
     result.now.olm.has_mate_come_from(from, result.now.cave)
   }

@@ -1,6 +1,6 @@
 // The other olm, which moves even less than the player does.
 import ./calendar { year }
-import ./cave { Cave, Passage }
+import ./cave { Cave }
 import ./grid { Chamber }
 
 // How many open passages a scent crosses in still water.
@@ -18,7 +18,7 @@ pub fn roam(cave: Cave, from: Chamber, olm_at: Chamber) -> Chamber {
   ways = cave.open_exits(from)
   for range in 0..scent_range {
     for way in ways {
-      if cave.within(range, way.to, Passage.is_open).has(olm_at) { return way.to }
+      if cave.within(range, way.to, :open_passages).has(olm_at) { return way.to }
     }
   }
 

@@ -1,6 +1,6 @@
 // What a blind olm knows of its cave. The map is drawn from this alone.
 import ./cave { Cave, Passage, Threat }
-import ./grid { Chamber, chamber_count, wall_count }
+import ./grid { Chamber, Wall, chamber_count, wall_count }
 import ./mate { scent_range }
 import ./olm { Olm }
 
@@ -30,33 +30,132 @@ pub fn Memory.of_everything(cave: Cave, olm: Olm) -> Memory {
   memory
 }
 
+pub spec fn can_feel(cave: Cave, olm: Olm, at: Chamber) -> Bool {
+  at == olm.at or cave.is_open_between(olm.at, at)
+}
+
+pub spec fn can_smell(cave: Cave, olm: Olm, at: Chamber) -> Bool {
+  if cave.is_flooding {
+    cave.is_within(6, olm.at, at, :all_but_rock)
+  } else {
+    cave.is_within(3, olm.at, at, :open_passages)
+  }
+}
+
+pub spec fn is_really_there(cave: Cave, olm: Olm, scent: Scent) -> Bool {
+  match scent.source {
+    :mate => olm.mate == :wandering(scent.at)
+    :pool => cave.pools.has(scent.at)
+    :colony => cave.colonies.has(scent.at)
+  }
+}
+
+spec fn is_wall_of(wall: Wall, at: Chamber) -> Bool {
+  any other: Chamber { grid.wall_between(at, other) == wall }
+}
+
+// Whether this holds the threats that the olm can feel now, and no others.
+pub spec fn Memory.has_felt_threats(self, cave: Cave, olm: Olm) -> Bool {
+  every felt: FeltThreat {
+    @threats.has(felt) == (can_feel(cave, olm, felt.at) and cave.threat(felt.at) == felt.threat)
+  }
+}
+
+// Whether this has the truth about all that the olm can sense, and nothing new about the rest.
+pub spec fn Memory.is_update_of(self, before: Memory, cave: Cave, olm: Olm) -> Bool {
+  @has_felt_threats(cave, olm)
+    and @has_felt_walls(before, cave)
+    and @has_smelled(before, cave, olm)
+    and every at: Chamber { @felt.has(at) == can_feel(cave, olm, at) }
+}
+
+spec fn Memory.has_felt_walls(self, before: Memory, cave: Cave) -> Bool {
+  has_chambers = every at: Chamber { @is_known[at] == (before.is_known[at] or @felt.has(at)) }
+  has_chambers and every wall: Wall {
+    if any at in @felt { is_wall_of(wall, at) } {
+      @passages[wall] == cave.passages[wall]
+    } else {
+      @passages[wall] == before.passages[wall]
+    }
+  }
+}
+
+spec fn Memory.has_smelled(self, before: Memory, cave: Cave, olm: Olm) -> Bool {
+  is_mate_lost = olm.mate is :wandering(at) and not can_smell(cave, olm, at)
+  every scent: Scent {
+    @scents.has(scent)
+      == if can_smell(cave, olm, scent.at) {
+        is_really_there(cave, olm, scent)
+      } else {
+        before.scents.has(scent) and (scent.source is not :mate or is_mate_lost)
+      }
+  }
+}
+
 pub fn Memory.sense(edit self, cave: Cave, olm: Olm) {
-  @feel(cave, cave.within(1, olm.at, Passage.is_open))
+  claim @is_update_of(old self, cave, olm)
+
+  @feel(cave, cave.within(1, olm.at, :open_passages))
   @smell(cave, olm)
 }
 
 fn Memory.feel(edit self, cave: Cave, take chambers: List<Chamber>) {
+  claim @felt == old chambers and @scents == old @scents
+  claim @has_felt_walls(old self, cave)
+  claim every felt: FeltThreat {
+    @threats.has(felt) == (@felt.has(felt.at) and cave.threat(felt.at) == felt.threat)
+  }
+
   @threats.clear()
-  for at in chambers {
+  for index, at in chambers {
+    invariant every wall: Wall {
+      if any done in chambers[..index] { is_wall_of(wall, done) } {
+        @passages[wall] == cave.passages[wall]
+      } else {
+        @passages[wall] == (old @passages)[wall]
+      }
+    }
+
     @is_known[at] = true
-    for way in grid.exits(at) { @passages[way.wall] = cave.passages[way.wall] }
+    @feel_walls(cave, at)
     if cave.threat(at) is some(threat) { @threats.push(FeltThreat { at, threat }) }
   }
 
   @felt = chambers
 }
 
+fn Memory.feel_walls(edit self, cave: Cave, at: Chamber) {
+  claim identical(self, Memory { ..old self, passages: @passages })
+  claim every wall: Wall {
+    if is_wall_of(wall, at) {
+      @passages[wall] == cave.passages[wall]
+    } else {
+      @passages[wall] == (old @passages)[wall]
+    }
+  }
+
+  for way in grid.exits(at) { @passages[way.wall] = cave.passages[way.wall] }
+}
+
 fn Memory.smell(edit self, cave: Cave, olm: Olm) {
+  claim identical(self, Memory { ..old self, scents: @scents })
+  claim @has_smelled(old self, cave, olm)
+
   in_range = if cave.is_flooding {
-    cave.within(flood_scent_range, olm.at, passage => passage is not :rock)
+    cave.within(flood_scent_range, olm.at, :all_but_rock)
   } else {
-    cave.within(scent_range, olm.at, Passage.is_open)
+    cave.within(scent_range, olm.at, :open_passages)
   }
 
   smelled = all_scents(cave, olm).filter(scent => in_range.has(scent.at))
+  prove every at: Chamber { in_range.has(at) == can_smell(cave, olm, at) }
+  prove every scent: Scent {
+    smelled.has(scent) == (can_smell(cave, olm, scent.at) and is_really_there(cave, olm, scent))
+  }
 
   // There's only one mate, so finding it rules out wherever it was before.
   has_found_mate = olm.mate is :following or smelled.any(scent => scent.source is :mate)
+  prove if olm.mate is :wandering(at) { has_found_mate == smelled.has(Scent { source: :mate, at }) }
   @scents.retain(
     scent => not in_range.has(scent.at) and not (scent.source is :mate and has_found_mate)
   )
@@ -64,6 +163,8 @@ fn Memory.smell(edit self, cave: Cave, olm: Olm) {
 }
 
 fn all_scents(cave: Cave, olm: Olm) -> List<Scent> {
+  claim every scent: Scent { result.has(scent) == is_really_there(cave, olm, scent) }
+
   var scents = List<Scent>()
   for at in cave.colonies { scents.push_unique(Scent { source: :colony, at }) }
   for at in cave.pools { scents.push(Scent { source: :pool, at }) }
