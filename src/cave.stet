@@ -53,7 +53,30 @@ pub data Cave {
   next_flood: Int,
 }
 
+// The pools are off the stream, and each rockfall or trout is in a place where it may be.
+pub spec fn Cave.is_sound(self) -> Bool {
+  every at: Chamber {
+    not (@pools.has(at) and @stream.has(at))
+      and if @hazards[at] is some(hazard) { @may_hold(at, hazard) }
+  }
+}
+
+spec fn Cave.may_hold(self, at: Chamber, hazard: Threat) -> Bool {
+  is_native = if @stream.has(at) { hazard.peril is :trout } else { hazard.peril is :rockfall }
+  is_alone = every near: Chamber {
+    grid.wall_between(at, near) is none or (@hazards[near] is none and not @is_near_spring(near))
+  }
+
+  has_way_out = any near: Chamber {
+    grid.wall_between(at, near) is some(wall) and @passages[wall].is_open_through(hazard.due)
+  }
+
+  is_native and is_alone and not @pools.has(at) and (has_way_out or hazard.due <= @month)
+}
+
 pub fn Cave.new(seed: u64) -> Cave {
+  claim result.is_sound()
+
   var rng = random.new(seed)
   stream = lay_stream(edit rng)
   passages = lay_passages(stream, edit rng)
@@ -73,6 +96,8 @@ pub fn Cave.new(seed: u64) -> Cave {
 
 // The stream crosses the cave from left to right, wandering among the lower three rows.
 fn lay_stream(edit rng: random.Rng) -> List<Chamber> {
+  claim every at in result { at >= 2 * grid.columns }
+
   var stream = List<Chamber>(), row = grid.rows - 2
   for column in 0..grid.columns {
     stream.push(grid.chamber_at(column, row))
@@ -237,6 +262,8 @@ pub fn Cave.threat(self, at: Chamber) -> Threat? {
 pub fn Cave.pass_month(edit self) {
   require @month < lifespan
   claim @month == old @month + 1
+  claim @pools == old @pools and @stream == old @stream
+  claim if (old self).is_sound() { @is_sound() }
 
   // Nothing strikes that wasn't a threat the month before.
   claim every at: Chamber {
@@ -248,6 +275,11 @@ pub fn Cave.pass_month(edit self) {
     if @threat(at) is some(now) and now.due < @month + warning_months {
       (old self).threat(at) is some(was) and was.due <= now.due
     }
+  }
+
+  // A flood leaves no threat in the stream, so it can't carry the olm to one.
+  claim if (old self).is_sound() and @is_flooding {
+    every at in @stream { @threat(at) is none }
   }
 
   @month += 1
@@ -270,6 +302,15 @@ pub fn Cave.pass_month(edit self) {
 
 // A flood flushes the trout out, so it never carries the olm to one.
 fn Cave.end_hazards(edit self) {
+  claim identical(self, Cave { ..old self, hazards: @hazards })
+  claim every at: Chamber {
+    if @hazards[at] is some(hazard) {
+      (old @hazards)[at] == hazard
+        and hazard.ends > @month
+        and not (@is_flooding and hazard.peril is :trout)
+    }
+  }
+
   for at in 0..chamber_count {
     hazard = @hazards[at] else continue
     if hazard.ends <= @month or (@is_flooding and hazard.peril is :trout) { @hazards[at] = none }
@@ -277,6 +318,8 @@ fn Cave.end_hazards(edit self) {
 }
 
 fn Cave.begin_hazard(edit self) {
+  claim if (old self).is_sound() { @is_sound() }
+
   if @is_flooding or not @dice().one_in(5, :hazard_timing) { return }
   at = @dice().below(chamber_count, :hazard_place)
   due = @month + warning_months

@@ -16,6 +16,7 @@ pub type Life {
   pub readonly journal: List<Entry> = [],
 }
   claim @now.olm.age == @now.cave.month
+  claim @now.cave.is_sound()
   claim @now.memory.has_felt_threats(@now.cave, @now.olm)
   // However a life is played, it's won just when the olm has survived, in a pool with its mate.
   claim if @now.olm.fate is not some(:killed(_) | :starved) {
@@ -28,7 +29,7 @@ pub type Life {
 
 pub fn Life.new(take cave: Cave, olm: Olm) -> Life {
   require olm.age == cave.month
-  proved require olm.is_hatchling()
+  proved require olm.is_hatchling() and cave.is_sound()
 
   claim result.now.memory.is_update_of(Memory {}, result.now.cave, olm)
 
@@ -44,6 +45,23 @@ pub fn Life.is_over(self) -> Bool { @now.olm.fate is not none }
 // What threatens the olm's own chamber.
 pub fn Life.threat(self) -> Threat? { @now.cave.threat(@now.olm.at) }
 
+pub proof fn pools_are_safe(life: Life, pool: Chamber) {
+  require life.now.cave.pools.has(pool)
+
+  claim life.now.cave.threat(pool) is none and life.now.cave.strike(pool) is none
+}
+
+// Until a rockfall or a trout strikes, one step leads from it to a chamber that nothing threatens.
+pub proof fn hazards_leave_a_way_out(life: Life) {
+  require life.threat() is some(threat) and threat.peril is not :washout and threat.due > life.age()
+
+  claim any direction: Direction {
+    grid.exit(life.now.olm.at, direction) is some(way)
+      and life.now.cave.passages[way.wall].is_open()
+      and life.now.cave.threat(way.to) is none
+  }
+}
+
 // Takes a step, which takes a month. It fails with the olm's reason if it won't.
 pub fn Life.step(edit self, direction: Direction) {
   require not @is_over()
@@ -56,7 +74,7 @@ pub fn Life.step(edit self, direction: Direction) {
   claim if fails and grid.exit(@now.olm.at, direction) is some(way) {
     @now.olm.steps_left() == 0
       or not @now.cave.passages[way.wall].is_open()
-      or @now.cave.threat(way.to) is not none
+      or (@now.cave.threat(way.to) is some(threat) and threat.due <= @age() + 1)
   }
 
   // A step never kills the olm, though it may take its last month.
@@ -80,12 +98,17 @@ pub fn Life.wait(edit self, chosen: [Event], limit: Int) {
   }
 
   claim if @now.olm.fate is some(:starved) { (old @now.olm).steps_left() == 0 }
+  claim if @now.olm.fate is some(:old_age) { began >= 95 * 12 and @age() == 100 * 12 }
+
+  // A threat that finds it lying still, or that a flood carries it to, leaves it four months.
+  claim if (old self).threat() is none and @threat() is some(threat) { threat.due >= @age() + 4 }
 
   for done in 0..limit {
     invariant not @is_over() and @age() == began + done
     invariant identical(self, rested(old self, done))
     invariant every earlier in 1..=done { not rested(old self, earlier).ends_wait(chosen) }
     invariant done == 0 or @threat() is none
+    invariant began >= 95 * 12 or @age() < 95 * 12
     invariant (old @now.olm).steps_left() == 0 or @now.olm.steps_left() > 0
 
     self = @next_month()
