@@ -2,7 +2,7 @@
 import random
 import ./calendar { Month, lifespan, year }
 import ./dice { Dice }
-import ./grid { Chamber, Exit, chamber_count, wall_count }
+import ./grid { Chamber, Exit, Wall, chamber_count, wall_count }
 
 const colony_count = 4
 
@@ -259,11 +259,24 @@ pub fn Cave.threat(self, at: Chamber) -> Threat? {
   if hazard.ends > @month + 1 { hazard } else { none }
 }
 
+// A crack opens and a passage closes just when it's due, and only a flood clears silt.
+pub spec fn Cave.has_weathered(self, before: Cave) -> Bool {
+  every wall: Wall {
+    match before.passages[wall] {
+      :crack(opens) if opens <= @month => @passages[wall] is :open(_)
+      :open(closes) if closes <= @month => @passages[wall] is :silt
+      :silt if @is_flooding => @passages[wall] is :silt | :open(_)
+      else => @passages[wall] == before.passages[wall]
+    }
+  }
+}
+
 pub fn Cave.pass_month(edit self) {
   require @month < lifespan
   claim @month == old @month + 1
   claim @pools == old @pools and @stream == old @stream
   claim if (old self).is_sound() { @is_sound() }
+  claim @has_weathered(old self)
 
   // Nothing strikes that wasn't a threat the month before.
   claim every at: Chamber {

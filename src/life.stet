@@ -1,10 +1,13 @@
 // One life in one cave, and the two things that a player can do with it: step and wait.
+part proofs/life
+
 import ./calendar { Month }
 import ./cave { Cave, Threat }
 import ./grid { Chamber, Direction }
-import ./memory { Memory }
+import ./memory { Memory, Scent }
 import ./news { Event, News, Situation }
-import ./olm { Olm }
+import ./olm { Fate, Olm }
+import ./reasons { should_end_wait }
 
 // A line of the journal. `at` is where the olm was.
 pub data Entry { month: Month, at: Chamber, news: News }
@@ -16,8 +19,7 @@ pub type Life {
   pub readonly journal: List<Entry> = [],
 }
   claim @now.olm.age == @now.cave.month
-  claim @now.cave.is_sound()
-  claim @now.memory.has_felt_threats(@now.cave, @now.olm)
+  claim @now.is_sound()
   // However a life is played, it's won just when the olm has survived, in a pool with its mate.
   claim if @now.olm.fate is not some(:killed(_) | :starved) {
     (@now.olm.fate is some(:nested))
@@ -106,11 +108,12 @@ pub fn Life.wait(edit self, chosen: [Event], limit: Int) {
   for done in 0..limit {
     invariant not @is_over() and @age() == began + done
     invariant identical(self, rested(old self, done))
-    invariant every earlier in 1..=done { not rested(old self, earlier).ends_wait(chosen) }
+    invariant every earlier in 1..=done { not has_reason(old self, earlier, chosen) }
     invariant done == 0 or @threat() is none
     invariant began >= 95 * 12 or @age() < 95 * 12
     invariant (old @now.olm).steps_left() == 0 or @now.olm.steps_left() > 0
 
+    proof news_is_true(self, chosen)
     self = @next_month()
     if @ends_wait(chosen) { return }
   }
@@ -125,19 +128,18 @@ pub spec fn is_wait(before: Life, after: Life, chosen: [Event], limit: Int) -> B
 
   // It ends in the first month that gives it a reason to.
   is_its_months
-    and (months == limit or after.ends_wait(chosen))
-    and every earlier in 1..months { not rested(before, earlier).ends_wait(chosen) }
+    and (months == limit or has_reason(before, months, chosen))
+    and every earlier in 1..months { not has_reason(before, earlier, chosen) }
+}
+
+// Whether this month of a wait, counting from 1, should be its last.
+spec fn has_reason(life: Life, month: Int, chosen: [Event]) -> Bool {
+  should_end_wait(rested(life, month - 1).now, rested(life, month).now, chosen)
 }
 
 // The life after lying still for this long, one month at a time.
 pub spec fn rested(life: Life, months: Int) -> Life {
   if months <= 0 { life } else { rested(life, months - 1).next_month() }
-}
-
-pub proof fn first_month(life: Life, months: Int) {
-  claim if months >= 1 {
-    identical(rested(life, months), rested(rested(life, 1), months - 1))
-  }
 }
 
 fn Life.next_month(take self) -> Life {

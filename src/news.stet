@@ -2,8 +2,9 @@
 import ./calendar { year }
 import ./cave { Cave, Peril }
 import ./grid { Chamber, Direction }
-import ./memory { Memory, Scent }
+import ./memory { FeltThreat, Memory, Scent, can_feel }
 import ./olm { Fate, Olm }
+import ./reasons
 
 // What the player can choose to wait for.
 pub type Event = flood | shrimp | scent | passage
@@ -44,7 +45,27 @@ pub fn News.ends_wait(self, chosen: [Event]) -> Bool {
 // The olm and its world at the end of one month.
 pub data Situation { cave: Cave, olm: Olm, memory: Memory }
 
+pub spec fn Situation.is_sound(self) -> Bool {
+  @cave.is_sound() and @memory.has_felt_threats(@cave, @olm)
+}
+
+// What the news takes for granted about two months in a row.
+pub spec fn Situation.follows(self, before: Situation) -> Bool {
+  before.is_sound()
+    and @is_sound()
+    and @cave.has_weathered(before.cave)
+    and @olm.energy >= before.olm.energy - 25
+}
+
 pub fn Situation.feels_rising_water(self) -> Bool {
+  claim if @is_sound() { result == reasons.is_water_rising(self) }
+
+  prove every at: Chamber {
+    if @is_sound() and @cave.threat(at) is some(threat) {
+      @memory.threats.has(FeltThreat { at, threat }) == can_feel(@cave, @olm, at)
+    }
+  }
+
   is_near_stream =
     @cave.stream.has(@olm.at) or @memory.threats.any(felt => felt.threat.peril is :washout)
   @cave.is_flood_coming() and is_near_stream
@@ -52,6 +73,26 @@ pub fn Situation.feels_rising_water(self) -> Bool {
 
 // `rested_at` is where the olm spent the month, after any step and before any flood moved it.
 pub fn between(before: Situation, after: Situation, rested_at: Chamber) -> List<News> {
+  spec is_alive = after.olm.fate is none
+  claim result.has(:flood) == after.cave.is_flooding
+  claim result.has(:meal) == (after.olm.meals > before.olm.meals)
+  claim result.has(:met_mate)
+    == (after.olm.mate is :following and before.olm.mate is not :following)
+  claim every fate: Fate { result.has(:ended(fate)) == (after.olm.fate == fate) }
+  claim every scent: Scent {
+    result.has(:scent(scent))
+      == (is_alive and after.memory.scents.has(scent) and not before.memory.scents.has(scent))
+  }
+
+  claim if is_alive and after.olm.at == rested_at and after.follows(before) {
+    result.any(item => item is :passage(_, _)) == reasons.has_happened(:passage, before, after)
+  }
+
+  claim if is_alive and after.follows(before) {
+    result.any(item => item is :danger(_))
+      == (after.olm.at != rested_at or reasons.is_new_warning(before, after))
+  }
+
   var news = List<News>()
   if after.cave.is_flooding { news.push(:flood) }
   if after.olm.at != rested_at { news.push(:danger(:swept_away)) }
@@ -67,11 +108,24 @@ pub fn between(before: Situation, after: Situation, rested_at: Chamber) -> List<
     if not before.memory.scents.has(scent) { news.push(:scent(scent)) }
   }
 
-  for danger in new_dangers(before, after) { news.push(:danger(danger)) }
+  prove news.any(item => item is :danger(_)) == (after.olm.at != rested_at)
+  for index, danger in new_dangers(before, after) {
+    invariant news.any(item => item is :danger(_)) == (after.olm.at != rested_at or index > 0)
+
+    news.push(:danger(danger))
+  }
+
   news
 }
 
 fn passage_changes(before: Cave, after: Cave, at: Chamber) -> List<News> {
+  claim every item in result { item is :passage(_, _) }
+  claim if after.has_weathered(before) {
+    result.is_empty() == every to: Chamber {
+      before.is_open_between(at, to) == after.is_open_between(at, to)
+    }
+  }
+
   grid.exits(at).filter_map(way => {
     change: Change = match (before.passages[way.wall], after.passages[way.wall]) {
       (:crack(_), :open(_)) => :dissolved
@@ -85,6 +139,8 @@ fn passage_changes(before: Cave, after: Cave, at: Chamber) -> List<News> {
 }
 
 fn new_dangers(before: Situation, after: Situation) -> List<Danger> {
+  claim if after.follows(before) { result.is_empty() != reasons.is_new_warning(before, after) }
+
   var dangers = List<Danger>()
   steps_left = after.olm.steps_left()
   if hunger_warnings.any(steps => steps_left <= steps < before.olm.steps_left()) {
@@ -96,10 +152,22 @@ fn new_dangers(before: Situation, after: Situation) -> List<Danger> {
   }
 
   if after.feels_rising_water() and not before.feels_rising_water() { dangers.push(:rising_water) }
-  for felt in after.memory.threats {
+  spec was_calm = dangers.is_empty()
+  for index, felt in after.memory.threats {
+    invariant dangers.is_empty()
+      == (was_calm and every done in after.memory.threats[..index] {
+        done.threat.peril is :washout or before.memory.threats.has(done)
+      })
+
     // The rising water stands for every washout.
     if felt.threat.peril is not :washout and not before.memory.threats.has(felt) {
       dangers.push(:hazard(felt.threat.peril, felt.at))
+    }
+  }
+
+  prove every at: Chamber {
+    if after.is_sound() and after.cave.threat(at) is some(threat) {
+      after.memory.threats.has(FeltThreat { at, threat }) == can_feel(after.cave, after.olm, at)
     }
   }
 

@@ -60,6 +60,11 @@ pub fn Olm.has_appetite(self) -> Bool {
   @age >= @can_eat_at and @energy + meal_energy <= full_energy
 }
 
+// Whether by then it will have digested its last meal, and have room for the whole of another.
+pub spec fn Olm.can_eat_next_month(self) -> Bool {
+  @age + 1 >= @can_eat_at and @energy - 1 + 75 <= 1001
+}
+
 // Moves to the next chamber. The caller then passes the month that the step takes.
 pub fn Olm.step(edit self, cave: Cave, direction: Direction) {
   require @fate is none
@@ -103,6 +108,11 @@ pub fn Olm.live_month(edit self, cave: Cave) {
 
   // Every meal is a shrimp that really passed.
   claim @meals == old @meals or (@meals == old @meals + 1 and cave.has_shrimp(@at))
+
+  // It misses none that it could eat, and then can't eat for four years.
+  claim (@meals > old @meals)
+    == (@fate is not some(:killed(_)) and cave.has_shrimp(@at) and (old self).can_eat_next_month())
+  claim @can_eat_at == if @meals > old @meals { @age + 48 } else { old @can_eat_at }
 
   // It wins just when it's alive in a pool with a mate.
   claim (@fate is :nested)
