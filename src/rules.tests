@@ -1,5 +1,5 @@
-// The spec's three rules, tried on whole lives of random moves. The models here are written from
-// the spec's words, and look at the cave itself and not at the olm's news.
+// The rules, tried on whole lives of random moves. The models here are written from
+// the spec's words, and look at the cave itself and not at the olm's news or memory.
 import random
 import ./calendar { lifespan }
 import ./cave { Cave, Passage }
@@ -8,20 +8,25 @@ import ./grid { Direction }
 import ./life { Life }
 import ./news { Event }
 import ./olm { Olm }
+import ./senses { Knowledge }
 
-// Plays a life at random, and calls `check` with each wait before it's made.
-fn each_wait(seed: u64, check: fn(Life, [Event], Int)) -> Life {
+type Move = step(Direction) | wait(chosen: List<Event>, limit: Int)
+
+// Plays a life at random, and calls `check` with each move before it's made.
+fn each_move(seed: u64, check: fn(Life, Move)) -> Life {
   var rng = random.new(seed)
   var life = Life.new(Cave.new(seed), Olm.new(rng.below(55), mate_at: rng.below(55)))
   while not life.is_over() {
     if rng.chance(0.5) {
-      life.step(Direction.all[rng.below(4)]) catch _ {}
+      direction = Direction.all[rng.below(4)]
+      check(life, :step(direction))
+      life.step(direction) catch _ {}
       continue
     }
 
     chosen = rng.sample(Event.all, rng.below(5))
     limit = [1, 12, 120, lifespan][rng.below(4)]
-    check(life, chosen, limit)
+    check(life, :wait(chosen, limit))
     life.wait(chosen, limit)
   }
 
@@ -34,7 +39,8 @@ fn after_wait(take life: Life, chosen: [Event], limit: Int) -> Life {
 }
 
 test "a long wait gives the same life as the same time month by month" (seed: u64) {
-  _ = each_wait(seed, (life, chosen, limit) => {
+  _ = each_move(seed, (life, move) => {
+    :wait(chosen, limit) = move else return
     at_once = after_wait(life, chosen, limit)
     var by_months = copy life
     for _ in life.age()..at_once.age() { by_months.wait([], 1) }
@@ -43,20 +49,20 @@ test "a long wait gives the same life as the same time month by month" (seed: u6
 }
 
 test "the cave comes out the same whatever the olm does" (seed: u64) {
-  life = each_wait(seed, (_, _, _) => {})
+  life = each_move(seed, (_, _) => {})
   var untouched = Cave.new(seed)
   for _ in 0..life.age() { untouched.pass_month() }
   expect life.now.cave == untouched
 }
 
-fn happened(event: Event, before: Life, after: Life) -> Bool {
+fn happened(event: Event, before: Life, after: Life, has_new_scent: Bool) -> Bool {
   match event {
     :flood => after.now.cave.is_flooding
     :shrimp => after.now.olm.energy > before.now.olm.energy
     :passage =>
       before.now.cave.open_exits(before.now.olm.at) != after.now.cave.open_exits(before.now.olm.at)
-    :scent => after.now.memory.scents.any(scent => not before.now.memory.scents.has(scent))
-      or (after.now.olm.mate is :following and before.now.olm.mate is not :following)
+    :scent =>
+      has_new_scent or (after.now.olm.mate is :following and before.now.olm.mate is not :following)
   }
 }
 
@@ -85,16 +91,29 @@ fn is_in_danger(before: Life, after: Life) -> Bool {
 }
 
 test "a wait ends at the first chosen event or danger, and no sooner" (seed: u64) {
-  _ = each_wait(seed, (life, chosen, limit) => {
+  var known = Knowledge {}
+  _ = each_move(seed, (life, move) => {
+    _ = known.learn(life.now.cave, life.now.olm)
+    :wait(chosen, limit) = move else return
     var slow = copy life
     for _ in 0..limit {
       before = slow
       slow.wait([], 1)
+      has_new_scent = known.learn(slow.now.cave, slow.now.olm)
       if slow.is_over() or is_in_danger(before, slow) { break }
-      if chosen.any(event => happened(event, before, slow)) { break }
+      if chosen.any(event => happened(event, before, slow, has_new_scent)) { break }
     }
 
     expect after_wait(life, chosen, limit).age() == slow.age()
+  })
+}
+
+test "the olm remembers just the walls and scents that it has sensed" (seed: u64) {
+  var known = Knowledge {}
+  each_month(seed, (life, _) => {
+    _ = known.learn(life.now.cave, life.now.olm)
+    expect Set.of(life.now.memory.scents) == known.scents
+    for wall, passage in life.now.memory.passages { expect passage == known.walls.get(wall) }
   })
 }
 
@@ -113,7 +132,7 @@ test "the mate comes only through open passages, and then follows for good" (see
 }
 
 test "energy is what time, steps and the journal's meals leave" (seed: u64) {
-  life = each_wait(seed, (_, _, _) => {})
+  life = each_move(seed, (_, _) => {})
   meals = life.journal.count(entry => entry.news is :meal)
   expect life.now.olm.energy == 1001 - life.age() - 24 * life.now.olm.steps + 75 * meals
 }
