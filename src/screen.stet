@@ -1,11 +1,13 @@
 // Lays out the playing screen: energy, the map, the ways out, the journal and the keys.
+part proofs/screen
+
 import extra/tui { Frame, Run }
 import ./app { App, Outcome }
 import ./calendar { year }
 import ./grid { Direction }
 import ./life { Entry, Life }
 import ./map { Scene }
-import ./memory { Memory }
+import ./memory { FeltThreat, Memory }
 import ./news { Event, News }
 import ./olm { Fate, full_steps }
 import ./palette { Ink }
@@ -28,44 +30,108 @@ table event_title(event: Event) -> Str {
   :passage => "passage changing"
 }
 
+// The screen's parts, from top to bottom.
+data Page {
+  header: List<Run>,
+  scene: Scene,
+  captions: [List<Run>; 2],
+  journal: List<List<Run>>,
+  footer: [List<Run>; 2],
+}
+
 // A taller screen shows more of the journal.
 pub fn draw(state: App, height: Int) -> Frame {
   require height >= min_height
 
+  lay_out(page_of(state, journal_height(height)), height)
+}
+
+fn journal_height(height: Int) -> Int { height - map.height - 5 }
+
+fn page_of(state: App, journal_rows: Int) -> Page {
   life = state.shown_life()
   scene = scene_of(life, state.faces_left)
-  var frame = palette.blank_frame(width, height)
-  frame.put_row(0, 0, header(life, state.cave_number))
-  frame.put_frame(0, 1, map.draw(scene))
-  below_map = 1 + map.height
-  journal_height = height - below_map - 4
-  var lines = journal(life, state.fresh_after, journal_height)
+  var lines = journal(life, state.fresh_after, journal_rows)
   if complaint(state.outcome) is some(text) { lines.push([Ink.silt.run(text)]) }
-  for row, line in lines.last_items(journal_height) { frame.put_row(0, below_map + 2 + row, line) }
 
-  if life.now.olm.fate is some(fate) {
-    frame.put_row(0, below_map, epitaph(life, fate))
-    frame.put_row(0, below_map + 1, [Ink.faint.run("This is the whole cave, as it is now.")])
-    frame.put_row(0, height - 2, [Ink.faint.run(par(state))])
-    frame.put_row(0, height - 1, key_row([
-      ("r", "this cave again"),
-      ("c", "next cave"),
-      ("q", "quit"),
-    ]))
+  (captions, footer) = if life.now.olm.fate is some(fate) {
+    keys = key_row([("r", "this cave again"), ("c", "next cave"), ("q", "quit")])
+    (
+      [epitaph(life, fate), faint_row("This is the whole cave, as it is now.")],
+      [faint_row(par(state)), keys],
+    )
   } else {
-    frame.put_row(0, below_map, ways_out(scene))
-    frame.put_row(0, below_map + 1, status(state, life))
-    frame.put_row(0, height - 2, choices(state.chosen))
-    frame.put_row(0, height - 1, key_row([
+    keys = key_row([
       ("←↑↓→", "step"),
       ("space", "wait"),
       ("m y d", "wait a month/year/decade at most"),
       ("?", "help"),
       ("q", "quit"),
-    ]))
+    ])
+
+    ([ways_out(scene), status(state, life)], [choices(state.chosen), keys])
   }
 
+  Page { header: header(life, state.cave_number), scene, captions, journal: lines, footer }
+}
+
+fn faint_row(text: Str) -> List<Run> { [Ink.faint.run(text)] }
+
+fn lay_out(page: Page, height: Int) -> Frame {
+  var frame = palette.blank_frame(width, height)
+  frame.put_row(0, 0, page.header)
+  frame.put_frame(0, 1, map.draw(page.scene))
+  put_rows(edit frame, 1 + map.height, page.captions)
+  put_rows(edit frame, 3 + map.height, page.journal.last_items(journal_height(height)))
+  put_rows(edit frame, height - 2, page.footer)
   frame
+}
+
+// The olm is blind: while it lives, no difference that it can't know of changes a cell of the
+// screen.
+pub proof fn shows_only_what_is_known(a: App, b: App, height: Int) {
+  require height >= min_height
+  require not a.shown_life().is_over() and knows_the_same(a.shown_life(), b.shown_life())
+  require has_same_controls(a, b)
+
+  claim if draw(a, height) returns one and draw(b, height) returns other { identical(one, other) }
+
+  same_page(a, b, journal_height(height))
+}
+
+spec fn has_same_controls(a: App, b: App) -> Bool {
+  a.cave_number == b.cave_number
+    and a.chosen == b.chosen
+    and a.outcome == b.outcome
+    and a.fresh_after == b.fresh_after
+    and a.faces_left == b.faces_left
+    and (a.lapse is none) == (b.lapse is none)
+}
+
+// All that a living olm's screen may depend on. Where the mate is wandering isn't among it.
+spec fn knows_the_same(a: Life, b: Life) -> Bool {
+  (one, other) = (a.now.olm, b.now.olm)
+  is_same_body = one.at == other.at
+    and one.age == other.age
+    and one.energy == other.energy
+    and one.has_appetite() == other.has_appetite()
+    and one.fate == other.fate
+    and (one.mate is :following) == (other.mate is :following)
+  is_same_body
+    and a.now.memory == b.now.memory
+    and a.journal == b.journal
+    and a.now.cave.is_flooding == b.now.cave.is_flooding
+    and felt_flood(a) == felt_flood(b)
+}
+
+// An olm in the stream can tell when a flood will come, once that's four months off.
+spec fn felt_flood(life: Life) -> Int? {
+  due = life.now.cave.next_flood
+  if life.now.cave.stream.has(life.now.olm.at) and due <= life.age() + 4 { due } else { none }
+}
+
+fn put_rows(edit frame: Frame, top: Int, lines: [List<Run>]) {
+  for row, line in lines { frame.put_row(0, top + row, line) }
 }
 
 fn scene_of(life: Life, faces_left: Bool) -> Scene {
