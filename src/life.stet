@@ -34,6 +34,7 @@ pub fn Life.new(take cave: Cave, olm: Olm) -> Life {
   proved require olm.is_hatchling() and cave.is_sound()
 
   claim result.now.memory.is_update_of(Memory {}, result.now.cave, olm)
+  claim result.now.olm == olm and result.journal.is_empty()
 
   var memory = Memory {}
   memory.sense(cave, olm)
@@ -160,6 +161,12 @@ fn Life.month_later(take self, resting: Olm) -> Life {
   claim if old @now.olm.mate is :wandering(from) {
     result.now.olm.has_mate_come_from(from, result.now.cave)
   }
+
+  // The journal gains this month's news, and that's only what the olm sensed.
+  claim every item in result.latest { reasons.is_sensed(item, old @now, result.now) }
+  claim result.journal
+    == old @journal
+      + result.latest.map(item => Entry { month: result.age(), at: result.now.olm.at, news: item })
 
   var next = Situation { cave: copy @now.cave, olm: resting, memory: copy @now.memory }
   next.cave.pass_month()

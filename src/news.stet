@@ -93,6 +93,12 @@ pub fn between(before: Situation, after: Situation, rested_at: Chamber) -> List<
       == (after.olm.at != rested_at or reasons.is_new_warning(before, after))
   }
 
+  claim if after.memory.is_update_of(before.memory, after.cave, after.olm)
+      and after.is_sound()
+      and (after.olm.at == rested_at or reasons.is_felt(:swept_away, after)) {
+    every item in result { reasons.is_sensed(item, before, after) }
+  }
+
   var news = List<News>()
   if after.cave.is_flooding { news.push(:flood) }
   if after.olm.at != rested_at { news.push(:danger(:swept_away)) }
@@ -119,7 +125,10 @@ pub fn between(before: Situation, after: Situation, rested_at: Chamber) -> List<
 }
 
 fn passage_changes(before: Cave, after: Cave, at: Chamber) -> List<News> {
-  claim every item in result { item is :passage(_, _) }
+  claim every item in result {
+    item is :passage(direction, _) and reasons.has_exit_changed(before, after, at, direction)
+  }
+
   claim if after.has_weathered(before) {
     result.is_empty() == every to: Chamber {
       before.is_open_between(at, to) == after.is_open_between(at, to)
@@ -139,6 +148,10 @@ fn passage_changes(before: Cave, after: Cave, at: Chamber) -> List<News> {
 }
 
 fn new_dangers(before: Situation, after: Situation) -> List<Danger> {
+  claim if after.is_sound() {
+    every danger in result { reasons.is_felt(danger, after) }
+  }
+
   claim if after.follows(before) { result.is_empty() != reasons.is_new_warning(before, after) }
 
   var dangers = List<Danger>()

@@ -1,8 +1,9 @@
-// What should end a wait, in terms of the cave itself. Only claims use this: they hold news.stet to
-// it. So it repeats the numbers in NOTES.md, and mustn't share the code that it checks.
-import ./grid { Chamber }
+// What the olm may be told, and what should end a wait, in terms of the cave itself. Only claims
+// use this, to check news.stet. So it repeats the numbers in NOTES.md, and mustn't share that code.
+import ./cave { Cave }
+import ./grid { Chamber, Direction }
 import ./memory { Scent, can_feel, can_smell, is_really_there }
-import ./news { Event, Situation }
+import ./news { Danger, Event, News, Situation }
 
 // `before` and `after` are one month of lying still apart.
 pub spec fn should_end_wait(before: Situation, after: Situation, chosen: [Event]) -> Bool {
@@ -62,5 +63,36 @@ spec fn is_new_hazard(before: Situation, after: Situation) -> Bool {
       and after.cave.threat(at) is some(threat)
       and threat.peril is :rockfall | :trout
       and not (can_feel(before.cave, before.olm, at) and before.cave.threat(at) == threat)
+  }
+}
+
+// Whether this really happened in the month, and within reach of the olm's senses.
+pub spec fn is_sensed(item: News, before: Situation, after: Situation) -> Bool {
+  match item {
+    :flood => after.cave.is_flooding
+    :meal => after.olm.meals > before.olm.meals
+    :scent(scent) =>
+      is_really_there(after.cave, after.olm, scent) and can_smell(after.cave, after.olm, scent.at)
+    :met_mate => after.olm.mate is :following
+    :passage(direction, _) => has_exit_changed(before.cave, after.cave, after.olm.at, direction)
+    :danger(danger) => is_felt(danger, after)
+    :ended(fate) => after.olm.fate == fate
+  }
+}
+
+pub spec fn has_exit_changed(before: Cave, after: Cave, at: Chamber, direction: Direction) -> Bool {
+  grid.exit(at, direction) is some(way)
+    and before.is_open_between(at, way.to) != after.is_open_between(at, way.to)
+}
+
+pub spec fn is_felt(danger: Danger, now: Situation) -> Bool {
+  match danger {
+    :hazard(peril, at) => can_feel(now.cave, now.olm, at)
+      and now.cave.threat(at) is some(threat)
+      and threat.peril == peril
+    :rising_water => is_water_rising(now)
+    :swept_away => now.cave.is_flooding and now.cave.stream.has(now.olm.at)
+    :hunger(steps) => steps == now.olm.steps_left()
+    :age(years) => years * 12 == now.olm.age
   }
 }
