@@ -46,5 +46,6 @@
   smell. Once they meet, it follows for good, at no cost.
 - A wait plays back as a time-lapse of two seconds at most. Any key but q skips it, and does nothing
   else.
+- If a month has more news than the journal has rows, its scents are the first to be cut off.
 - When a life ends, the whole cave is shown, with the age and steps of a route that would have won.
 - Nothing is saved, and q quits at once.

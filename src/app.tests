@@ -1,9 +1,11 @@
 import random
 import ./cave { Cave, Passage, Threat }
-import ./fixtures { dig, each_month }
+import ./fixtures { each_month, never_due, solid_cave }
 import ./grid
+import ./news { Danger }
 import ./screen
 import ./senses
+import ./words
 
 // Returns the cave with everything changed that's beyond an olm's senses at this place.
 fn with_distance_changed(take cave: Cave, at: grid.Chamber) -> Cave {
@@ -142,4 +144,77 @@ test "two lives that differ only behind rock look the same from hatching until t
   }
 
   expect oldest > 60 * 12
+}
+
+// Returns the rows of the smallest screen, from the status line to the end of the journal.
+fn message_rows(state: App, life: Life) -> List<Text> {
+  screen.draw(App { ..state, life }, 24).text().lines()[18..22].map(row => "{row.trim()}")
+}
+
+fn expected_warning(danger: Danger) -> Text {
+  match danger {
+    :hazard(peril, _) => if peril is :trout { "A trout is on the prowl" } else { "The roof groans" }
+    :rising_water => "The stream is rising."
+    :swept_away => "It sweeps you downstream."
+    :hunger(0) => "Only a shrimp can save you."
+    :hunger(steps) => "only {steps} steps left in you"
+    :age(years) => "You're {years}, and"
+  }
+}
+
+test "every danger is put into words in the month that it's noticed" {
+  state = App.new(1)
+  var seen = Set<Text>()
+  for seed in 0..30 {
+    each_month(
+      u64(seed),
+      (_, life) => for item in life.latest {
+        :danger(danger) = item else continue
+        expect message_rows(state, life).join(" ").contains(expected_warning(danger))
+        seen.add(expected_warning(danger))
+      },
+    )
+  }
+
+  expect seen.size == 9
+}
+
+test "a flood's many scents don't push its danger off the screen" {
+  cave = Cave {
+    ..solid_cave(),
+    passages: [Passage.crack(never_due); grid.wall_count],
+    pools: [23, 27],
+    colonies: [34, 36, 38, 45],
+    next_flood: 1,
+  }
+
+  var life = Life.new(cave, Olm.new(44, mate_at: 26))
+  life.wait([], 1)
+  expect life.latest.count(item => item is :scent(_)) == 7
+  expect message_rows(App.new(1), life).join(" ").contains("It sweeps you downstream.")
+}
+
+test "the status line counts down to whatever is about to kill the olm, or carry it off" {
+  state = App.new(1)
+  var seen = Set<Text>()
+  for seed in 0..30 {
+    each_month(u64(seed), (life, _) => {
+      (cave, body) = (life.now.cave, life.now.olm)
+      (opening, months) = match life.threat() {
+        some(Threat { peril: :rockfall, due, .. }) =>
+          ("The roof will fall on you in", due - body.age)
+        some(Threat { peril: :trout, due, .. }) => ("A trout will find you here in", due - body.age)
+        some(Threat { peril: :washout, due, .. }) => ("wash you out of the cave in", due - body.age)
+        none if body.energy <= 25 => ("will starve in", Int(body.energy))
+        none if cave.stream.has(body.at) and cave.next_flood - body.age <= 4 =>
+          ("A flood is", cave.next_flood - body.age)
+        none => return
+      }
+
+      expect message_rows(state, life)[0].contains("{opening} {words.span(months)}")
+      seen.add(opening)
+    })
+  }
+
+  expect seen.size == 5
 }

@@ -225,20 +225,31 @@ fn journal(life: Life, fresh_after: Int, row_count: Int) -> List<List<Run>> {
   var rows = List<List<Run>>()
   for entries in life.journal.chunks_by(entry => entry.month).list().last_items(row_count) {
     month = entries[0].month
-    var sentences = List<Run>()
-    for entry in entries {
-      // A flood may bring the scents of two colonies that lie the same way.
-      ink = if month > fresh_after { news_ink(entry.news) } else { Ink.faint }
-      sentences.push_unique(ink.run("{words.entry(entry)} "))
+    var lines = paragraph(entries, is_fresh: month > fresh_after)
+    if lines.size > row_count {
+      // Its start won't be seen. The map shows the scents too, so lose those and not a danger.
+      scents_first = entries.sorted_by(entry => entry.news is not :scent(_))
+      lines = paragraph(scents_first, is_fresh: month > fresh_after)
     }
 
-    for index, row in tui.wrap(sentences, width - 5) {
+    for index, row in lines {
       label = if index == 0 { "{month / year}y " } else { "" }
       rows.push([Ink.faint.run(label.pad_start(5))] + row)
     }
   }
 
   copy rows.last_items(row_count)
+}
+
+fn paragraph(entries: [Entry], is_fresh: Bool) -> List<List<Run>> {
+  var sentences = List<Run>()
+  for entry in entries {
+    // A flood may bring the scents of two colonies that lie the same way.
+    ink = if is_fresh { news_ink(entry.news) } else { Ink.faint }
+    sentences.push_unique(ink.run("{words.entry(entry)} "))
+  }
+
+  tui.wrap(sentences, width - 5)
 }
 
 fn choices(chosen: [Event]) -> List<Run> {
