@@ -313,6 +313,13 @@ pub fn Cave.pass_month(edit self) {
   @begin_hazard()
 }
 
+pub fn Cave.next_month(take self) -> Cave {
+  require @month < lifespan
+
+  @pass_month()
+  self
+}
+
 // A flood flushes the trout out, so it never carries the olm to one.
 fn Cave.end_hazards(edit self) {
   claim identical(self, Cave { ..old self, hazards: @hazards })

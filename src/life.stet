@@ -80,6 +80,9 @@ pub fn Life.step(edit self, direction: Direction) {
       or (@now.cave.threat(way.to) is some(threat) and threat.due <= @age() + 1)
   }
 
+  // The cave comes out just as if the olm had lain still.
+  claim if succeeds { @now.cave == (old self).next_month().now.cave }
+
   // A step never kills the olm, though it may take its last month.
   claim @now.olm.fate is none | some(:nested | :old_age)
 
@@ -157,6 +160,7 @@ fn Life.month_later(take self, resting: Olm) -> Life {
   require resting.fate is none and resting.age == @now.cave.month
   proved require resting.mate == @now.olm.mate
 
+  claim result.now.cave == (old @now.cave).next_month()
   claim result.now.memory.is_update_of(old @now.memory, result.now.cave, result.now.olm)
   claim if old @now.olm.mate is :wandering(from) {
     result.now.olm.has_mate_come_from(from, result.now.cave)
@@ -168,8 +172,7 @@ fn Life.month_later(take self, resting: Olm) -> Life {
     == old @journal
       + result.latest.map(item => Entry { month: result.age(), at: result.now.olm.at, news: item })
 
-  var next = Situation { cave: copy @now.cave, olm: resting, memory: copy @now.memory }
-  next.cave.pass_month()
+  var next = Situation { cave: @now.cave.next_month(), olm: resting, memory: copy @now.memory }
   next.olm.live_month(next.cave)
   next.memory.sense(next.cave, next.olm)
   latest = news.between(@now, next, resting.at)

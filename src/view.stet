@@ -64,6 +64,12 @@ fn press(edit state: App, key: Key) {
     is_wait(was.life, state.life, was.chosen, limit) and state.chosen == was.chosen
   }
 
+  // No other key but a step's changes a life that's going on.
+  claim if is_playing and months_of(key, was.chosen) is none {
+    identical(state.life, was.life)
+      or key is :up | :right | :down | :left | :char('h' | 'j' | 'k' | 'l')
+  }
+
   // No time passes while the player can't see the latest warning.
   claim if was.shows_guide or was.lapse is not none { identical(state.life, was.life) }
 

@@ -29,6 +29,17 @@ test "an arrow or its letter takes a step" {
   expect screen_after("\x1b[C") == screen_after("l")
 }
 
+test "each arrow and its letter step in their own direction" {
+  // In cave 12, the olm hatches in chamber 33, with open ways up and to the right.
+  var state = App.new(12), visited = List<Int>()
+  for key in each(["k", "j", "l", "h"], ["\x1b[A", "\x1b[B", "\x1b[C", "\x1b[D"]) {
+    _ = type_keys(edit state, key)
+    visited.push(state.life.now.olm.at)
+  }
+
+  expect visited == [22, 33, 34, 33]
+}
+
 test "a refused step says why, and costs nothing" {
   expect screen_after("h").contains("That's solid rock.")
     and screen_after("h").contains("40 steps left")
@@ -128,6 +139,17 @@ test "a wait plays back month by month, and leaves the life as it was decided" {
   session.advance(lapse_frame_time)
   expect render(edit session, edit state).contains("You waited 1 year.")
   expect state.life == decided
+}
+
+test "a decade plays back three months at a time, in under two seconds" {
+  var state = App.new(12), session = ui.Session.new((80, 24))
+  session.send_keys("kfnpd")
+  for age in 1..=121 by 3 {
+    expect render(edit session, edit state).starts_with("Age {age / 12}y {age % 12}m")
+    session.advance(40ms)
+  }
+
+  expect state.lapse is none
 }
 
 test "a key during a time-lapse skips it, and does nothing else" {
