@@ -2,6 +2,7 @@
 import /src/calendar { lifespan, year }
 import /src/life { Life }
 import /src/scout
+import /test/reach { can_reach_a_pool }
 
 fn main() {
   for number in 1..=scout.cave_count {
@@ -15,6 +16,9 @@ fn main() {
     while not life.is_over() { life.wait([], lifespan) }
     if life.now.olm.fate is not some(:nested) { panic("cave {number} wasn't won") }
     if life.age() <= 15 * year { panic("cave {number} was won too soon") }
+    if can_reach_a_pool(start.cave, start.olm.at, by_month: 15 * year) {
+      panic("cave {number} has a pool that can be reached too soon")
+    }
   }
 
   Console.print("All {scout.cave_count} caves can be won.")

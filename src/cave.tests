@@ -1,3 +1,5 @@
+import ./fixtures { dig, never_due, solid_cave }
+
 // Calls `check` with the cave before and after each month of a century.
 fn each_month(seed: u64, check: fn(Cave, Cave)) {
   var cave = Cave.new(seed)
@@ -81,6 +83,22 @@ test "shrimp are common at a colony, and only a flood takes them far from one or
   })
 
   expect 250 < at_colony < 350
+}
+
+test "shrimp pass about as often as each place should see them" {
+  (at, is_flooding, months_apart) =
+    each((10, false, 4), (9, false, 24), (44, false, 96), (0, true, 4))
+  var cave = Cave { ..solid_cave(), is_flooding }, passed = 0
+  dig(edit cave, 9, :right, :open(never_due))
+  for seed in 0..40 {
+    for month in 0..lifespan {
+      cave.seed = u64(seed)
+      cave.month = month
+      if cave.has_shrimp(at) { passed += 1 }
+    }
+  }
+
+  expect 34 * lifespan < passed * months_apart < 46 * lifespan
 }
 
 test "a range follows the passages, and not the distance through rock" {

@@ -106,6 +106,19 @@ test "a mate that can smell the olm comes straight to it" {
   expect olm.age < 15 * year and olm.fate is none
 }
 
+test "a mate that can't smell the olm wanders a step about every four years" {
+  var cave = gallery(), steps = 0
+  for seed in 0..20 {
+    for month in 0..lifespan {
+      cave.seed = u64(seed)
+      cave.month = month
+      if roam(cave, 5, olm_at: 44) != 5 { steps += 1 }
+    }
+  }
+
+  expect 425 < steps < 575
+}
+
 test "a mate can't pass through rock" {
   var cave = solid_cave(), olm = Olm.new(0, mate_at: 1)
   rest(edit olm, edit cave, lifespan)

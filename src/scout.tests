@@ -1,5 +1,6 @@
 import ./calendar { lifespan }
 import ./life { Life }
+import /test/reach { can_reach_a_pool }
 
 test "following a cave's solution wins the real game, after fifteen years at least" {
   start = fair_start(each(1..=12))
@@ -12,6 +13,12 @@ test "following a cave's solution wins the real game, after fifteen years at lea
   while not life.is_over() { life.wait([], lifespan) }
   expect life.now.olm == start.solution.olm and life.now.olm.fate == :nested
   expect 15 * 12 < life.age() <= 50 * 12
+}
+
+test "no route at all reaches a pool by the age of fifteen" {
+  start = fair_start(each(1..=60))
+  expect not can_reach_a_pool(start.cave, start.olm.at, by_month: 15 * 12)
+  expect can_reach_a_pool(start.cave, start.olm.at, by_month: start.solution.olm.age)
 }
 
 test "a number always gives the same cave, and another gives another" {
