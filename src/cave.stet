@@ -167,8 +167,9 @@ pub fn Cave.within(self, range: Int, from: Chamber, through: Medium) -> List<Cha
 
   var found: List<Chamber> = [from], done = 0
   for reach in 0..range {
-    invariant 0 <= done <= found.size
     invariant every to: Chamber { found.has(to) == @is_within(reach, from, to, through) }
+
+    // The chambers that are done lead nowhere new, so only the frontier has to be searched.
     invariant every inner in 0..done {
       every to: Chamber {
         if @leads(found[inner], to, through) { found.has(to) }
@@ -178,7 +179,6 @@ pub fn Cave.within(self, range: Int, from: Chamber, through: Medium) -> List<Cha
     spec nearer = found
     frontier_end = found.size
     for index in done..frontier_end {
-      invariant nearer.is_prefix_of(found)
       invariant every to: Chamber {
         if found.has(to) { @is_within(reach + 1, from, to, through) }
       }
@@ -189,7 +189,6 @@ pub fn Cave.within(self, range: Int, from: Chamber, through: Medium) -> List<Cha
         }
       }
 
-      prove @is_within(reach, from, found[index], through)
       @add_neighbors(edit found, found[index], through)
     }
 

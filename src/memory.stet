@@ -107,15 +107,7 @@ fn Memory.feel(edit self, cave: Cave, take chambers: List<Chamber>) {
   }
 
   @threats.clear()
-  for index, at in chambers {
-    invariant every wall: Wall {
-      if any done in chambers[..index] { is_wall_of(wall, done) } {
-        @passages[wall] == cave.passages[wall]
-      } else {
-        @passages[wall] == (old @passages)[wall]
-      }
-    }
-
+  for at in chambers {
     @is_known[at] = true
     @feel_walls(cave, at)
     if cave.threat(at) is some(threat) { @threats.push(FeltThreat { at, threat }) }
@@ -148,10 +140,6 @@ fn Memory.smell(edit self, cave: Cave, olm: Olm) {
   }
 
   smelled = all_scents(cave, olm).filter(scent => in_range.has(scent.at))
-  prove every at: Chamber { in_range.has(at) == can_smell(cave, olm, at) }
-  prove every scent: Scent {
-    smelled.has(scent) == (can_smell(cave, olm, scent.at) and is_really_there(cave, olm, scent))
-  }
 
   // There's only one mate, so finding it rules out wherever it was before.
   has_found_mate = olm.mate is :following or smelled.any(scent => scent.source is :mate)

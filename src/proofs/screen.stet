@@ -14,7 +14,6 @@ proof fn same_page(a: App, b: App, rows: Int) {
     prove other.now.memory.threats.has(FeltThreat { at, threat })
   }
 
-  prove one.threat() == other.threat()
   prove scene_of(one, a.faces_left) == scene_of(other, b.faces_left)
   prove if status(a, one) returns x and status(b, other) returns y { x == y }
 }
