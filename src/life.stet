@@ -74,6 +74,12 @@ pub fn Life.step(edit self, direction: Direction) {
     @age() == old @age() + 1 and @now.olm.steps == old @now.olm.steps + 1
   }
 
+  claim if succeeds {
+    grid.exit(old @now.olm.at, direction) is some(way)
+      and (old @now.cave).is_open_between(old @now.olm.at, way.to)
+      and (@now.olm.at == way.to or @now.cave.is_flooding)
+  }
+
   claim if fails and grid.exit(@now.olm.at, direction) is some(way) {
     @now.olm.steps_left() == 0
       or not @now.cave.passages[way.wall].is_open()
