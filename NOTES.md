@@ -43,7 +43,8 @@
   of the stream, it's in no danger and waits through the rise.
 - The olm refuses to step into a chamber that will be struck in that month.
 - The mate wanders a step about every four years, or comes a step a year toward an olm that it can
-  smell. Once they meet, it follows for good, at no cost.
+  smell. They meet by sharing a chamber, once any flood has moved the olm, and it then follows for
+  good, at no cost.
 - A wait plays back as a time-lapse of two seconds at most. Any key but q skips it, and does nothing
   else.
 - If a month has more news than the journal has rows, its scents are the first to be cut off.

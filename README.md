@@ -20,22 +20,53 @@ It needs a terminal of 80 by 24 or more. The first screen explains the map's sym
 | `?` `q` | Show the guide, or quit |
 
 ## What's proved
-- A wait leaves the cave, the olm and its memory exactly as the same time does month by month.
-- A wait ends in the first month that has a reason to end it, or else at its limit. Which things
-  count as a chosen event or a sensed danger is only tested.
-- Energy is always the starting amount, less the months and steps, plus the meals. Each meal is a
-  shrimp that passed, and no olm takes more than 72 steps.
+The proofs cover calls that return, so they don't rule out a crash or a hang.
+
+**Waiting**
+- A wait leaves the cave, the olm and its memory exactly as the same time does month by month. A step
+  leaves the cave as a month's wait would.
+- A wait ends in the first month that has a chosen event, a sensed danger or the end of the life, or
+  else at its limit. src/reasons.stet says what each of those is, in terms of the cave itself.
+- During play, `m`, `y` and `d` make that wait, for just what's chosen, with limits of 1, 12 and 120
+  months. Space and Enter make it with no limit, if anything is chosen. No other key but a step's
+  changes a life that's going on, and none does during the guide or a time-lapse. The proof begins
+  once a key has been read from the terminal.
+
+**Energy and steps**
+- Energy is always the starting amount, less the months and steps, plus the meals. The olm eats just
+  when a shrimp passes and it's able to, and no olm takes more than 72 steps.
 - A step goes through an open passage, and never kills the olm, though it may use its last month.
-  One that's refused changes nothing, and an open, unthreatened way is refused only for lack of
-  energy.
-- Every new threat comes four months before it strikes. A wait can end in a rockfall, a trout or a
-  washout only if that chamber was already under threat when it began, and in starvation only if the
-  olm was already too weak to step.
-- A month ends in a win just when the olm has survived it, and is in a pool with a mate following.
-  How the mate comes to follow is only tested.
+  One that's refused changes nothing, and an open way is refused only for lack of energy, or for a
+  threat there that's due by the time the olm would arrive.
+
+**Warnings**
+- A threat that comes upon an olm lying still gives it four months. Until a rockfall or a trout
+  strikes, an open passage leads from it to a chamber that nothing threatens. That there's time to
+  escape a washout is only tested.
+- A wait can end in a rockfall, a trout or a washout only if that chamber was already under threat
+  when it began, in starvation only if the olm was already too weak to step, and in old age only if
+  it was already 95. That the screen shows each warning is only tested.
+
+**Winning**
+- A life is won just when the olm has survived a month, and is in a pool with a mate following.
+  Nothing ever threatens a pool.
+- The olm hatches without a mate. The mate crosses at most one open passage a month, begins to follow
+  just when the two share a chamber, and then follows for good.
+
+**Blindness**
+- Each month, the olm's memory gets the truth about the walls and threats that it can feel and the
+  scents in range, and learns nothing of the rest, except that a mate it has found is nowhere else.
+  Its journal tells only of what it sensed.
+- While it lives, the playing screen depends only on that memory and journal, the olm's own body,
+  whether a mate follows, whether there's a flood, when the water that it feels rising will flood,
+  the cave's number, the screen's height, and the player's choices and what came of the last key. The
+  proof stops at the frame that's handed to the terminal.
 
 ## What's only tested
-- How the cave changes, what the olm senses, and that every threat leaves a way out.
-- That each cave can be won, and not before the age of 15. The program looks for a winning route
-  each time that it deals a cave, and slow/every_cave.stet plays that route in all 9,999.
-- The screen and the keys, including that the screen shows nothing that the olm couldn't sense.
+- How a cave is laid out, how often floods, hazards and shrimp come, how colonies shift, how far a
+  flood carries the olm, and which way the mate chooses to go.
+- That each cave can be won, and that no route reaches a pool by the age of 15. The program checks
+  both each time that it deals a cave. The tests check some caves again by other means, and
+  slow/every_cave.stet checks all 9,999.
+- That the screen shows what the olm knows correctly, including every danger and countdown.
+- Which key steps which way, which letter chooses which event, and the terminal itself.
