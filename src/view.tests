@@ -104,6 +104,13 @@ test "in cave 12, an olm one open passage above the stream's source waits throug
   expect type_keys(edit state, "d").contains("You waited 10 years.")
 }
 
+test "in cave 17, a wait for a shrimp ends at the one that passes in the first month" {
+  var state = App.new(17)
+  expect state.life.now.cave.next_month().has_shrimp(state.life.now.olm.at)
+  _ = type_keys(edit state, "fnps ")
+  expect state.life.age() == 1
+}
+
 test "the end shows the whole cave, and offers another life" {
   var state = App.new(1)
   while not state.life.is_over() { _ = type_keys(edit state, " ") }
