@@ -61,7 +61,7 @@ pub fn Olm.has_appetite(self) -> Bool {
 }
 
 // Whether by then it will have digested its last meal, and have room for the whole of another.
-pub spec fn Olm.can_eat_next_month(self) -> Bool {
+spec fn Olm.can_eat_next_month(self) -> Bool {
   @age + 1 >= @can_eat_at and @energy - 1 + 75 <= 1001
 }
 

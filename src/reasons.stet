@@ -19,7 +19,7 @@ pub spec fn has_happened(event: Event, before: Situation, after: Situation) -> B
   at = after.olm.at
   match event {
     :flood => after.cave.is_flooding
-    :shrimp => after.cave.has_shrimp(at) and before.olm.can_eat_next_month()
+    :shrimp => after.cave.has_shrimp(at)
     :scent => is_new_scent(before, after)
       or (after.olm.mate is :following and before.olm.mate is not :following)
     :passage => any to: Chamber {

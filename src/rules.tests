@@ -58,7 +58,7 @@ test "the cave comes out the same whatever the olm does" (seed: u64) {
 fn happened(event: Event, before: Life, after: Life, has_new_scent: Bool) -> Bool {
   match event {
     :flood => after.now.cave.is_flooding
-    :shrimp => after.now.olm.energy > before.now.olm.energy
+    :shrimp => after.now.cave.has_shrimp(after.now.olm.at)
     :passage =>
       before.now.cave.open_exits(before.now.olm.at) != after.now.cave.open_exits(before.now.olm.at)
     :scent =>
