@@ -5,8 +5,8 @@
   the player may step again at once. Closed passages are what make the long waits necessary.
 - Is "a few dozen steps" a count, or what the energy pays for? Here it's energy. A full olm has forty
   steps in it, time uses them up too, and meals give some back.
-- Does a shrimp count as passing if the olm can't eat it? Here it doesn't: an olm that's full or
-  still digesting takes no notice of shrimp, so a wait for one always ends in a meal.
+- Should there be a wait for a meal, as well as for "a passing shrimp"? Here there isn't. Any shrimp
+  ends a wait for one, so at a colony about a dozen such waits go by between meals.
 
 ## Rules that must always hold
 1. Waiting a decade gives exactly the same cave as waiting the same time month by month.
@@ -22,7 +22,7 @@
 - A full olm has 1,001 energy. A month costs 1, a step 24 besides its month, and a meal gives 75. It
   starves at 0, and dies of old age at 100.
 - The olm eats by itself, during any wait or step, if four years have passed since its last meal and
-  the whole meal fits.
+  the whole meal fits. A shrimp that it can't eat is on the screen only in the month that it passes.
 - Shrimp pass about every 4 months at a colony, every 2 years one open passage from one, and every 8
   years in the stream. A flood brings one to a quarter of all chambers.
 - The olm feels its own chamber and those one open passage away, and can tell when their cracks will

@@ -30,8 +30,14 @@ test "a scent arrives when a passage that the olm can't feel opens" {
   expect life.age() == 40 and life.latest == [:scent(Scent { source: :pool, at: 9 })]
 }
 
-test "a wait for a shrimp ends in a meal" {
-  life = after_wait(life_at(10, solid_cave()), [:shrimp])
+test "a wait for a shrimp ends in a meal, once the olm has room for one" {
+  var life = after_wait(life_at(10, solid_cave()), [:shrimp])
+  expect life.age() < 75
+  while life.age() < 75 {
+    expect life.latest == [:uneaten_shrimp] and life.now.olm.energy == 1001 - life.age()
+    life.wait([:shrimp], lifespan)
+  }
+
   expect life.latest == [:meal] and life.now.olm.energy == 1001 - life.age() + 75
 }
 

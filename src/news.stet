@@ -21,6 +21,7 @@ pub type Danger =
 pub type News =
   | flood
   | meal
+  | uneaten_shrimp
   | scent(Scent)
   | met_mate
   | passage(Direction, Change)
@@ -35,7 +36,7 @@ const age_warnings = [80, 95]
 pub fn News.ends_wait(self, chosen: [Event]) -> Bool {
   match self {
     :flood => chosen.has(:flood)
-    :meal => chosen.has(:shrimp)
+    :meal | :uneaten_shrimp => chosen.has(:shrimp)
     :scent(_) | :met_mate => chosen.has(:scent)
     :passage(_, _) => chosen.has(:passage)
     :danger(_) | :ended(_) => true
@@ -76,6 +77,8 @@ pub fn between(before: Situation, after: Situation, rested_at: Chamber) -> List<
   spec is_alive = after.olm.fate is none
   claim result.has(:flood) == after.cave.is_flooding
   claim result.has(:meal) == (after.olm.meals > before.olm.meals)
+  claim result.has(:uneaten_shrimp)
+    == (is_alive and reasons.is_sensed(:uneaten_shrimp, before, after))
   claim result.has(:met_mate)
     == (after.olm.mate is :following and before.olm.mate is not :following)
   claim every fate: Fate { result.has(:ended(fate)) == (after.olm.fate == fate) }
@@ -102,10 +105,12 @@ pub fn between(before: Situation, after: Situation, rested_at: Chamber) -> List<
   var news = List<News>()
   if after.cave.is_flooding { news.push(:flood) }
   if after.olm.at != rested_at { news.push(:danger(:swept_away)) }
-  if after.olm.meals > before.olm.meals { news.push(:meal) }
+  has_eaten = after.olm.meals > before.olm.meals
+  if has_eaten { news.push(:meal) }
   if after.olm.mate is :following and before.olm.mate is :wandering(_) { news.push(:met_mate) }
   if after.olm.fate is some(fate) { return news + [:ended(fate)] }
 
+  if after.cave.has_shrimp(after.olm.at) and not has_eaten { news.push(:uneaten_shrimp) }
   if after.olm.at == rested_at {
     news.append(passage_changes(before.cave, after.cave, rested_at))
   }

@@ -71,6 +71,7 @@ pub spec fn is_sensed(item: News, before: Situation, after: Situation) -> Bool {
   match item {
     :flood => after.cave.is_flooding
     :meal => after.olm.meals > before.olm.meals
+    :uneaten_shrimp => after.cave.has_shrimp(after.olm.at) and after.olm.meals <= before.olm.meals
     :scent(scent) =>
       is_really_there(after.cave, after.olm, scent) and can_smell(after.cave, after.olm, scent.at)
     :met_mate => after.olm.mate is :following

@@ -215,15 +215,18 @@ fn news_ink(item: News) -> Ink {
       :pool => :pool
       :colony => :colony
     }
-    :meal => :colony
+    :meal | :uneaten_shrimp => :colony
     :flood | :passage(_, _) => :plain
   }
 }
 
 // Returns the journal's last rows. Each month that had any news is a paragraph.
 fn journal(life: Life, fresh_after: Int, row_count: Int) -> List<List<Run>> {
+  // At a colony, the shrimp of earlier months would crowd out all else.
+  notable =
+    life.journal.filter(entry => entry.news is not :uneaten_shrimp or entry.month == life.age())
   var rows = List<List<Run>>()
-  for entries in life.journal.chunks_by(entry => entry.month).list().last_items(row_count) {
+  for entries in notable.chunks_by(entry => entry.month).list().last_items(row_count) {
     month = entries[0].month
     var lines = paragraph(entries, is_fresh: month > fresh_after)
     if lines.size > row_count {

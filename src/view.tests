@@ -107,8 +107,9 @@ test "in cave 12, an olm one open passage above the stream's source waits throug
 test "in cave 17, a wait for a shrimp ends at the one that passes in the first month" {
   var state = App.new(17)
   expect state.life.now.cave.next_month().has_shrimp(state.life.now.olm.at)
-  _ = type_keys(edit state, "fnps ")
+  expect type_keys(edit state, "fnps ").contains("A shrimp passes, but you're full.")
   expect state.life.age() == 1
+  expect not type_keys(edit state, "m").contains("A shrimp passes")
 }
 
 test "the end shows the whole cave, and offers another life" {

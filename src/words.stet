@@ -68,6 +68,7 @@ pub fn entry(noted: Entry) -> Text {
   match noted.news {
     :flood => "A flood roars through."
     :meal => "You snap up a shrimp."
+    :uneaten_shrimp => "A shrimp passes, but you're full."
     :scent(scent) => "You smell {smell(scent.source)} {bearing(noted.at, scent.at)}."
     :met_mate => "Another olm touches your snout, and stays."
     :passage(direction, change) => passage_change(direction, change)
