@@ -112,6 +112,22 @@ test "in cave 17, a wait for a shrimp ends at the one that passes in the first m
   expect not type_keys(edit state, "m").contains("A shrimp passes")
 }
 
+test "in cave 238, the olm isn't told to flee a trout that the flood will flush out first" {
+  var state = App.new(238)
+  shown = type_keys(edit state, "mlmjml{"m".repeat(15)}")
+  expect state.life.now.cave.hazards[state.life.now.olm.at]?.peril == :trout
+  expect not shown.contains("trout") and shown.contains("A flood is 4 months away.")
+  expect type_keys(edit state, "fnpy").contains("You waited 4 months.")
+}
+
+test "in cave 731, the olm may step to where a trout was, as the flood flushes it out" {
+  var state = App.new(731)
+  _ = type_keys(edit state, "mmmlh{"m".repeat(8)}l{"m".repeat(10)}")
+  expect state.life.now.cave.hazards[state.life.now.olm.at - 1]?.peril == :trout
+  _ = type_keys(edit state, "h")
+  expect state.outcome == :stepped
+}
+
 test "the end shows the whole cave, and offers another life" {
   var state = App.new(1)
   while not state.life.is_over() { _ = type_keys(edit state, " ") }
