@@ -71,7 +71,11 @@ spec fn Cave.may_hold(self, at: Chamber, hazard: Threat) -> Bool {
     grid.wall_between(at, near) is some(wall) and @passages[wall].is_open_through(hazard.due)
   }
 
-  is_native and is_alone and not @pools.has(at) and (has_way_out or hazard.due <= @month)
+  hazard.due < hazard.ends
+    and is_native
+    and is_alone
+    and not @pools.has(at)
+    and (has_way_out or hazard.due <= @month)
 }
 
 pub fn Cave.new(seed: u64) -> Cave {
@@ -282,6 +286,13 @@ pub fn Cave.pass_month(edit self) {
     if @strike(at) is not none { (old self).threat(at) is some(was) and was.due <= @month }
   }
 
+  // No threat is a false alarm. It stays until it's due, and then strikes.
+  claim every at: Chamber {
+    if (old self).is_sound() and (old self).threat(at) is some(was) {
+      if was.due <= @month { @strike(at) == was.peril } else { @threat(at) == was }
+    }
+  }
+
   // A threat that's new gives its full warning.
   claim every at: Chamber {
     if @threat(at) is some(now) and now.due < @month + warning_months {
@@ -323,10 +334,12 @@ pub fn Cave.next_month(take self) -> Cave {
 fn Cave.end_hazards(edit self) {
   claim identical(self, Cave { ..old self, hazards: @hazards })
   claim every at: Chamber {
-    if @hazards[at] is some(hazard) {
-      (old @hazards)[at] == hazard
+    if (old @hazards)[at] is some(hazard)
         and hazard.ends > @month
-        and not (@is_flooding and hazard.peril is :trout)
+        and not (@is_flooding and hazard.peril is :trout) {
+      @hazards[at] == hazard
+    } else {
+      @hazards[at] is none
     }
   }
 
