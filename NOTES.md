@@ -34,7 +34,8 @@
   the silt and flushes out the trout. One carries an olm in the stream three chambers for free, but
   kills an olm in the last three.
 - Rockfalls strike off the stream. A trout hunts in one chamber of the stream for a year. Neither
-  comes to a pool, or harms a mate that's on its own.
+  comes to a pool, or harms a mate that's on its own. A trout that a flood will flush out before it
+  can next strike is no danger, and isn't felt.
 - These dangers end any wait: a newly felt rockfall or trout, newly felt rising water, being swept
   downstream, getting down to 10, 3 and 0 steps, and turning 80 and 95. While the olm's own chamber
   is under threat, every wait lasts one month.

@@ -43,6 +43,7 @@ The proofs cover calls that return, so they don't rule out a crash or a hang.
 - A threat that comes upon an olm lying still gives it four months. Until a rockfall or a trout
   strikes, an open passage leads from it to a chamber that nothing threatens. That there's time to
   escape a washout is only tested.
+- No threat is a false alarm: it stays until it's due, and then strikes that chamber.
 - A wait can end in a rockfall, a trout or a washout only if that chamber was already under threat
   when it began, in starvation only if the olm was already too weak to step, and in old age only if
   it was already 95. That the screen shows each warning is only tested.

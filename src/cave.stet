@@ -259,7 +259,9 @@ pub fn Cave.threat(self, at: Chamber) -> Threat? {
   }
 
   hazard = try @hazards[at]
-  if hazard.ends > @month + 1 { hazard } else { none }
+  next_strike = max(hazard.due, @month + 1)
+  is_flushed_first = hazard.peril is :trout and @next_flood <= next_strike
+  if hazard.ends > @month + 1 and not is_flushed_first { hazard } else { none }
 }
 
 // A crack opens and a passage closes just when it's due, and only a flood clears silt.
