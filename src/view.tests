@@ -199,6 +199,12 @@ test "a step that's refused under a threat shows both the reason and the countdo
     and blocked.contains("wash you out of the cave in 4 months")
 }
 
+test "in cave 12, a refused step doesn't push the flood's danger out of the journal" {
+  var state = App.new(12)
+  shown = type_keys(edit state, "l{"m".repeat(16)}h{"m".repeat(6)}j")
+  expect shown.contains("That's solid rock.") and shown.contains("It sweeps you")
+}
+
 test "no keys break the screen" (presses: List<u8>) {
   set_time_limit(120s)  // Every frame of every time-lapse is drawn.
   keys = "hjkllll   fsnpmyd?rc"
