@@ -162,8 +162,9 @@ fn expected_warning(danger: Danger) -> Text {
   }
 }
 
-test "every danger is put into words in the month that it's noticed" {
-  state = App.new(1)
+test "every danger is put into words in the month that it's noticed, whatever the last key did" {
+  outcome = each(Outcome.nothing_yet, :stepped, :waited(1), :refused(:solid_rock), :nothing_chosen)
+  state = App { ..App.new(1), outcome }
   var seen = Set<Text>()
   for seed in 0..30 {
     each_month(
