@@ -51,8 +51,11 @@ fn journal_height(height: Int) -> Int { height - map.height - 5 }
 fn page_of(state: App, journal_rows: Int) -> Page {
   life = state.shown_life()
   scene = scene_of(life, state.faces_left)
-  var lines = journal(life, state.fresh_after, journal_rows)
-  if complaint(state.outcome) is some(text) { lines.push([Ink.silt.run(text)]) }
+  lines = if complaint(state.outcome) is some(text) {
+    journal(life, state.fresh_after, journal_rows - 1) + [[Ink.silt.run(text)]]
+  } else {
+    journal(life, state.fresh_after, journal_rows)
+  }
 
   (captions, footer) = if life.now.olm.fate is some(fate) {
     keys = key_row([("r", "this cave again"), ("c", "next cave"), ("q", "quit")])
