@@ -1,6 +1,6 @@
 import random
 import ./cave { Cave, Passage, Threat }
-import ./fixtures { each_month, never_due, solid_cave }
+import ./fixtures { dig, each_month, never_due, solid_cave }
 import ./grid
 import ./news { Danger }
 import ./screen
@@ -218,4 +218,18 @@ test "the status line counts down to whatever is about to kill the olm, or carry
   }
 
   expect seen.size == 5
+}
+
+test "a weak olm of 99 isn't promised more time than its century has left" {
+  var cave = Cave { ..solid_cave(), stream: [10, 21] }
+  dig(edit cave, 10, :down, :stream)
+  var life = Life.new(cave, Olm.new(10, mate_at: 32))
+  while life.age() < 96 * 12 { life.wait([], 1) }
+  while life.now.olm.steps_left() > 0 {
+    life.step(if life.now.olm.at == 10 { :down } else { :up })
+  }
+
+  months_left = 1200 - life.age()
+  expect 0 < months_left < life.now.olm.energy
+  expect message_rows(App.new(1), life)[0].contains("in {words.span(months_left)}.")
 }
