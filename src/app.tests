@@ -220,6 +220,42 @@ test "the status line counts down to whatever is about to kill the olm, or carry
   expect seen.size == 5
 }
 
+// Returns the olm once it has died lying still, or none if a meal, its mate or a new threat comes
+// first.
+fn foreseeable_death(life: Life) -> Olm? {
+  var later = copy life
+  while not later.is_over() {
+    if later.threat() != life.threat() { return none }
+    later.wait([], 1)
+    if later.latest.has(:meal) or later.now.olm.fate is some(:nested) { return none }
+  }
+
+  later.now.olm
+}
+
+test "a countdown gives the death that an olm lying still really meets, and its month" {
+  state = App.new(1)
+  var seen = Set<Text>()
+  for seed in 0..40 {
+    each_month(u64(seed), (life, _) => {
+      if life.threat() is none and life.now.olm.energy > 25 { return }
+      dead = foreseeable_death(life) else return
+      opening = match dead.fate {
+        some(:killed(:rockfall)) => "roof will fall on you in"
+        some(:killed(:trout)) => "trout will find you here in"
+        some(:killed(:washout)) => "wash you out of the cave in"
+        some(:starved) => "will starve in"
+        else => "century will be over in"
+      }
+
+      expect message_rows(state, life)[0].contains("{opening} {words.span(dead.age - life.age())}.")
+      seen.add(opening)
+    })
+  }
+
+  expect seen.size == 5
+}
+
 test "a weak olm of 99 isn't promised more time than its century has left" {
   var cave = Cave { ..solid_cave(), stream: [10, 21] }
   dig(edit cave, 10, :down, :stream)
