@@ -42,6 +42,8 @@
 - The water rises for the four months before a flood. The olm feels that if it's in the stream, or
   one open passage from one of the stream's last three chambers. Anywhere else, even beside the rest
   of the stream, it's in no danger and waits through the rise.
+- An olm that's under threat, or too weak to swim, is shown a countdown to whichever comes first: the
+  threat, starvation or the end of its century.
 - The olm refuses to step into a chamber that will be struck in that month.
 - The mate wanders a step about every four years, or comes a step a year toward an olm that it can
   smell. They meet by sharing a chamber, once any flood has moved the olm, and it then follows for

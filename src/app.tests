@@ -198,15 +198,19 @@ test "a flood's many scents don't push its danger off the screen" {
 test "the status line counts down to whatever is about to kill the olm, or carry it off" {
   state = App.new(1)
   var seen = Set<Text>()
-  for seed in 0..30 {
+  for seed in 0..40 {
     each_month(u64(seed), (life, _) => {
       (cave, body) = (life.now.cave, life.now.olm)
+      strikes_at = life.threat()?.due else never_due
       (opening, months) = match life.threat() {
+        _ if body.energy <= 25 and body.age + body.energy < min(strikes_at, 1201) =>
+          ("will starve in", Int(body.energy))
+        _ if strikes_at > 1200 and (body.energy <= 25 or life.threat() is not none) =>
+          ("century will be over in", 1200 - body.age)
         some(Threat { peril: :rockfall, due, .. }) =>
           ("The roof will fall on you in", due - body.age)
         some(Threat { peril: :trout, due, .. }) => ("A trout will find you here in", due - body.age)
         some(Threat { peril: :washout, due, .. }) => ("wash you out of the cave in", due - body.age)
-        none if body.energy <= 25 => ("will starve in", Int(body.energy))
         none if cave.stream.has(body.at) and cave.next_flood - body.age <= 4 =>
           ("A flood is", cave.next_flood - body.age)
         none => return
@@ -217,7 +221,7 @@ test "the status line counts down to whatever is about to kill the olm, or carry
     })
   }
 
-  expect seen.size == 5
+  expect seen.size == 6
 }
 
 // Returns the olm once it has died lying still, or none if a meal, its mate or a new threat comes

@@ -3,7 +3,8 @@ part proofs/screen
 
 import extra/tui { Frame, Run }
 import ./app { App, Outcome }
-import ./calendar { year }
+import ./calendar { Month, lifespan, year }
+import ./cave { Threat }
 import ./grid { Direction }
 import ./life { Entry, Life }
 import ./map { Scene }
@@ -177,10 +178,8 @@ fn ways_out(scene: Scene) -> List<Run> {
 // One line on what matters most just now. Nothing hides a threat to the olm's life.
 fn status(state: App, life: Life) -> List<Run> {
   if state.lapse is not none { return [Ink.faint.run("You lie still…")] }
-  if life.threat() is some(threat) { return [Ink.danger.run(words.countdown(threat, life.age()))] }
-  if life.now.olm.steps_left() == 0 {
-    left = words.span(life.now.olm.energy)
-    return [Ink.danger.run("You're too weak to swim, and will starve in {left}.")]
+  if life.threat() is not none or life.now.olm.steps_left() == 0 {
+    return [Ink.danger.run(nearest_death(life.threat(), life.now.olm.energy, life.age()))]
   }
 
   match state.outcome {
@@ -190,6 +189,16 @@ fn status(state: App, life: Life) -> List<Run> {
     }
     :waited(months) => [Ink.faint.run("You waited {words.span(months)}. "), goal(life)]
     :nothing_yet | :stepped | :refused(_) | :nothing_chosen => [goal(life)]
+  }
+}
+
+fn nearest_death(threat: Threat?, energy: Size, age: Month) -> Text {
+  century_left = lifespan - age
+  match threat {
+    some(coming) if coming.due <= age + min(energy, century_left) => words.countdown(coming, age)
+    _ if energy <= century_left =>
+      "You're too weak to swim, and will starve in {words.span(energy)}."
+    else => "Your century will be over in {words.span(century_left)}."
   }
 }
 
