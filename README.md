@@ -35,6 +35,7 @@ The proofs cover calls that return, so they don't rule out a crash or a hang.
 **Energy and steps**
 - Energy is always the starting amount, less the months and steps, plus the meals. The olm eats just
   when a shrimp passes and it's able to, and no olm takes more than 72 steps.
+- An arrow or its letter takes just one step, in its own direction, unless that's refused.
 - A step goes through an open passage, and never kills the olm, though it may use its last month.
   One that's refused changes nothing, and an open way is refused only for lack of energy, or for a
   threat there that's due by the time the olm would arrive.
@@ -70,4 +71,4 @@ The proofs cover calls that return, so they don't rule out a crash or a hang.
   both each time that it deals a cave. The tests check some caves again by other means, and
   slow/every_cave.stet checks all 9,999.
 - That the screen shows what the olm knows correctly, including every danger and countdown.
-- Which key steps which way, which letter chooses which event, and the terminal itself.
+- Which letter chooses which event, and the terminal itself.

@@ -1,7 +1,7 @@
 // The state of the interface, and what the player can do to it.
 import ./calendar { Month }
 import ./grid { Direction }
-import ./life { Life, is_wait, rested }
+import ./life { Life, is_refusal, is_step, is_wait, rested }
 import ./news { Event }
 import ./olm { Olm, Refusal }
 import ./scout { CaveNumber }
@@ -52,6 +52,9 @@ pub fn App.toggle(edit self, event: Event) {
 
 pub fn App.step(edit self, direction: Direction) {
   proved require @lapse is none
+  claim (old @life).is_over()
+    or is_step(old @life, @life, direction)
+    or is_refusal(old @life, @life, direction)
 
   if @life.is_over() { return }
   age = @life.age()

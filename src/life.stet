@@ -68,33 +68,38 @@ pub proof fn hazards_leave_a_way_out(life: Life) {
 // Takes a step, which takes a month. It fails with the olm's reason if it won't.
 pub fn Life.step(edit self, direction: Direction) {
   require not @is_over()
-  claim if fails { identical(self, old self) }
-
-  claim if succeeds {
-    @age() == old @age() + 1 and @now.olm.steps == old @now.olm.steps + 1
-  }
-
-  claim if succeeds {
-    grid.exit(old @now.olm.at, direction) is some(way)
-      and (old @now.cave).is_open_between(old @now.olm.at, way.to)
-      and (@now.olm.at == way.to or @now.cave.is_flooding)
-  }
-
-  claim if fails and grid.exit(@now.olm.at, direction) is some(way) {
-    @now.olm.steps_left() == 0
-      or not @now.cave.passages[way.wall].is_open()
-      or (@now.cave.threat(way.to) is some(threat) and threat.due <= @age() + 1)
-  }
-
-  // The cave comes out just as if the olm had lain still.
-  claim if succeeds { @now.cave == (old self).next_month().now.cave }
-
-  // A step never kills the olm, though it may take its last month.
-  claim @now.olm.fate is none | some(:nested | :old_age)
+  claim if succeeds { is_step(old self, self, direction) }
+  claim if fails { is_refusal(old self, self, direction) }
 
   var moved = copy @now.olm
   moved.step(@now.cave, direction)
   self = @month_later(moved)
+}
+
+pub spec fn is_step(before: Life, after: Life, direction: Direction) -> Bool {
+  (from, cave, olm) = (before.now.olm.at, after.now.cave, after.now.olm)
+  way = grid.exit(from, direction) else return false
+  is_swept = cave.is_flooding and cave.stream.has(way.to) and cave.stream.has(olm.at)
+
+  // The cave comes out just as if the olm had lain still. A step never kills the olm, though it may
+  // take its last month.
+  olm.age == before.age() + 1
+    and olm.steps == before.now.olm.steps + 1
+    and before.now.cave.is_open_between(from, way.to)
+    and (olm.at == way.to or is_swept)
+    and cave == before.now.cave.next_month()
+    and olm.fate is none | some(:nested | :old_age)
+}
+
+// Whether nothing changed, and there was a reason not to step.
+pub spec fn is_refusal(before: Life, after: Life, direction: Direction) -> Bool {
+  now = before.now
+  identical(after, before)
+    and if grid.exit(now.olm.at, direction) is some(way) {
+      now.olm.steps_left() == 0
+        or not now.cave.passages[way.wall].is_open()
+        or (now.cave.threat(way.to) is some(threat) and threat.due <= before.age() + 1)
+    }
 }
 
 // Lies still until something chosen happens or there's a danger, for `limit` months at most.

@@ -3,8 +3,9 @@ import extra/term_ui as ui
 import extra/tui { Event, Frame, Key }
 import ./app { App }
 import ./calendar { decade, year }
+import ./grid { Direction }
 import ./guide
-import ./life { is_wait }
+import ./life { is_refusal, is_step, is_wait }
 import ./news
 import ./palette
 import ./scout
@@ -55,6 +56,16 @@ spec fn months_of(key: Key, chosen: [news.Event]) -> Int? {
   }
 }
 
+spec fn direction_of(key: Key) -> Direction? {
+  match key {
+    :up | :char('k') => :up
+    :right | :char('l') => :right
+    :down | :char('j') => :down
+    :left | :char('h') => :left
+    else => none
+  }
+}
+
 fn press(edit state: App, key: Key) {
   spec was = old state
   spec is_playing = not was.shows_guide and was.lapse is none and not was.life.is_over()
@@ -64,13 +75,17 @@ fn press(edit state: App, key: Key) {
     is_wait(was.life, state.life, was.chosen, limit) and state.chosen == was.chosen
   }
 
-  // No other key but a step's changes a life that's going on.
-  claim if is_playing and months_of(key, was.chosen) is none {
-    identical(state.life, was.life)
-      or key is :up | :right | :down | :left | :char('h' | 'j' | 'k' | 'l')
+  // A step's key takes that one step, unless there's a reason to refuse it.
+  claim if is_playing and direction_of(key) is some(direction) {
+    is_step(was.life, state.life, direction) or is_refusal(was.life, state.life, direction)
   }
 
-  // No time passes while the player can't see the latest warning.
+  // No other key changes a life that's going on.
+  claim if is_playing and months_of(key, was.chosen) is none and direction_of(key) is none {
+    identical(state.life, was.life)
+  }
+
+  // No time passes behind the guide or a time-lapse.
   claim if was.shows_guide or was.lapse is not none { identical(state.life, was.life) }
 
   match key {
