@@ -131,7 +131,8 @@ pub fn between(before: Situation, after: Situation, rested_at: Chamber) -> List<
 
 fn passage_changes(before: Cave, after: Cave, at: Chamber) -> List<News> {
   claim every item in result {
-    item is :passage(direction, _) and reasons.has_exit_changed(before, after, at, direction)
+    item is :passage(direction, change)
+      and reasons.exit_change(before, after, at, direction) == change
   }
 
   claim if after.has_weathered(before) {

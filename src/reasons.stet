@@ -3,7 +3,7 @@
 import ./cave { Cave }
 import ./grid { Chamber, Direction }
 import ./memory { Scent, can_feel, can_smell, is_really_there }
-import ./news { Danger, Event, News, Situation }
+import ./news { Change, Danger, Event, News, Situation }
 
 // `before` and `after` are one month of lying still apart.
 pub spec fn should_end_wait(before: Situation, after: Situation, chosen: [Event]) -> Bool {
@@ -75,15 +75,20 @@ pub spec fn is_sensed(item: News, before: Situation, after: Situation) -> Bool {
     :scent(scent) =>
       is_really_there(after.cave, after.olm, scent) and can_smell(after.cave, after.olm, scent.at)
     :met_mate => after.olm.mate is :following
-    :passage(direction, _) => has_exit_changed(before.cave, after.cave, after.olm.at, direction)
+    :passage(direction, change) =>
+      exit_change(before.cave, after.cave, after.olm.at, direction) == change
     :danger(danger) => is_felt(danger, after)
     :ended(fate) => after.olm.fate == fate
   }
 }
 
-pub spec fn has_exit_changed(before: Cave, after: Cave, at: Chamber, direction: Direction) -> Bool {
-  grid.exit(at, direction) is some(way)
-    and before.is_open_between(at, way.to) != after.is_open_between(at, way.to)
+pub spec fn exit_change(before: Cave, after: Cave, at: Chamber, direction: Direction) -> Change? {
+  way = try grid.exit(at, direction)
+  match (before.is_open_between(at, way.to), after.is_open_between(at, way.to)) {
+    (true, false) => :silted
+    (false, true) => if before.passages[way.wall] is :silt { :scoured } else { :dissolved }
+    else => none
+  }
 }
 
 pub spec fn is_felt(danger: Danger, now: Situation) -> Bool {
