@@ -29,8 +29,8 @@ The proofs cover calls that return, so they don't rule out a crash or a hang.
   else at its limit. src/reasons.stet says what each of those is, in terms of the cave itself.
 - During play, `m`, `y` and `d` make that wait, for just what's chosen, with limits of 1, 12 and 120
   months. Space and Enter make it with no limit, if anything is chosen. No other key but a step's
-  changes a life that's going on, and none does during the guide or a time-lapse. The proof begins
-  once a key has been read from the terminal.
+  changes a life that's going on, and none does during the guide or a time-lapse. Nor does the
+  time-lapse itself. The proof begins once a key has been read from the terminal.
 
 **Energy and steps**
 - Energy is always the starting amount, less the months and steps, plus the meals. The olm eats just

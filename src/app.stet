@@ -92,6 +92,8 @@ pub fn App.shown_life(self) -> Life { @lapse else @life }
 
 // Living the same months again one by one gives the same cave, so the frames needn't be stored.
 pub fn App.advance_lapse(edit self) {
+  claim identical(@life, old @life)
+
   edit shown = @lapse else return
   for _ in 0..(@life.age() - @fresh_after).ceil_div(lapse_frames) {
     invariant shown.age() <= @life.age()
