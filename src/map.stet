@@ -56,7 +56,7 @@ fn corner_of(at: Chamber) -> (Int, Int) {
 // can't know what floods have done since it left.
 pub fn Scene.passage(self, at: Chamber, direction: Direction) -> Passage {
   way = grid.exit(at, direction) else return :rock
-  passage = @memory.passages[way.wall] else return :rock
+  passage = @memory.passages[way.wall] else panic("a known chamber's walls are known")
   match passage {
     :crack(opens) if opens <= @month => :open(Int.max_value())
     :open(closes) if closes <= @month => :silt
