@@ -52,4 +52,5 @@
   else.
 - If a month has more news than the journal has rows, its scents are the first to be cut off.
 - When a life ends, the whole cave is shown, with the age and steps of a route that would have won.
+- What the player has chosen to wait for is kept for the next life.
 - Nothing is saved, and q quits at once.

@@ -138,6 +138,14 @@ test "the end shows the whole cave, and offers another life" {
   expect type_keys(edit state, "c").contains("Cave 2")
 }
 
+test "what's chosen is kept for the next life" {
+  var state = App.new(1)
+  _ = type_keys(edit state, "f")
+  while not state.life.is_over() { _ = type_keys(edit state, " ") }
+  expect type_keys(edit state, each("r", "c"))
+    .contains("f [ ] flood  s [ ] shrimp  n [x] new scent")
+}
+
 test "r and c don't throw away a life that's going on" {
   expect screen_after("lrc") == screen_after("l")
 }
