@@ -3,7 +3,7 @@
 import random
 import ./calendar { lifespan }
 import ./cave { Cave, Passage }
-import ./fixtures { each_month }
+import ./fixtures { dig, each_month, solid_cave }
 import ./grid { Direction }
 import ./life { Life }
 import ./news { Event }
@@ -135,4 +135,34 @@ test "energy is what time, steps and the journal's meals leave" (seed: u64) {
   life = each_move(seed, (_, _) => {})
   meals = life.journal.count(entry => entry.news is :meal)
   expect life.now.olm.energy == 1001 - life.age() - 24 * life.now.olm.steps + 75 * meals
+}
+
+// Whether some steps in a row get the olm out from under its threat.
+fn can_flee(life: Life) -> Bool {
+  life.threat() is none or life.is_over() or Direction.all.any(direction => {
+    var fled = copy life
+    fled.step(direction) catch _ { return false }
+    can_flee(fled)
+  })
+}
+
+test "an olm with three steps left can flee any threat that finds it lying still" (seed: u64) {
+  each_month(seed, (before, after) => {
+    is_found = before.threat() is none and after.now.olm.steps == before.now.olm.steps
+    if is_found and after.now.olm.steps_left() >= 3 { expect can_flee(after) }
+  })
+}
+
+test "fleeing a washout at the spring can take all three steps" {
+  (next_flood, steps_left) = each((905, 3), (906, 2))
+
+  // The olm fasts above the spring, and silt closes the way back as it steps down.
+  var cave = Cave { ..solid_cave(), next_flood }
+  for from in 51..54 { dig(edit cave, from, :right, :stream) }
+  dig(edit cave, 43, :down, :open(next_flood - 5))
+  var life = Life.new(cave, Olm.new(43, mate_at: 32))
+  while life.age() < next_flood - 6 { life.wait([], 1) }
+  life.step(:down)
+  while life.threat() is none { life.wait([], lifespan) }
+  expect life.now.olm.steps_left() == steps_left and can_flee(life) == (steps_left == 3)
 }
