@@ -4,7 +4,7 @@ import random
 import ./calendar { lifespan }
 import ./cave { Cave, Passage }
 import ./fixtures { dig, each_month, solid_cave }
-import ./grid { Direction }
+import ./grid { Chamber, Direction }
 import ./life { Life }
 import ./news { Event }
 import ./olm { Olm }
@@ -66,11 +66,26 @@ fn happened(event: Event, before: Life, after: Life, has_new_scent: Bool) -> Boo
   }
 }
 
-// The rockfalls and trout that are in the olm's chamber, or one open passage from it.
+fn will_strike(take cave: Cave, at: Chamber) -> Bool {
+  while cave.hazards[at] is some(hazard) {
+    // The cave can't be played past the century.
+    if cave.month == lifespan {
+      return hazard.peril is :rockfall or hazard.due < cave.next_flood
+    }
+
+    cave.pass_month()
+    if cave.strike(at) is not none { return true }
+    if cave.hazards[at] != hazard { break }
+  }
+
+  false
+}
+
+// The rockfalls and trout that will strike the olm's chamber, or one open passage from it.
 fn hazards_in_reach(life: Life) -> List<Int> {
   cave = life.now.cave
   near = cave.open_exits(life.now.olm.at).map(way => Int(way.to)) + [life.now.olm.at]
-  near.filter(at => cave.hazards[at] is some(hazard) and hazard.ends > cave.month + 1)
+  near.filter(at => will_strike(cave, at))
 }
 
 fn is_water_rising(life: Life) -> Bool {
@@ -90,7 +105,7 @@ fn is_in_danger(before: Life, after: Life) -> Bool {
     or after.age() is 960 | 1140
 }
 
-test "a wait ends at the first chosen event or danger, and no sooner" (seed: u64) {
+fn check_waits(seed: u64) {
   var known = Knowledge {}
   _ = each_move(seed, (life, move) => {
     _ = known.learn(life.now.cave, life.now.olm)
@@ -107,6 +122,12 @@ test "a wait ends at the first chosen event or danger, and no sooner" (seed: u64
     expect after_wait(life, chosen, limit).age() == slow.age()
   })
 }
+
+test "a wait ends at the first chosen event or danger, and no sooner" (seed: u64) {
+  check_waits(seed)
+}
+
+test "a wait doesn't end for a trout nearby that a flood will flush out" { check_waits(59912) }
 
 test "the olm remembers just the walls and scents that it has sensed" (seed: u64) {
   var known = Knowledge {}
