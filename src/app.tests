@@ -195,6 +195,41 @@ test "a flood's many scents don't push its danger off the screen" {
   expect message_rows(App.new(1), life).join(" ").contains("It sweeps you downstream.")
 }
 
+test "no mix of a flood's other news pushes its dangers off the screen" {
+  // The olm is warned of hunger in month 726, and it's swept to 47.
+  (next_flood, mate_at) = (each(1, 726), each(26, 47))
+  state = App { ..App.new(1), outcome: each(Outcome.stepped, :refused(:solid_rock)) }
+  var has_seen_shrimp = false
+  for seed in 0..8 {
+    var cave = Cave {
+      ..solid_cave(),
+      seed: u64(seed),
+      passages: [Passage.crack(never_due); grid.wall_count],
+      pools: [23, 27],
+      next_flood,
+    }
+
+    // It fasts above the stream, and steps into the flood.
+    dig(
+      edit cave,
+      33,
+      :down,
+      if next_flood == 1 { :open(never_due) } else { :crack(next_flood - 1) },
+    )
+    var life = Life.new(cave, Olm.new(33, mate_at))
+    while life.age() < next_flood - 1 { life.wait([], next_flood - 1 - life.age()) }
+    life.step(:down)
+    expect life.latest.has(:danger(:swept_away))
+    if life.now.cave.has_shrimp(47) { has_seen_shrimp = true }
+    for item in life.latest {
+      :danger(danger) = item else continue
+      expect message_rows(state, life).join(" ").contains(expected_warning(danger))
+    }
+  }
+
+  expect has_seen_shrimp
+}
+
 test "the status line counts down to whatever is about to kill the olm, or carry it off" {
   state = App.new(1)
   var seen = Set<Text>()
