@@ -50,7 +50,8 @@
   good, at no cost.
 - A wait plays back as a time-lapse of two seconds at most. Any key but q skips it, and does nothing
   else.
-- If a month has more news than the journal has rows, its scents are the first to be cut off.
+- If a month has more news than the journal has rows, its scents are the first to be left out, and
+  its dangers the last.
 - When a life ends, the whole cave is shown, with the age and steps of a route that would have won.
 - What the player has chosen to wait for is kept for the next life.
 - Nothing is saved, and q quits at once.

@@ -240,20 +240,32 @@ fn journal(life: Life, fresh_after: Int, row_count: Int) -> List<List<Run>> {
   var rows = List<List<Run>>()
   for entries in notable.chunks_by(entry => entry.month).list().last_items(row_count) {
     month = entries[0].month
-    var lines = paragraph(entries, is_fresh: month > fresh_after)
-    if lines.size > row_count {
-      // Its start won't be seen. The map shows the scents too, so lose those and not a danger.
-      scents_first = entries.sorted_by(entry => entry.news is not :scent(_))
-      lines = paragraph(scents_first, is_fresh: month > fresh_after)
-    }
-
-    for index, row in lines {
+    for index, row in fitted_paragraph(entries, row_count, is_fresh: month > fresh_after) {
       label = if index == 0 { "{month / year}y " } else { "" }
       rows.push([Ink.faint.run(label.pad_start(5))] + row)
     }
   }
 
   copy rows.last_items(row_count)
+}
+
+// The map shows the scents too. "It sweeps you downstream" needs the flood before it.
+table importance(item: News) -> Int {
+  :scent(_)               => 0
+  :meal or :uneaten_shrimp or :met_mate or :passage(_, _) => 1
+  :flood                  => 2
+  :danger(_) or :ended(_) => 3
+}
+
+// Leaves out the least important news until the rest fits.
+fn fitted_paragraph(entries: [Entry], row_count: Int, is_fresh: Bool) -> List<List<Run>> {
+  var kept = copy entries
+  loop {
+    lines = paragraph(kept, is_fresh)
+    if lines.size <= row_count { return lines }
+    least = kept.find_min_by(entry => importance(entry.news)) else panic("one sentence always fits")
+    _ = kept.remove(least)
+  }
 }
 
 fn paragraph(entries: [Entry], is_fresh: Bool) -> List<List<Run>> {
