@@ -7,13 +7,21 @@
   steps in it, time uses them up too, and meals give some back.
 - Should there be a wait for a meal, as well as for "a passing shrimp"? Here there isn't. Any shrimp
   ends a wait for one, so at a colony about a dozen such waits go by between meals.
+- Should a weak olm be spared threats that it can't flee? Here it isn't. A rockfall or a trout takes
+  one step to flee and a washout up to three, and an olm with fewer left is warned, but dies.
+- Should the olm refuse a step into a threat that it couldn't then flee? Here it takes that step, if
+  the threat isn't due in the same month. The map marks the threat, but not when it's due.
+- Should an olm beside the stream feel the water rising? Here it does only beside the last three
+  chambers. Elsewhere it can step into a flood unwarned, and is carried downstream, though not hurt.
+- Should a danger make the game ignore keys for a moment? Here it doesn't, so a wait key that's held
+  down or typed ahead runs through a four-month warning before it can be read.
 
 ## Rules that must always hold
 1. Waiting a decade gives exactly the same cave as waiting the same time month by month.
 2. A wait ends at the first thing that I chose, or the first danger that I could sense. It never
    runs past one, and it never stops for something that I couldn't sense.
 3. My energy changes only through time, steps and meals, and lasts for only a few dozen steps.
-4. Nothing kills me without a warning that I had the chance to act on.
+4. Nothing kills me without a warning. If one finds me lying still with three steps left, I can flee.
 5. I win when I'm in a safe pool with a mate, within one lifetime, and in no other way.
 6. Every cave that I'm given can be won, and none can be won without years of waiting.
 7. I'm blind: while I live, the screen shows only what I sense or remember.
@@ -27,12 +35,13 @@
   years in the stream. A flood brings one to a quarter of all chambers.
 - The olm feels its own chamber and those one open passage away, and can tell when their cracks will
   open and their passages close. The map keeps counting those years after it has left.
+- The years until a passage opens or closes are rounded up, so "open for 2 yr" may be 13 months.
 - Scents cross three open passages, or in a flood six of anything but rock. A scent is new if the
   olm didn't already remember it in that chamber. Meeting the mate counts as one.
 - "A passage changing" means one of those that lead out of the olm's own chamber.
 - The stream never closes. Floods come three to nine years apart, and each clears about a third of
   the silt and flushes out the trout. One carries an olm in the stream three chambers for free, but
-  kills an olm in the last three.
+  kills an olm in the last three. A flood is heard in every chamber.
 - Rockfalls strike off the stream. A trout hunts in one chamber of the stream for a year. Neither
   comes to a pool, or harms a mate that's on its own. A trout that a flood will flush out before it
   can next strike is no danger, and isn't felt.
@@ -49,7 +58,7 @@
   smell. They meet by sharing a chamber, once any flood has moved the olm, and it then follows for
   good, at no cost.
 - A wait plays back as a time-lapse of two seconds at most. Any key but q skips it, and does nothing
-  else.
+  else. Keys with Ctrl or Alt, and arrows with Shift, don't count as keys, there or in the guide.
 - If a month has more news than the journal has rows, its scents are the first to be left out, and
   its dangers the last.
 - When a life ends, the whole cave is shown, with the age and steps of a route that would have won.

@@ -42,9 +42,10 @@ The proofs cover calls that return, so they don't rule out a crash or a hang.
 
 **Warnings**
 - A threat that comes upon an olm lying still gives it four months. Until a rockfall or a trout
-  strikes, an open passage leads from it to a chamber that nothing threatens. That there's time to
-  escape a washout is only tested.
-- No threat is a false alarm: it stays until it's due, and then strikes that chamber.
+  strikes, an open passage leads from it to a chamber that nothing threatens. The olm may lack the
+  energy to take it. That three steps are enough to flee any of them, even a washout, is only tested.
+- No threat is a false alarm: it stays until it's due, and then strikes that chamber. That a strike
+  kills an olm there is only tested.
 - A wait can end in a rockfall, a trout or a washout only if that chamber was already under threat
   when it began, in starvation only if the olm was already too weak to step, and in old age only if
   it was already 95. That the screen shows each warning is only tested.
