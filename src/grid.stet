@@ -35,6 +35,15 @@ pub spec fn wall_between(a: Chamber, b: Chamber) -> Wall? {
 
 // Returns none at the edge of the cave.
 pub fn exit(from: Chamber, direction: Direction) -> Exit? {
+  claim if result is some(way) {
+    way.to - from == match direction {
+      :up => -columns
+      :right => 1
+      :down => columns
+      :left => -1
+    }
+  }
+
   match direction {
     :up if row_of(from) > 0 => Exit {
       direction,

@@ -54,7 +54,11 @@ pub spec fn Olm.is_hatchling(self) -> Bool {
 }
 
 // How many steps it could take in a row, starting now.
-pub fn Olm.steps_left(self) -> Int { max(@energy - 1, 0) / (step_cost + 1) }
+pub fn Olm.steps_left(self) -> Int {
+  claim if @energy > 0 { 25 * result < @energy <= 25 * (result + 1) }
+
+  max(@energy - 1, 0) / (step_cost + 1)
+}
 
 pub fn Olm.has_appetite(self) -> Bool {
   @age >= @can_eat_at and @energy + meal_energy <= full_energy
