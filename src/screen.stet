@@ -251,10 +251,11 @@ fn journal(life: Life, fresh_after: Int, row_count: Int) -> List<List<Run>> {
 
 // The map shows the scents too. "It sweeps you downstream" needs the flood before it.
 table importance(item: News) -> Int {
-  :scent(_)               => 0
-  :meal or :uneaten_shrimp or :met_mate or :passage(_, _) => 1
-  :flood                  => 2
-  :danger(_) or :ended(_) => 3
+  :scent(_)                   => 0
+  :meal or :uneaten_shrimp    => 1
+  :met_mate or :passage(_, _) => 1
+  :flood                      => 2
+  :danger(_) or :ended(_)     => 3
 }
 
 // Leaves out the least important news until the rest fits.
