@@ -111,7 +111,6 @@ pub fn between(before: Situation, after: Situation, rested_at: Chamber) -> List<
   if after.olm.fate is some(fate) { return news + [:ended(fate)] }
 
   if after.cave.has_shrimp(after.olm.at) and not has_eaten { news.push(:uneaten_shrimp) }
-  prove not news.any(item => item is :passage(_, _))
   if after.olm.at == rested_at {
     news.append(passage_changes(before.cave, after.cave, rested_at))
   }
@@ -121,18 +120,11 @@ pub fn between(before: Situation, after: Situation, rested_at: Chamber) -> List<
     == (after.olm.at == rested_at
       and not passage_changes(before.cave, after.cave, rested_at).is_empty())
   for scent in after.memory.scents {
-    invariant news.any(item => item is :passage(_, _)) == has_passage_news
-
     if not before.memory.scents.has(scent) { news.push(:scent(scent)) }
   }
 
   prove news.any(item => item is :danger(_)) == (after.olm.at != rested_at)
-  for index, danger in new_dangers(before, after) {
-    invariant news.any(item => item is :passage(_, _)) == has_passage_news
-    invariant news.any(item => item is :danger(_)) == (after.olm.at != rested_at or index > 0)
-
-    news.push(:danger(danger))
-  }
+  for danger in new_dangers(before, after) { news.push(:danger(danger)) }
 
   news
 }

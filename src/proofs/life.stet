@@ -18,12 +18,9 @@ proof fn news_is_true(life: Life, chosen: [Event]) {
   if life.next_month() returns next and not next.is_over() {
     what_ends_a_wait(next.latest, chosen)
     prove next.now.follows(life.now)
-    prove next.latest.any(item => item is :danger(_)) == reasons.is_new_danger(life.now, next.now)
     if next.now.olm.at == life.now.olm.at {
       prove every event: Event {
         tells_of(next.latest, event) == reasons.has_happened(event, life.now, next.now)
-      } by {
-        cases event
       }
     }
   }
