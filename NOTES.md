@@ -1,18 +1,6 @@
 # Notes
 
 ## Open questions about the spec
-- Must a wait follow every step? Here a step takes a month, and that counts as the shortest wait, so
-  the player may step again at once. Closed passages are what make the long waits necessary.
-- Is "a few dozen steps" a count, or what the energy pays for? Here it's energy. A full olm has forty
-  steps in it, time uses them up too, and meals give some back.
-- Should there be a wait for a meal, as well as for "a passing shrimp"? Here there isn't. Any shrimp
-  ends a wait for one, so at a colony about a dozen such waits go by between meals.
-- Should a weak olm be spared threats that it can't flee? Here it isn't. A rockfall or a trout takes
-  one step to flee and a washout up to three, and an olm with fewer left is warned, but dies.
-- Should the olm refuse a step into a threat that it couldn't then flee? Here it takes that step, if
-  the threat isn't due in the same month. The map marks the threat, but not when it's due.
-- Should an olm beside the stream feel the water rising? Here it does only beside the last three
-  chambers. Elsewhere it can step into a flood unwarned, and is carried downstream, though not hurt.
 - Should a danger make the game ignore keys for a moment? Here it doesn't, so a wait key that's held
   down or typed ahead runs through a four-month warning before it can be read.
 
@@ -25,12 +13,20 @@
 5. I win when I'm in a safe pool with a mate, within one lifetime, and in no other way.
 6. Every cave that I'm given can be won, and none can be won without years of waiting.
 7. I'm blind: while I live, the screen shows only what I sense or remember.
+8. A wait for a meal ends at my first meal, unless something else that I chose, a danger, its limit
+   or the end of my life comes first.
+9. What I choose, and which key I wait with, decide only how long I wait. Each cave stays the same,
+   month for month.
 
 ## Other rules
+- A step takes a month, and is the shortest wait, so the player may step again at once.
+- The steps are what the energy pays for. Time uses them up too, and meals give some back.
 - A full olm has 1,001 energy. A month costs 1, a step 24 besides its month, and a meal gives 75. It
   starves at 0, and dies of old age at 100.
 - The olm eats by itself, during any wait or step, if four years have passed since its last meal and
   the whole meal fits. A shrimp that it can't eat is on the screen only in the month that it passes.
+- Any shrimp ends a wait for a shrimp, but only one that the olm eats ends a wait for a meal. A life
+  starts with a flood, a new scent and a passage chosen, unless an earlier one's choices are kept.
 - Shrimp pass about every 4 months at a colony, every 2 years one open passage from one, and every 8
   years in the stream. A flood brings one to a quarter of all chambers.
 - The olm feels its own chamber and those one open passage away, and can tell when their cracks will
@@ -50,10 +46,14 @@
   is under threat, every wait lasts one month.
 - The water rises for the four months before a flood. The olm feels that if it's in the stream, or
   one open passage from one of the stream's last three chambers. Anywhere else, even beside the rest
-  of the stream, it's in no danger and waits through the rise.
+  of the stream, it's in no danger and waits through the rise. So it can step into a flood
+  unwarned, and is then carried downstream, though not hurt.
+- A weak olm isn't spared threats. A rockfall or a trout takes one step to flee and a washout up to
+  three, and an olm with fewer left is warned, but dies.
 - An olm that's under threat, or too weak to swim, is shown a countdown to whichever comes first: the
   threat, starvation or the end of its century.
-- The olm refuses to step into a chamber that will be struck in that month.
+- The olm refuses to step into a chamber that will be struck in that month. It may step into a
+  threat that's due later, even one that it then can't flee.
 - The mate wanders a step about every four years, or comes a step a year toward an olm that it can
   smell. They meet by sharing a chamber, once any flood has moved the olm, and it then follows for
   good, at no cost.
