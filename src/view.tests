@@ -207,6 +207,14 @@ test "a step that's refused under a threat shows both the reason and the countdo
     and blocked.contains("wash you out of the cave in 4 months")
 }
 
+test "in cave 1, sixty Spaces typed at once stop at the washout's warning" {
+  var state = App.new(1)
+  shown = type_keys(edit state, " ".repeat(60))
+  expect not state.life.is_over()
+  expect shown.starts_with("Age 25y 4m") and shown.contains("36 steps left")
+  expect shown.contains("wash you out of the cave in 4 months") and shown.contains("Press w")
+}
+
 test "in cave 12, a refused step doesn't push the flood's danger out of the journal" {
   var state = App.new(12)
   shown = type_keys(edit state, "l{"m".repeat(16)}h{"m".repeat(6)}j")
