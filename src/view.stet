@@ -85,6 +85,11 @@ fn press(edit state: App, key: Key) {
     identical(state.life, was.life)
   }
 
+  // Only w, which says to stay, can get the olm crushed, eaten or washed out.
+  claim if not was.life.is_over() and key != :char('w') {
+    state.life.now.olm.fate is not some(:killed(_))
+  }
+
   // No time passes behind the guide or a time-lapse.
   claim if was.shows_guide or was.lapse is not none { identical(state.life, was.life) }
 
