@@ -1,8 +1,7 @@
 # Notes
 
 ## Open questions about the spec
-- Should a danger make the game ignore keys for a moment? Here it doesn't, so a wait key that's held
-  down or typed ahead runs through a four-month warning before it can be read.
+None.
 
 ## Rules that must always hold
 1. Waiting a decade gives exactly the same cave as waiting the same time month by month.
@@ -17,6 +16,8 @@
    or the end of my life comes first.
 9. What I choose, and which key I wait with, decide only how long I wait. Each cave stays the same,
    month for month.
+10. Space, Enter, m, y and d never get me crushed, eaten or washed out, however often or fast I press
+    them.
 
 ## Other rules
 - A step takes a month, and is the shortest wait, so the player may step again at once.
@@ -42,8 +43,10 @@
   comes to a pool, or harms a mate that's on its own. A trout that a flood will flush out before it
   can next strike is no danger, and isn't felt.
 - These dangers end any wait: a newly felt rockfall or trout, newly felt rising water, being swept
-  downstream, getting down to 10, 3 and 0 steps, and turning 80 and 95. While the olm's own chamber
-  is under threat, every wait lasts one month.
+  downstream, getting down to 10, 3 and 0 steps, and turning 80 and 95.
+- While the olm's own chamber is under threat, Space, Enter, m, y and d pass no time, whatever is
+  chosen, and even if the olm can't flee or would die of something else first. The screen says why,
+  and offers w in their place, which waits one month. At any other time, w doesn't wait.
 - The water rises for the four months before a flood. The olm feels that if it's in the stream, or
   one open passage from one of the stream's last three chambers. Anywhere else, even beside the rest
   of the stream, it's in no danger and waits through the rise. So it can step into a flood

@@ -16,6 +16,7 @@ It needs a terminal of 80 by 24 or more. The first screen explains the map's sym
 | `f` `s` `n` `p` | Choose whether to wait for a flood, a shrimp, a new scent or a passage changing |
 | Space or Enter | Wait until something chosen happens, or there's danger |
 | `m` `y` `d` | The same, for a month, a year or a decade at most |
+| `w` | Stay one month in a chamber that's under threat, where the other waits are refused. It can be fatal |
 | `r` `c` | Once the life is over, play this cave again, or the next one |
 | `?` `q` | Show the guide, or quit |
 
@@ -28,7 +29,8 @@ The proofs cover calls that return, so they don't rule out a crash or a hang.
 - A wait ends in the first month that has a chosen event, a sensed danger or the end of the life, or
   else at its limit. src/reasons.stet says what each of those is, in terms of the cave itself.
 - During play, `m`, `y` and `d` make that wait, for just what's chosen, with limits of 1, 12 and 120
-  months. Space and Enter make it with no limit, if anything is chosen. No other key but a step's
+  months. Space and Enter make it with no limit, if anything is chosen. While the olm's own chamber
+  is under threat, those five pass no time, and `w` waits one month. No other key but a step's
   changes a life that's going on, and none does during the guide or a time-lapse. Nor does the
   time-lapse itself. The proof begins once a key has been read from the terminal.
 
@@ -41,6 +43,7 @@ The proofs cover calls that return, so they don't rule out a crash or a hang.
   threat there that's due by the time the olm would arrive.
 
 **Warnings**
+- No key but `w` gets the olm crushed, eaten or washed out, however often or fast it's pressed.
 - A threat that comes upon an olm lying still gives it four months. Until a rockfall or a trout
   strikes, an open passage leads from it to a chamber that nothing threatens. The olm may lack the
   energy to take it. That three steps are enough to flee any of them, even a washout, is only tested.

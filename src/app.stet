@@ -7,7 +7,13 @@ import ./olm { Olm, Refusal }
 import ./scout { CaveNumber }
 
 // What came of the player's last key.
-pub type Outcome = nothing_yet | stepped | waited(months: Int) | refused(Refusal) | nothing_chosen
+pub type Outcome =
+  | nothing_yet
+  | stepped
+  | waited(months: Int)
+  | refused(Refusal)
+  | nothing_chosen
+  | under_threat
 
 // A time-lapse has about this many frames at most, however long the wait was.
 const lapse_frames = 50
@@ -68,24 +74,41 @@ pub fn App.step(edit self, direction: Direction) {
   if direction is :left | :right { @faces_left = direction is :left }
 }
 
-// Waits for whatever is chosen, for `limit` months at most.
+// Waits for whatever is chosen, for `limit` months at most. Under threat it refuses, since the key
+// may have been held down or typed before the warning was seen.
 pub fn App.wait_at_most(edit self, limit: Int) {
   require limit >= 1
-  claim (old @life).is_over() or is_wait(old @life, @life, old @chosen, limit)
 
   if @life.is_over() { return }
+  if @life.threat() is none { @lie_still(limit) } else { @outcome = :under_threat }
+}
+
+// With nothing chosen, this would only sleep the olm's life away.
+pub fn App.wait(edit self) {
+  if @life.is_over() { return }
+  if @chosen.is_empty() and @life.threat() is none {
+    @outcome = :nothing_chosen
+  } else {
+    @wait_at_most(calendar.lifespan)
+  }
+}
+
+// Waits one month in spite of a threat.
+pub fn App.stay(edit self) {
+  if not @life.is_over() and @life.threat() is not none { @lie_still(1) }
+}
+
+fn App.lie_still(edit self, limit: Int) {
+  require not @life.is_over() and limit >= 1
+  claim is_wait(old @life, @life, old @chosen, limit)
+  claim (old @life).threat() is not none or @life.now.olm.fate is not some(:killed(_))
+
   @fresh_after = @life.age()
   before = @life
   @life.wait(@chosen, limit)
   months = @life.age() - @fresh_after
   @outcome = :waited(months)
   @lapse = if months > 1 { before } else { none }
-}
-
-// With nothing chosen, this would only sleep the olm's life away.
-pub fn App.wait(edit self) {
-  if @life.is_over() { return }
-  if @chosen.is_empty() { @outcome = :nothing_chosen } else { @wait_at_most(calendar.lifespan) }
 }
 
 pub fn App.shown_life(self) -> Life { @lapse else @life }

@@ -133,6 +133,7 @@ test "two lives that differ only behind rock look the same from hatching until t
           _ if state.lapse is not none => state.end_lapse()
           0..=3 => state.step(Direction.all[move])
           4..=7 => state.toggle(Event.all[move - 4])
+          8 if state.life.threat() is not none => state.stay()
           else => state.wait()
         }
       }
@@ -163,7 +164,14 @@ fn expected_warning(danger: Danger) -> Text {
 }
 
 test "every danger is put into words in the month that it's noticed, whatever the last key did" {
-  outcome = each(Outcome.nothing_yet, :stepped, :waited(1), :refused(:solid_rock), :nothing_chosen)
+  outcome = each(
+    Outcome.nothing_yet,
+    :stepped,
+    :waited(1),
+    :refused(:solid_rock),
+    :nothing_chosen,
+    :under_threat,
+  )
   state = App { ..App.new(1), outcome }
   var seen = Set<Text>()
   for seed in 0..30 {
@@ -228,6 +236,24 @@ test "no mix of a flood's other news pushes its dangers off the screen" {
   }
 
   expect has_seen_shrimp
+}
+
+test "a refused wait leaves the countdown in view, and as many dangers as a month can have" {
+  // The olm fasts above the spring, and takes its last step into the rising water as it turns 80.
+  var cave = Cave { ..solid_cave(), next_flood: 964 }
+  dig(edit cave, 43, :down, :open(never_due))
+  var life = Life.new(cave, Olm.new(43, mate_at: 32))
+  while life.age() < 959 { life.wait([], 959 - life.age()) }
+  life.step(:down)
+  var state = App { ..App.new(1), life }
+  state.wait()
+  expect state.life == life
+
+  rows = message_rows(state, life)
+  expect rows[0].contains("wash you out of the cave in 4 months") and rows[3].contains("Press w")
+  for danger in [Danger.hunger(0), :age(80), :rising_water] {
+    expect rows[1..3].join(" ").contains(expected_warning(danger))
+  }
 }
 
 test "the status line counts down to whatever is about to kill the olm, or carry it off" {

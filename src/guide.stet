@@ -36,6 +36,7 @@ const keys = [
   ("f s n p", "choose to wait for a flood, shrimp, new scent or passage"),
   ("space", "wait until one of those comes"),
   ("m y d", "the same, but for a month, a year or a decade at most"),
+  ("w", "under threat, those won't wait: w stays a month anyway"),
 ]
 
 pub fn draw(width: Size, height: Size) -> Frame {

@@ -65,14 +65,13 @@ fn page_of(state: App, journal_rows: Int) -> Page {
       [faint_row(par(state)), keys],
     )
   } else {
-    keys = key_row([
-      ("←↑↓→", "step"),
-      ("space", "wait"),
-      ("m y d", "wait a month/year/decade at most"),
-      ("?", "help"),
-      ("q", "quit"),
-    ])
+    waits: List<(Str, Str)> = if life.threat() is none {
+      [("space", "wait"), ("m y d", "wait a month/year/decade at most")]
+    } else {
+      [("w", "stay a month anyway")]
+    }
 
+    keys = key_row([("←↑↓→", "step")] + waits + [("?", "help"), ("q", "quit")])
     ([ways_out(scene), status(state, life)], [choices(state.chosen), keys])
   }
 
@@ -188,7 +187,7 @@ fn status(state: App, life: Life) -> List<Run> {
       [Ink.key.run("A flood is {left} away. Stay to ride it downstream, or step aside.")]
     }
     :waited(months) => [Ink.faint.run("You waited {words.span(months)}. "), goal(life)]
-    :nothing_yet | :stepped | :refused(_) | :nothing_chosen => [goal(life)]
+    :nothing_yet | :stepped | :refused(_) | :nothing_chosen | :under_threat => [goal(life)]
   }
 }
 
@@ -207,6 +206,7 @@ fn complaint(outcome: Outcome) -> Str? {
   match outcome {
     :refused(reason) => words.refusal(reason)
     :nothing_chosen => "Choose something to wait for first, with f, s, n or p."
+    :under_threat => "You won't wait while this chamber is under threat. Press w to stay anyway."
     :nothing_yet | :stepped | :waited(_) => none
   }
 }

@@ -46,12 +46,14 @@ pub fn show(edit state: App) {
 }
 
 // How many months a key waits at most, or none if it doesn't wait.
-spec fn months_of(key: Key, chosen: [news.Event]) -> Int? {
+spec fn months_of(key: Key, state: App) -> Int? {
   match key {
+    :char('w') if state.life.threat() is not none => 1
+    _ if state.life.threat() is not none => none
     :char('m') => 1
     :char('y') => 12
     :char('d') => 120
-    :enter | :char(' ') if chosen.size > 0 => 1200
+    :enter | :char(' ') if state.chosen.size > 0 => 1200
     else => none
   }
 }
@@ -71,7 +73,7 @@ fn press(edit state: App, key: Key) {
   spec is_playing = not was.shows_guide and was.lapse is none and not was.life.is_over()
 
   // A wait's key makes that wait, for just what the player has chosen.
-  claim if is_playing and months_of(key, was.chosen) is some(limit) {
+  claim if is_playing and months_of(key, was) is some(limit) {
     is_wait(was.life, state.life, was.chosen, limit) and state.chosen == was.chosen
   }
 
@@ -81,7 +83,7 @@ fn press(edit state: App, key: Key) {
   }
 
   // No other key changes a life that's going on.
-  claim if is_playing and months_of(key, was.chosen) is none and direction_of(key) is none {
+  claim if is_playing and months_of(key, was) is none and direction_of(key) is none {
     identical(state.life, was.life)
   }
 
@@ -109,6 +111,7 @@ fn press(edit state: App, key: Key) {
     :char('m') => state.wait_at_most(1)
     :char('y') => state.wait_at_most(year)
     :char('d') => state.wait_at_most(decade)
+    :char('w') => state.stay()
     else => for event in news.Event.all {
       if key == :char(screen.event_key(event)) { state.toggle(event) }
     }

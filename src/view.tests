@@ -20,6 +20,13 @@ fn screen_after(keys: Str) -> Text {
   type_keys(edit state, keys)
 }
 
+// Lies still, through every warning, until the life is over.
+fn wait_to_the_end(edit state: App) {
+  while not state.life.is_over() {
+    _ = type_keys(edit state, if state.life.threat() is none { " " } else { "w" })
+  }
+}
+
 test "a life begins with forty steps" {
   expect screen_after("").starts_with("Age 0y 0m    {"●".repeat(40)} 40 steps left")
 }
@@ -130,8 +137,8 @@ test "in cave 731, the olm may step to where a trout was, as the flood flushes i
 
 test "the end shows the whole cave, and offers another life" {
   var state = App.new(1)
-  while not state.life.is_over() { _ = type_keys(edit state, " ") }
-  ending = type_keys(edit state, "l m")
+  wait_to_the_end(edit state)
+  ending = type_keys(edit state, "l mw")
   expect ending.contains("You were washed out at") and not ending.contains("  ·  ")
   var again = copy state
   expect type_keys(edit again, "r") == screen_after("")
@@ -141,7 +148,7 @@ test "the end shows the whole cave, and offers another life" {
 test "what's chosen is kept for the next life" {
   var state = App.new(1)
   _ = type_keys(edit state, "f")
-  while not state.life.is_over() { _ = type_keys(edit state, " ") }
+  wait_to_the_end(edit state)
   expect type_keys(edit state, each("r", "c"))
     .contains("f [ ] flood  s [ ] shrimp  n [x] new scent")
 }
@@ -195,7 +202,7 @@ test "? shows the guide, and the key that closes it does nothing else" {
 
 test "the last cave is followed by the first" {
   var state = App.new(9999)
-  while not state.life.is_over() { _ = type_keys(edit state, " ") }
+  wait_to_the_end(edit state)
   expect type_keys(edit state, "c") == screen_after("")
 }
 
@@ -215,6 +222,53 @@ test "in cave 1, sixty Spaces typed at once stop at the washout's warning" {
   expect shown.contains("wash you out of the cave in 4 months") and shown.contains("Press w")
 }
 
+test "in cave 3, no wait's key passes time under a trout's threat, and a step still does" {
+  var state = App.new(3)
+  _ = type_keys(edit state, " ")
+  _ = type_keys(edit state, each("", "fnp"))
+  warned = state.life
+  for key in [" ", "\r", "m", "y", "d"] {
+    shown = type_keys(edit state, key)
+    expect state.life == warned
+    expect shown.starts_with("Age 3y 0m") and shown.contains("38 steps left")
+    expect shown.contains("A trout will find you here in 4 months. Move!")
+    expect shown.contains("A trout is on the prowl here.")
+    expect shown.contains(
+      "You won't wait while this chamber is under threat. Press w to stay anyway."
+    )
+  }
+
+  fled = type_keys(edit state, "l")
+  expect fled.starts_with("Age 3y 1m") and fled.contains("37 steps left")
+  expect not fled.contains("anyway")
+  expect type_keys(edit state, "m").starts_with("Age 3y 2m")
+}
+
+test "in cave 3, w stays a month at a time, whatever is chosen, until the trout comes" {
+  var state = App.new(3)
+  expect type_keys(edit state, " ").contains("←↑↓→ step  w stay a month anyway  ? help  q quit")
+  _ = type_keys(edit state, each("", "fnp", "s"))
+  last_chance = type_keys(edit state, "www")
+  expect last_chance.starts_with("Age 3y 3m") and last_chance.contains("find you here in 1 month.")
+  warned = state.life
+  _ = type_keys(edit state, " ")
+  expect state.life == warned
+  ending = type_keys(edit state, "w")
+  expect ending.contains("You were eaten at 3 years 4 months")
+
+  // The trout is still there.
+  expect type_keys(edit state, each(" ", "m", "w")) == ending
+}
+
+test "in cave 3, w changes nothing while the olm isn't under threat" {
+  var state = App.new(3)
+  before = type_keys(edit state, "")
+  expect before.starts_with("Age 0y 0m") and before.contains("40 steps left")
+  expect type_keys(edit state, "w") == before
+}
+
+test "the guide explains w" { expect screen_after("?").contains("w stays a month anyway") }
+
 test "in cave 12, a refused step doesn't push the flood's danger out of the journal" {
   var state = App.new(12)
   shown = type_keys(edit state, "l{"m".repeat(16)}h{"m".repeat(6)}j")
@@ -223,7 +277,7 @@ test "in cave 12, a refused step doesn't push the flood's danger out of the jour
 
 test "no keys break the screen" (presses: List<u8>) {
   set_time_limit(120s)  // Every frame of every time-lapse is drawn.
-  keys = "hjkllll   fsnpmyd?rc"
+  keys = "hjkllll   fsnpmydw?rc"
   var state = App.new(3)
   for press in presses {
     index = press % keys.size

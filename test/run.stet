@@ -5,6 +5,7 @@ import settings
 import tasks
 import extra/tui
 import /src/grid { Direction }
+import /src/life { Life }
 import /src/scout
 
 table key_for(direction: Direction) -> Str {
@@ -42,11 +43,18 @@ fn main() {
   wait_for(terminal, edit screen, "? help")
   top_row = screen.frame(0).text().lines()[0]
   number = top_row.cut_last(' ').1?.to_int() else panic("there's no cave number in {top_row}")
-  solution = scout.fair_start(number).solution
-  for age in 0..solution.olm.age {
+  start = scout.fair_start(number)
+  var life = Life.new(start.cave, start.olm)
+  for age in 0..start.solution.olm.age {
     wait_for(terminal, edit screen, "Age {age / 12}y {age % 12}m")
-    step = solution.steps.first_where(planned => planned.age == age)
-    terminal.add((if step is some(planned) { key_for(planned.direction) } else { "m" }).bytes)
+    if start.solution.steps.first_where(planned => planned.age == age) is some(step) {
+      terminal.add(key_for(step.direction).bytes)
+      life.step(step.direction)
+    } else {
+      // The scout's route may lie still under a threat, and leave just in time.
+      terminal.add((if life.threat() is none { "m" } else { "w" }).bytes)
+      life.wait([], 1)
+    }
   }
 
   wait_for(terminal, edit screen, "You win!")
