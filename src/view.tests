@@ -267,6 +267,20 @@ test "in cave 3, w changes nothing while the olm isn't under threat" {
   expect type_keys(edit state, "w") == before
 }
 
+test "in cave 31, an olm with no steps left is told that it's too weak to flee a trout" {
+  var state = App.new(31)
+  _ = type_keys(edit state, "{"lh".repeat(19)}l")
+  for _ in 0..3 { _ = type_keys(edit state, " ") }
+  shown = type_keys(edit state, "")
+  expect shown.starts_with("Age 4y 1m") and shown.contains(" 0 steps left")
+  expect shown.contains("A trout will find you here in 4 months. You're too weak to flee.")
+  expect not shown.contains("Move!")
+  warned = state.life
+  _ = type_keys(edit state, " ")
+  expect state.life == warned
+  expect type_keys(edit state, "w").starts_with("Age 4y 2m")
+}
+
 test "the guide explains w" { expect screen_after("?").contains("w stays a month anyway") }
 
 test "in cave 12, a refused step doesn't push the flood's danger out of the journal" {
