@@ -1,5 +1,5 @@
 import random
-import ./cave { Cave, Passage, Threat }
+import ./cave { Cave, Passage, Peril, Threat }
 import ./fixtures { dig, each_month, never_due, solid_cave }
 import ./grid
 import ./news { Danger }
@@ -333,4 +333,51 @@ test "a weak olm of 99 isn't promised more time than its century has left" {
   months_left = 1200 - life.age()
   expect 0 < months_left < life.now.olm.energy
   expect message_rows(App.new(1), life)[0].contains("in {words.span(months_left)}.")
+}
+
+// Returns this olm in solid rock, with the peril due in its chamber after so many months.
+fn life_under_threat(body: Olm, peril: Peril, months: Int) -> Life {
+  var cave = Cave { ..solid_cave(), month: body.age, stream: [], pools: [] }
+  due = body.age + months
+  if peril is :washout {
+    cave.stream = [body.at]
+    cave.next_flood = due
+  } else {
+    cave.hazards[body.at] = Threat { peril, due, ends: due + 1 }
+  }
+
+  Life.new(cave, body)
+}
+
+test "under any threat, the status line advises a move just if the olm has a step left" {
+  state = App.new(1)
+  var weak_deaths = Set<Text>()
+  for seed in 0..40 {
+    each_month(u64(seed), (free, _) => {
+      body = free.now.olm
+      if body.energy > 30 { return }
+      for peril in Peril.all {
+        for months in 1..=4 {
+          life = life_under_threat(body, peril, months)
+          dead = foreseeable_death(life) else continue
+          left = words.span(dead.age - body.age)
+          (countdown, advice) = match dead.fate {
+            some(:killed(:rockfall)) => ("The roof will fall on you in {left}.", " Move!")
+            some(:killed(:trout)) => ("A trout will find you here in {left}.", " Move!")
+            some(:killed(:washout)) =>
+              ("A flood will wash you out of the cave in {left}.", " Go upstream or aside!")
+            some(:starved) => ("You will starve in {left}.", "")
+            else => ("Your century will be over in {left}.", "")
+          }
+
+          is_weak = body.energy <= 25
+          ending = if is_weak { " You're too weak to flee." } else { advice }
+          expect message_rows(state, life)[0] == countdown + ending
+          if is_weak { weak_deaths.add("{dead.fate else panic("it has died")}") }
+        }
+      }
+    })
+  }
+
+  expect weak_deaths.size == 5
 }
