@@ -1,7 +1,8 @@
 # Notes
 
 ## Open questions about the spec
-None.
+- Should an olm that has steps left, but can no longer get clear, still be advised to move? Here it
+  is: near the spring it's told "Go upstream or aside!", even with too few steps or months to do so.
 
 ## Rules that must always hold
 1. Waiting a decade gives exactly the same cave as waiting the same time month by month.
@@ -54,7 +55,8 @@ None.
 - A weak olm isn't spared threats. A rockfall or a trout takes one step to flee and a washout up to
   three, and an olm with fewer left is warned, but dies.
 - An olm that's under threat, or too weak to swim, is shown a countdown to whichever comes first: the
-  threat, starvation or the end of its century.
+  threat, starvation or the end of its century. Under threat with no steps left, it's told that it's
+  too weak to flee, whichever comes first, and isn't advised to move.
 - The olm refuses to step into a chamber that will be struck in that month. It may step into a
   threat that's due later, even one that it then can't flee.
 - The mate wanders a step about every four years, or comes a step a year toward an olm that it can

@@ -321,7 +321,7 @@ test "a countdown gives the death that an olm lying still really meets, and its 
   expect seen.size == 5
 }
 
-test "a weak olm of 99 isn't promised more time than its century has left" {
+fn weak_life_at_99() -> Life {
   var cave = Cave { ..solid_cave(), stream: [10, 21] }
   dig(edit cave, 10, :down, :stream)
   var life = Life.new(cave, Olm.new(10, mate_at: 32))
@@ -330,6 +330,11 @@ test "a weak olm of 99 isn't promised more time than its century has left" {
     life.step(if life.now.olm.at == 10 { :down } else { :up })
   }
 
+  life
+}
+
+test "a weak olm of 99 isn't promised more time than its century has left" {
+  life = weak_life_at_99()
   months_left = 1200 - life.age()
   expect 0 < months_left < life.now.olm.energy
   expect message_rows(App.new(1), life)[0].contains("in {words.span(months_left)}.")
@@ -349,34 +354,48 @@ fn life_under_threat(body: Olm, peril: Peril, months: Int) -> Life {
   Life.new(cave, body)
 }
 
+// Returns olms with one step left or none, some of them in the last months of their century.
+fn thin_olms() -> List<Olm> {
+  var found = List<Olm>()
+  for seed in 0..40 {
+    each_month(u64(seed), (life, _) => if life.now.olm.energy <= 30 { found.push(life.now.olm) })
+  }
+
+  // Away from its colony, it can't eat again.
+  body = weak_life_at_99().now.olm
+  var oldest = Life.new(Cave { ..solid_cave(), month: body.age, colonies: [0; 4] }, body)
+  while not oldest.is_over() {
+    found.push(oldest.now.olm)
+    oldest.wait([], 1)
+  }
+
+  found
+}
+
 test "under any threat, the status line advises a move just if the olm has a step left" {
   state = App.new(1)
   var weak_deaths = Set<Text>()
-  for seed in 0..40 {
-    each_month(u64(seed), (free, _) => {
-      body = free.now.olm
-      if body.energy > 30 { return }
-      for peril in Peril.all {
-        for months in 1..=4 {
-          life = life_under_threat(body, peril, months)
-          dead = foreseeable_death(life) else continue
-          left = words.span(dead.age - body.age)
-          (countdown, advice) = match dead.fate {
-            some(:killed(:rockfall)) => ("The roof will fall on you in {left}.", " Move!")
-            some(:killed(:trout)) => ("A trout will find you here in {left}.", " Move!")
-            some(:killed(:washout)) =>
-              ("A flood will wash you out of the cave in {left}.", " Go upstream or aside!")
-            some(:starved) => ("You will starve in {left}.", "")
-            else => ("Your century will be over in {left}.", "")
-          }
-
-          is_weak = body.energy <= 25
-          ending = if is_weak { " You're too weak to flee." } else { advice }
-          expect message_rows(state, life)[0] == countdown + ending
-          if is_weak { weak_deaths.add("{dead.fate else panic("it has died")}") }
+  for body in thin_olms() {
+    for peril in Peril.all {
+      for months in 1..=4 {
+        life = life_under_threat(body, peril, months)
+        dead = foreseeable_death(life) else continue
+        left = words.span(dead.age - body.age)
+        (countdown, advice) = match dead.fate {
+          some(:killed(:rockfall)) => ("The roof will fall on you in {left}.", " Move!")
+          some(:killed(:trout)) => ("A trout will find you here in {left}.", " Move!")
+          some(:killed(:washout)) =>
+            ("A flood will wash you out of the cave in {left}.", " Go upstream or aside!")
+          some(:starved) => ("You will starve in {left}.", "")
+          else => ("Your century will be over in {left}.", "")
         }
+
+        is_weak = body.energy <= 25
+        ending = if is_weak { " You're too weak to flee." } else { advice }
+        expect message_rows(state, life)[0] == countdown + ending
+        if is_weak { weak_deaths.add("{dead.fate else panic("it has died")}") }
       }
-    })
+    }
   }
 
   expect weak_deaths.size == 5

@@ -177,8 +177,9 @@ fn ways_out(scene: Scene) -> List<Run> {
 // One line on what matters most just now. Nothing hides a threat to the olm's life.
 fn status(state: App, life: Life) -> List<Run> {
   if state.lapse is not none { return [Ink.faint.run("You lie still…")] }
-  if life.threat() is not none or life.now.olm.steps_left() == 0 {
-    return [Ink.danger.run(nearest_death(life.threat(), life.now.olm.energy, life.age()))]
+  is_weak = life.now.olm.steps_left() == 0
+  if life.threat() is not none or is_weak {
+    return [Ink.danger.run(nearest_death(life.threat(), life.now.olm.energy, life.age(), is_weak))]
   }
 
   match state.outcome {
@@ -191,14 +192,20 @@ fn status(state: App, life: Life) -> List<Run> {
   }
 }
 
-fn nearest_death(threat: Threat?, energy: Size, age: Month) -> Text {
+// Counts down to the nearest death, and advises a move only if the olm has a step left.
+fn nearest_death(threat: Threat?, energy: Size, age: Month, is_weak: Bool) -> Text {
   century_left = lifespan - age
-  match threat {
-    some(coming) if coming.due <= age + min(energy, century_left) => words.countdown(coming, age)
-    _ if energy <= century_left =>
-      "You're too weak to swim, and will starve in {words.span(energy)}."
-    else => "Your century will be over in {words.span(century_left)}."
+  line = match threat {
+    some(coming) if coming.due <= age + min(energy, century_left) => {
+      countdown = words.countdown(coming, age)
+      if is_weak { countdown } else { "{countdown} {words.way_to_flee(coming.peril)}" }
+    }
+    _ if energy > century_left => "Your century will be over in {words.span(century_left)}."
+    some(_) => "You will starve in {words.span(energy)}."
+    none => "You're too weak to swim, and will starve in {words.span(energy)}."
   }
+
+  if is_weak and threat is not none { "{line} You're too weak to flee." } else { line }
 }
 
 // Why the last key did nothing.

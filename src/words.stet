@@ -118,10 +118,15 @@ pub table verdict(fate: Fate) -> Str {
 pub fn countdown(threat: Threat, month: Int) -> Text {
   left = span(threat.due - month)
   match threat.peril {
-    :rockfall => "The roof will fall on you in {left}. Move!"
-    :trout => "A trout will find you here in {left}. Move!"
-    :washout => "A flood will wash you out of the cave in {left}. Go upstream or aside!"
+    :rockfall => "The roof will fall on you in {left}."
+    :trout => "A trout will find you here in {left}."
+    :washout => "A flood will wash you out of the cave in {left}."
   }
+}
+
+pub table way_to_flee(peril: Peril) -> Str {
+  :rockfall or :trout => "Move!"
+  :washout            => "Go upstream or aside!"
 }
 
 pub table refusal(reason: Refusal) -> Str {
