@@ -14,6 +14,7 @@ It needs a terminal of 80 by 24 or more. The first screen explains the map's sym
 |-|-|
 | arrows, or `h` `j` `k` `l` | Take a step |
 | `f` `s` `n` `p` | Choose whether to wait for a flood, a shrimp, a new scent or a passage changing |
+| `e` | Choose whether to wait for a meal, which passes over any shrimp that the olm can't eat |
 | Space or Enter | Wait until something chosen happens, or there's danger |
 | `m` `y` `d` | The same, for a month, a year or a decade at most |
 | `w` | Stay one month in a chamber that's under threat, where the other waits are refused. It can be fatal |
@@ -27,7 +28,8 @@ The proofs cover calls that return, so they don't rule out a crash or a hang.
 - A wait leaves the cave, the olm and its memory exactly as the same time does month by month. A step
   leaves the cave as a month's wait would.
 - A wait ends in the first month that has a chosen event, a sensed danger or the end of the life, or
-  else at its limit. src/reasons.stet says what each of those is, in terms of the cave itself.
+  else at its limit. src/reasons.stet says what each of those is, in terms of the cave itself. So a
+  wait for a meal never runs past one, and a shrimp that the olm can't eat doesn't end it.
 - During play, `m`, `y` and `d` make that wait, for just what's chosen, with limits of 1, 12 and 120
   months. Space and Enter make it with no limit, if anything is chosen. While the olm's own chamber
   is under threat, those five pass no time, and `w` waits one month. No other key but a step's

@@ -7,8 +7,8 @@ const story = """
   but you have energy for only forty steps. Find a mate, and lead it to a safe
   pool. Both are far off, behind passages that haven't opened yet.
 
-  Lying still costs a step every two years or so. A shrimp gives back three,
-  and you can eat one every four years. So choose what to wait for, and let the
+  Lying still costs a step every two years or so. A meal of one shrimp gives
+  back three, at most every four years. So choose what to wait for, and let the
   cave do the moving. A wait ends as soon as that happens, or you sense danger.
 
   Floods carry you down the stream for free, clear silt, and bring far scents.
@@ -33,7 +33,7 @@ const legend = [
 
 const keys = [
   ("←↑↓→ or h j k l", "take a step"),
-  ("f s n p", "choose to wait for a flood, shrimp, new scent or passage"),
+  ("f s n p e", "choose a flood, shrimp, new scent, passage change or meal"),
   ("space", "wait until one of those comes"),
   ("m y d", "the same, but for a month, a year or a decade at most"),
   ("w", "under threat, those won't wait: w stays a month anyway"),

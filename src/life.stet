@@ -117,6 +117,11 @@ pub fn Life.wait(edit self, chosen: [Event], limit: Int) {
   claim if @now.olm.fate is some(:starved) { (old @now.olm).steps_left() == 0 }
   claim if @now.olm.fate is some(:old_age) { began >= 95 * 12 and @age() == 100 * 12 }
 
+  // A wait for a meal never runs past one: the olm can only have eaten in its last month.
+  claim if chosen.has(:meal) {
+    @now.olm.meals == old @now.olm.meals + if @latest.has(:meal) { 1 } else { 0 }
+  }
+
   // A threat that finds it lying still, or that a flood carries it to, leaves it four months.
   claim if (old self).threat() is none and @threat() is some(threat) { threat.due >= @age() + 4 }
 
@@ -125,6 +130,10 @@ pub fn Life.wait(edit self, chosen: [Event], limit: Int) {
     invariant identical(self, rested(old self, done))
     invariant every earlier in 1..=done { not has_reason(old self, earlier, chosen) }
     invariant done == 0 or @threat() is none
+    invariant if chosen.has(:meal) {
+      @now.olm.meals == old @now.olm.meals and (done == 0 or not @latest.has(:meal))
+    }
+
     invariant began >= 95 * 12 or @age() < 95 * 12
     invariant (old @now.olm).steps_left() == 0 or @now.olm.steps_left() > 0
 

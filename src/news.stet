@@ -7,7 +7,7 @@ import ./olm { Fate, Olm }
 import ./reasons
 
 // What the player can choose to wait for.
-pub type Event = flood | shrimp | scent | passage
+pub type Event = flood | shrimp | scent | passage | meal
 
 pub type Change = dissolved | scoured | silted
 
@@ -36,7 +36,8 @@ const age_warnings = [80, 95]
 pub fn News.ends_wait(self, chosen: [Event]) -> Bool {
   match self {
     :flood => chosen.has(:flood)
-    :meal | :uneaten_shrimp => chosen.has(:shrimp)
+    :meal => chosen.has(:shrimp) or chosen.has(:meal)
+    :uneaten_shrimp => chosen.has(:shrimp)
     :scent(_) | :met_mate => chosen.has(:scent)
     :passage(_, _) => chosen.has(:passage)
     :danger(_) | :ended(_) => true

@@ -25,6 +25,7 @@ pub spec fn has_happened(event: Event, before: Situation, after: Situation) -> B
     :passage => any to: Chamber {
       before.cave.is_open_between(at, to) != after.cave.is_open_between(at, to)
     }
+    :meal => after.olm.meals > before.olm.meals
   }
 }
 

@@ -12,8 +12,9 @@ import ./senses { Knowledge }
 
 type Move = step(Direction) | wait(chosen: List<Event>, limit: Int)
 
-// Plays a life at random, and calls `check` with each move before it's made.
-fn each_move(seed: u64, check: fn(Life, Move)) -> Life {
+// Plays a life at random, waiting for any of `events`, and calls `check` with each move before it's
+// made.
+fn each_move(seed: u64, events: [Event], check: fn(Life, Move)) -> Life {
   var rng = random.new(seed)
   var life = Life.new(Cave.new(seed), Olm.new(rng.below(55), mate_at: rng.below(55)))
   while not life.is_over() {
@@ -24,7 +25,7 @@ fn each_move(seed: u64, check: fn(Life, Move)) -> Life {
       continue
     }
 
-    chosen = rng.sample(Event.all, rng.below(5))
+    chosen = rng.sample(events, rng.below(events.size + 1))
     limit = [1, 12, 120, lifespan][rng.below(4)]
     check(life, :wait(chosen, limit))
     life.wait(chosen, limit)
@@ -39,7 +40,7 @@ fn after_wait(take life: Life, chosen: [Event], limit: Int) -> Life {
 }
 
 test "a long wait gives the same life as the same time month by month" (seed: u64) {
-  _ = each_move(seed, (life, move) => {
+  _ = each_move(seed, Event.all, (life, move) => {
     :wait(chosen, limit) = move else return
     at_once = after_wait(life, chosen, limit)
     var by_months = copy life
@@ -49,7 +50,7 @@ test "a long wait gives the same life as the same time month by month" (seed: u6
 }
 
 test "the cave comes out the same whatever the olm does" (seed: u64) {
-  life = each_move(seed, (_, _) => {})
+  life = each_move(seed, Event.all, (_, _) => {})
   var untouched = Cave.new(seed)
   for _ in 0..life.age() { untouched.pass_month() }
   expect life.now.cave == untouched
@@ -63,6 +64,7 @@ fn happened(event: Event, before: Life, after: Life, has_new_scent: Bool) -> Boo
       before.now.cave.open_exits(before.now.olm.at) != after.now.cave.open_exits(before.now.olm.at)
     :scent =>
       has_new_scent or (after.now.olm.mate is :following and before.now.olm.mate is not :following)
+    :meal => after.now.olm.energy > before.now.olm.energy
   }
 }
 
@@ -105,9 +107,9 @@ fn is_in_danger(before: Life, after: Life) -> Bool {
     or after.age() is 960 | 1140
 }
 
-fn check_waits(seed: u64) {
+fn check_waits(seed: u64, events: [Event]) {
   var known = Knowledge {}
-  _ = each_move(seed, (life, move) => {
+  _ = each_move(seed, events, (life, move) => {
     _ = known.learn(life.now.cave, life.now.olm)
     :wait(chosen, limit) = move else return
     var slow = copy life
@@ -124,10 +126,13 @@ fn check_waits(seed: u64) {
 }
 
 test "a wait ends at the first chosen event or danger, and no sooner" (seed: u64) {
-  check_waits(seed)
+  check_waits(seed, Event.all)
 }
 
-test "a wait doesn't end for a trout nearby that a flood will flush out" { check_waits(59912) }
+test "a wait doesn't end for a trout nearby that a flood will flush out" {
+  // The seed leads to that trout only with these events to draw from.
+  check_waits(59912, [:flood, :shrimp, :scent, :passage])
+}
 
 test "the olm remembers just the walls and scents that it has sensed" (seed: u64) {
   var known = Knowledge {}
@@ -153,7 +158,7 @@ test "the mate comes only through open passages, and then follows for good" (see
 }
 
 test "energy is what time, steps and the journal's meals leave" (seed: u64) {
-  life = each_move(seed, (_, _) => {})
+  life = each_move(seed, Event.all, (_, _) => {})
   meals = life.journal.count(entry => entry.news is :meal)
   expect life.now.olm.energy == 1001 - life.age() - 24 * life.now.olm.steps + 75 * meals
 }

@@ -22,13 +22,15 @@ pub table event_key(event: Event) -> Char {
   :shrimp  => 's'
   :scent   => 'n'
   :passage => 'p'
+  :meal    => 'e'
 }
 
 table event_title(event: Event) -> Str {
   :flood   => "flood"
   :shrimp  => "shrimp"
   :scent   => "new scent"
-  :passage => "passage changing"
+  :passage => "passage"
+  :meal    => "meal"
 }
 
 // The screen's parts, from top to bottom.
@@ -212,7 +214,7 @@ fn nearest_death(threat: Threat?, energy: Size, age: Month, is_weak: Bool) -> Te
 fn complaint(outcome: Outcome) -> Str? {
   match outcome {
     :refused(reason) => words.refusal(reason)
-    :nothing_chosen => "Choose something to wait for first, with f, s, n or p."
+    :nothing_chosen => "Choose something to wait for first, with f, s, n, p or e."
     :under_threat => "You won't wait while this chamber is under threat. Press w to stay anyway."
     :nothing_yet | :stepped | :waited(_) => none
   }

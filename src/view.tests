@@ -53,9 +53,11 @@ test "a refused step says why, and costs nothing" {
 }
 
 test "the letters choose what to wait for" {
-  expect screen_after("").contains("f [x] flood  s [ ] shrimp  n [x] new scent  p [x] passage")
+  expect screen_after("")
+    .contains("Wait for:  f [x] flood  s [ ] shrimp  n [x] new scent  p [x] passage  e [ ] meal")
+  expect screen_after("e").contains("p [x] passage  e [x] meal")
   expect screen_after("fs").contains("f [ ] flood  s [x] shrimp")
-  expect screen_after("fnp ").contains("Choose something to wait for first")
+  expect screen_after("fnp ").contains("Choose something to wait for first, with f, s, n, p or e.")
 }
 
 test "a year's wait is twelve of a month" {
@@ -89,6 +91,7 @@ test "each wait's key stops for just what's chosen, or else at its own limit" {
     ("fnps", [:shrimp]),
     ("fp", [:scent]),
     ("fn", [:passage]),
+    ("fnpe", [:meal]),
     ("ffs", [:flood, :shrimp, :scent, :passage]),
   ]
 
@@ -119,6 +122,35 @@ test "in cave 17, a wait for a shrimp ends at the one that passes in the first m
   expect not type_keys(edit state, "m").contains("A shrimp passes")
 }
 
+test "in cave 6, one wait for a meal goes as far as eight for a shrimp" {
+  var for_meal = App.new(6), for_shrimp = App.new(6)
+  shown = type_keys(edit for_meal, "llfnpe ")
+  expect shown.starts_with("Age 2y 4m") and shown.contains("39 steps left")
+  expect shown.contains("You snap up a shrimp.")
+
+  _ = type_keys(edit for_shrimp, "llfnps")
+  for _ in 0..8 { _ = type_keys(edit for_shrimp, " ") }
+  expect for_shrimp.life == for_meal.life
+}
+
+test "in cave 6, a wait for a meal ends at its limit, or at a shrimp if that's chosen too" {
+  var by_year = App.new(6), with_shrimp = App.new(6)
+  at_limit = type_keys(edit by_year, "llfnpey")
+  expect at_limit.starts_with("Age 1y 2m") and at_limit.contains("37 steps left")
+  expect by_year.life.now.olm.meals == 0
+
+  at_shrimp = type_keys(edit with_shrimp, "llfnpes ")
+  expect at_shrimp.starts_with("Age 0y 8m")
+    and at_shrimp.contains("A shrimp passes, but you're full.")
+}
+
+test "in cave 17, a wait for a meal runs past an uneaten shrimp, and ends at a danger" {
+  var state = App.new(17)
+  shown = type_keys(edit state, "fnpe ")
+  expect shown.starts_with("Age 3y 7m") and shown.contains("38 steps left")
+  expect shown.contains("The stream is rising.") and state.life.now.olm.meals == 0
+}
+
 test "in cave 238, the olm isn't told to flee a trout that the flood will flush out first" {
   var state = App.new(238)
   shown = type_keys(edit state, "mlmjml{"m".repeat(15)}")
@@ -147,10 +179,10 @@ test "the end shows the whole cave, and offers another life" {
 
 test "what's chosen is kept for the next life" {
   var state = App.new(1)
-  _ = type_keys(edit state, "f")
+  _ = type_keys(edit state, "fe")
   wait_to_the_end(edit state)
   expect type_keys(edit state, each("r", "c"))
-    .contains("f [ ] flood  s [ ] shrimp  n [x] new scent")
+    .contains("f [ ] flood  s [ ] shrimp  n [x] new scent  p [x] passage  e [x] meal")
 }
 
 test "r and c don't throw away a life that's going on" {
@@ -281,7 +313,11 @@ test "in cave 31, an olm with no steps left is told that it's too weak to flee a
   expect type_keys(edit state, "w").starts_with("Age 4y 2m")
 }
 
-test "the guide explains w" { expect screen_after("?").contains("w stays a month anyway") }
+test "the guide explains e and w" {
+  guide_page = screen_after("?")
+  expect guide_page.contains("f s n p e") and guide_page.contains("passage change or meal")
+  expect guide_page.contains("w stays a month anyway")
+}
 
 test "in cave 12, a refused step doesn't push the flood's danger out of the journal" {
   var state = App.new(12)
@@ -291,7 +327,7 @@ test "in cave 12, a refused step doesn't push the flood's danger out of the jour
 
 test "no keys break the screen" (presses: List<u8>) {
   set_time_limit(120s)  // Every frame of every time-lapse is drawn.
-  keys = "hjkllll   fsnpmydw?rc"
+  keys = "hjkllll   fsnpemydw?rc"
   var state = App.new(3)
   for press in presses {
     index = press % keys.size

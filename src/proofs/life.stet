@@ -49,5 +49,6 @@ spec fn tells_of(latest: [News], event: Event) -> Bool {
     :shrimp => latest.has(:meal) or latest.has(:uneaten_shrimp)
     :scent => latest.has(:met_mate) or any scent: Scent { latest.has(:scent(scent)) }
     :passage => latest.any(item => item is :passage(_, _))
+    :meal => latest.has(:meal)
   }
 }
