@@ -29,7 +29,7 @@ The proofs cover calls that return, so they don't rule out a crash or a hang.
   leaves the cave as a month's wait would.
 - A wait ends in the first month that has a chosen event, a sensed danger or the end of the life, or
   else at its limit. src/reasons.stet says what each of those is, in terms of the cave itself. So a
-  wait for a meal never runs past one, and a shrimp that the olm can't eat doesn't end it.
+  wait for a meal never runs past one, and an uneaten shrimp ends it only if shrimp are chosen too.
 - During play, `m`, `y` and `d` make that wait, for just what's chosen, with limits of 1, 12 and 120
   months. Space and Enter make it with no limit, if anything is chosen. While the olm's own chamber
   is under threat, those five pass no time, and `w` waits one month. No other key but a step's
@@ -76,5 +76,6 @@ The proofs cover calls that return, so they don't rule out a crash or a hang.
 - That each cave can be won, and that no route reaches a pool by the age of 15. The program checks
   both each time that it deals a cave. The tests check some caves again by other means, and
   slow/every_cave.stet checks all 9,999.
-- That the screen shows what the olm knows correctly, including every danger and countdown.
+- That the screen shows what the olm knows correctly, including every danger and countdown, why a
+  wait was refused, and that an olm with no steps left is too weak to flee.
 - Which letter chooses which event, and the terminal itself.
