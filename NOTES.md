@@ -1,8 +1,7 @@
 # Notes
 
 ## Open questions about the spec
-- Should an olm that has steps left, but can no longer get clear, still be advised to move? Here it
-  is: near the spring it's told "Go upstream or aside!", even with too few steps or months to do so.
+None.
 
 ## Rules that must always hold
 1. Waiting a decade gives exactly the same cave as waiting the same time month by month.
@@ -10,7 +9,7 @@
    runs past one, and it never stops for something that I couldn't sense.
 3. My energy changes only through time, steps and meals, and lasts for only a few dozen steps.
 4. Nothing kills me without a warning. If one finds me lying still with three steps left, I can flee.
-5. I win when I'm in a safe pool with a mate, within one lifetime, and in no other way.
+5. I win just when I'm alive in a clear pool with my mate, within one lifetime.
 6. Every cave that I'm given can be won, and none can be won without years of waiting.
 7. I'm blind: while I live, the screen shows only what I sense or remember.
 8. A wait for a meal ends at my first meal, unless something else that I chose, a danger, its limit
@@ -19,6 +18,9 @@
    month for month.
 10. Space, Enter, m, y and d never get me crushed, eaten or washed out, however often or fast I press
     them.
+11. I learn of a pool's water only by smelling it. A wait for a pool never runs past a change that I
+    can smell, or stops for one that I can't.
+12. The mud is the same, month for month, whatever I do and however I wait.
 
 ## Other rules
 - A step takes a month, and is the shortest wait, so the player may step again at once.
@@ -40,6 +42,22 @@
 - The stream never closes. Floods come three to nine years apart, and each clears about a third of
   the silt and flushes out the trout. One carries an olm in the stream three chambers for free, but
   kills an olm in the last three. A flood is heard in every chamber.
+- Every pool starts clear. A flood muddies each pool that open passages, however many, join to the
+  stream, once that month's scouring, opening and silting are done. It settles exactly seven years
+  after the last flood that reached it, so a flood in that very month keeps it muddy.
+- Mud harms nobody, and affects nothing but nesting. A pair in a muddy pool may leave, or nest in the
+  month that it settles. Starving in that month loses, and nesting at exactly 100 wins.
+- The olm knows when a pool will settle whenever it can smell that pool. Otherwise the map counts
+  down from what it last smelled, perhaps wrongly. The map's years are rounded up, and a mate that's
+  in a muddy pool with the olm is drawn as a head in the mud, so as not to hide them.
+- In a muddy pool, with or without a mate, the status line counts down to its settling, unless the
+  olm has no steps left. It warns if the olm would starve by then without a meal, or if its century
+  would end earlier. It names both only if the olm would starve within its century.
+- The journal tells when a pool that the olm can smell in that month is muddied, even again, or
+  settles. It does so in a life's last month too, unless the olm is crushed, eaten or washed out.
+  Just that news ends a wait for a pool. It isn't a new scent, and finding a pool muddy isn't news.
+- The journal never calls a pool safe, since the line may still be in view after a flood. Two pools
+  that lie the same way, and change in the same way at once, share one sentence.
 - Rockfalls strike off the stream. A trout hunts in one chamber of the stream for a year. Neither
   comes to a pool, or harms a mate that's on its own. A trout that a flood will flush out before it
   can next strike is no danger, and isn't felt.
@@ -56,7 +74,8 @@
   three, and an olm with fewer left is warned, but dies.
 - An olm that's under threat, or too weak to swim, is shown a countdown to whichever comes first: the
   threat, starvation or the end of its century. Under threat with no steps left, it's told that it's
-  too weak to flee, whichever comes first, and isn't advised to move.
+  too weak to flee, whichever comes first, and isn't advised to move, or to wait for a shrimp when a
+  step is refused. With a step left, it's advised to move even if it can't get clear.
 - The olm refuses to step into a chamber that will be struck in that month. It may step into a
   threat that's due later, even one that it then can't flee.
 - The mate wanders a step about every four years, or comes a step a year toward an olm that it can
@@ -65,7 +84,8 @@
 - A wait plays back as a time-lapse of two seconds at most. Any key but q skips it, and does nothing
   else. Keys with Ctrl or Alt, and arrows with Shift, don't count as keys, there or in the guide.
 - If a month has more news than the journal has rows, its scents are the first to be left out, and
-  its dangers the last.
-- When a life ends, the whole cave is shown, with the age and steps of a route that would have won.
+  its dangers the last. News of a pool's water goes in between.
+- Every cave can be won by the age of 50, in spite of its mud. When a life ends, the whole cave is
+  shown as it really is, with the age and steps of a route that would have won.
 - What the player has chosen to wait for is kept for the next life.
 - Nothing is saved, and q quits at once.
