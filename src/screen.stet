@@ -54,7 +54,7 @@ fn journal_height(height: Int) -> Int { height - map.height - 5 }
 fn page_of(state: App, journal_rows: Int) -> Page {
   life = state.shown_life()
   scene = scene_of(life, state.faces_left)
-  lines = if complaint(state.outcome) is some(text) {
+  lines = if complaint(state.outcome, life.threat() is not none) is some(text) {
     journal(life, state.fresh_after, journal_rows - 1) + [[Ink.silt.run(text)]]
   } else {
     journal(life, state.fresh_after, journal_rows)
@@ -211,9 +211,9 @@ fn nearest_death(threat: Threat?, energy: Size, age: Month, is_weak: Bool) -> Te
 }
 
 // Why the last key did nothing.
-fn complaint(outcome: Outcome) -> Str? {
+fn complaint(outcome: Outcome, is_threatened: Bool) -> Str? {
   match outcome {
-    :refused(reason) => words.refusal(reason)
+    :refused(reason) => words.refusal(reason, is_threatened)
     :nothing_chosen => "Choose something to wait for first, with f, s, n, p or e."
     :under_threat => "You won't wait while this chamber is under threat. Press w to stay anyway."
     :nothing_yet | :stepped | :waited(_) => none

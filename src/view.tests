@@ -313,6 +313,19 @@ test "in cave 31, an olm with no steps left is told that it's too weak to flee a
   expect type_keys(edit state, "w").starts_with("Age 4y 2m")
 }
 
+test "in cave 31, a step refused for weakness advises waiting for a shrimp, but not under threat" {
+  var state = App.new(31)
+  expect type_keys(edit state, "{"lh".repeat(20)}l")
+    .contains("too weak to swim. Wait for a shrimp.")
+
+  state = App.new(31)
+  _ = type_keys(edit state, "{"lh".repeat(19)}l")
+  for _ in 0..3 { _ = type_keys(edit state, " ") }
+  shown = type_keys(edit state, "l")
+  expect state.outcome == :refused(:too_weak) and state.life.threat() is not none
+  expect shown.contains("You're too weak to swim.") and not shown.contains("Wait for a shrimp")
+}
+
 test "the guide explains e and w" {
   guide_page = screen_after("?")
   expect guide_page.contains("f s n p e") and guide_page.contains("passage change or meal")

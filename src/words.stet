@@ -129,14 +129,15 @@ pub table way_to_flee(peril: Peril) -> Str {
   :washout            => "Go upstream or aside!"
 }
 
-pub table refusal(reason: Refusal) -> Str {
-  :solid_rock        => "That's solid rock."
-  :only_a_crack      => "That's only a crack. Wait, and the water will widen it."
-  :silted_up         => "That way is silted up. A flood might clear it."
-  :too_weak          => "You're too weak to swim. Wait for a shrimp."
-  :deadly(:rockfall) => "You won't go in there while the roof is falling."
-  :deadly(:trout)    => "You won't go in there while the trout is hunting."
-  :deadly(:washout)  => "You won't go in there with the flood about to hit."
+pub table refusal(reason: Refusal, is_threatened: Bool) -> Str {
+  :solid_rock        | _     => "That's solid rock."
+  :only_a_crack      | _     => "That's only a crack. Wait, and the water will widen it."
+  :silted_up         | _     => "That way is silted up. A flood might clear it."
+  :too_weak          | true  => "You're too weak to swim."
+  :too_weak          | false => "You're too weak to swim. Wait for a shrimp."
+  :deadly(:rockfall) | _     => "You won't go in there while the roof is falling."
+  :deadly(:trout)    | _     => "You won't go in there while the trout is hunting."
+  :deadly(:washout)  | _     => "You won't go in there with the flood about to hit."
 }
 
 expect [span(1), span(12), span(26)] == ["1 month", "1 year", "2 years 2 months"]
