@@ -12,6 +12,9 @@ pub const warning_months = 4
 // How many chambers a flood carries an olm. It washes one that's nearer the spring out of the cave.
 pub const flood_reach = 3
 
+// How long a muddied pool takes to settle.
+pub const settling_months = 7 * year
+
 // What's in a wall. A crack dissolves open, an open passage silts up, and a flood may scour it open
 // again. Rock and the stream never change.
 pub type Passage = rock | stream | crack(opens: Int) | open(closes: Int) | silt
@@ -44,8 +47,10 @@ pub data Cave {
   passages: [Passage; wall_count],
   // The chambers that the stream runs through, from its source to the spring where it leaves.
   stream: List<Chamber>,
-  // The safe pools, which lie high above the stream.
+  // The pools, which lie high above the stream.
   pools: List<Chamber>,
+  // For each muddy pool, the month in which it will settle.
+  mud: [Int?; chamber_count] = [none; chamber_count],
   colonies: [Chamber; colony_count],
   // The rockfalls and trout in each chamber. `threat` adds the floods.
   hazards: [Threat?; chamber_count] = [none; chamber_count],
@@ -53,11 +58,13 @@ pub data Cave {
   next_flood: Int,
 }
 
-// The pools are off the stream, and each rockfall or trout is in a place where it may be.
+// The pools are off the stream, each rockfall or trout is in a place where it may be, and mud lies
+// only in pools, for seven years at most.
 pub spec fn Cave.is_sound(self) -> Bool {
   every at: Chamber {
     not (@pools.has(at) and @stream.has(at))
-      and if @hazards[at] is some(hazard) { @may_hold(at, hazard) }
+      and (if @hazards[at] is some(hazard) { @may_hold(at, hazard) })
+      and (if @mud[at] is some(settles) { @pools.has(at) and @month < settles <= @month + 7 * 12 })
   }
 }
 
@@ -80,6 +87,7 @@ spec fn Cave.may_hold(self, at: Chamber, hazard: Threat) -> Bool {
 
 pub fn Cave.new(seed: u64) -> Cave {
   claim result.is_sound()
+  claim every at: Chamber { result.mud[at] is none }
 
   var rng = random.new(seed)
   stream = lay_stream(edit rng)
@@ -276,12 +284,34 @@ pub spec fn Cave.has_weathered(self, before: Cave) -> Bool {
   }
 }
 
+// Whether a flood reaches a pool here in this month. No way to the stream needs more passages than
+// the cave has chambers.
+pub spec fn Cave.is_muddied(self, at: Chamber) -> Bool {
+  @is_flooding
+    and @pools.has(at)
+    and any source in @stream { @is_within(chamber_count, at, source, :open_passages) }
+}
+
+// A pool is muddy for just seven years from the last flood that reached it.
+pub spec fn Cave.has_mud_after(self, before: Cave) -> Bool {
+  every at: Chamber {
+    if @is_muddied(at) {
+      @mud[at] == @month + 7 * 12
+    } else if before.mud[at] == @month {
+      @mud[at] is none
+    } else {
+      @mud[at] == before.mud[at]
+    }
+  }
+}
+
 pub fn Cave.pass_month(edit self) {
   require @month < lifespan
   claim @month == old @month + 1
   claim @pools == old @pools and @stream == old @stream
   claim if (old self).is_sound() { @is_sound() }
   claim @has_weathered(old self)
+  claim if (old self).is_sound() { @has_mud_after(old self) }
 
   // Nothing strikes that wasn't a threat the month before.
   claim every at: Chamber {
@@ -321,6 +351,8 @@ pub fn Cave.pass_month(edit self) {
     @colonies[index] = @shifted_colony(@colonies[index], u8(index))
   }
 
+  for pool in @pools { @mud[pool] = @next_mud(pool) }
+
   @end_hazards()
   @begin_hazard()
 }
@@ -330,6 +362,15 @@ pub fn Cave.next_month(take self) -> Cave {
 
   @pass_month()
   self
+}
+
+// Returns what this month makes of a pool's mud, once the passages have weathered.
+fn Cave.next_mud(self, pool: Chamber) -> Int? {
+  if @is_flooding and @within(chamber_count, pool, :open_passages).any(at => @stream.has(at)) {
+    return @month + settling_months
+  }
+
+  if @mud[pool] == @month { none } else { @mud[pool] }
 }
 
 // A flood flushes the trout out, so it never carries the olm to one.

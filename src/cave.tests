@@ -157,3 +157,100 @@ test "a flood washes out the last three chambers, and carries the rest to where 
     }
   })
 }
+
+// Returns the month in which the pool at 9 will settle, as things stand after so many months.
+fn mud_after(take cave: Cave, months: Int) -> Int? {
+  for _ in 0..months { cave.pass_month() }
+  cave.mud[9]
+}
+
+// Returns a cave with a flood in month 10, and a shaft from the pool at 9 down to the stream. The
+// shaft's top passage is this one.
+fn shaft(top: Passage) -> Cave {
+  var cave = Cave { ..solid_cave(), next_flood: 10 }
+  dig(edit cave, 9, :down, top)
+  for from in [20, 31, 42] { dig(edit cave, from, :down, :open(never_due)) }
+  cave
+}
+
+test "a flood muddies a pool by the passages as they stand at the end of its month" {
+  expect mud_after(shaft(:open(11)), 9) is none
+  expect mud_after(shaft(each(Passage.open(11), :crack(10))), 10) == 94
+  expect mud_after(shaft(each(Passage.open(10), :crack(11), :rock)), 10) is none
+}
+
+test "a flood muddies a pool behind silt just if it scours that silt away" {
+  var outcomes = Set<Bool>()
+  for seed in 0..12 {
+    var cave = Cave { ..shaft(:silt), seed: u64(seed) }
+    for _ in 0..10 { cave.pass_month() }
+    is_scoured = not cave.open_exits(9).is_empty()
+    expect (cave.mud[9] == 94) == is_scoured
+    outcomes.add(is_scoured)
+  }
+
+  expect outcomes.size == 2
+}
+
+test "mud comes through however many passages" {
+  // One gallery winds through every chamber, from a pool at 0 to a stream at 54.
+  var cave = Cave { ..solid_cave(), stream: [54], pools: [0], next_flood: 1 }
+  for at in 0..chamber_count {
+    if grid.column_of(at) < 10 { dig(edit cave, at, :right, :open(never_due)) }
+  }
+
+  for turn in [10, 11, 32, 33] { dig(edit cave, turn, :down, :open(never_due)) }
+  expect cave.next_month().mud[0] == 85
+}
+
+test "mud settles in seven years, unless a flood reaches it again, even in that month" {
+  var cut_off = shaft(:open(11)), joined = shaft(:open(never_due))
+  next_flood = each(50, 94)
+  for _ in 0..10 {
+    cut_off.pass_month()
+    joined.pass_month()
+  }
+
+  // The silt may be scoured, so rock takes its place.
+  dig(edit cut_off, 9, :down, :rock)
+  expect mud_after(Cave { ..cut_off, next_flood }, 83) == 94
+  expect mud_after(Cave { ..cut_off, next_flood }, 84) is none
+  expect mud_after(Cave { ..joined, next_flood }, next_flood - 10) == next_flood + 84
+}
+
+// The chambers that open passages join to the stream. This shares no code with Cave.within.
+fn joined_to_stream(cave: Cave) -> Set<Chamber> {
+  var joined = Set.of(cave.stream)
+  loop {
+    size = joined.size
+    for way in joined.keys().flat_map(at => grid.exits(at)) {
+      if cave.passages[way.wall] is :stream | :open(_) { joined.add(way.to) }
+    }
+
+    if joined.size == size { return joined }
+  }
+}
+
+test "a pool is muddy for just the seven years after the last flood that reached it" (seed: u64) {
+  var last_reached = Map<Chamber, Int>()
+  each_month(seed, (_, cave) => {
+    if cave.is_flooding {
+      for at in joined_to_stream(cave) { last_reached[at] = cave.month }
+    }
+
+    for at, mud in cave.mud {
+      if cave.pools.has(at) and last_reached.get(at) is some(month) and cave.month - month < 84 {
+        expect mud == month + 84
+      } else {
+        expect mud is none
+      }
+    }
+  })
+}
+
+test "mud changes nothing else in the cave" {
+  each_month(u64(each(0..4)), (before, after) => {
+    clean = Cave { ..before, mud: [none; chamber_count] }.next_month()
+    expect Cave { ..clean, mud: after.mud } == after
+  })
+}
