@@ -32,7 +32,9 @@ fn goals(life: Life) -> List<Chamber> {
     )
 }
 
+// Returns none in a pool with the mate, where it waits for the mud to settle.
 fn best_exit(life: Life) -> Exit? {
+  if life.now.olm.mate is :following and life.now.cave.pools.has(life.now.olm.at) { return none }
   var to_goal = [unreachable; chamber_count]
   for goal in goals(life) { to_goal[goal] = 0 }
   for _ in 0..12 {

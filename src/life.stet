@@ -20,10 +20,13 @@ pub type Life {
 }
   claim @now.olm.age == @now.cave.month
   claim @now.is_sound()
-  // However a life is played, it's won just when the olm has survived, in a pool with its mate.
+  // However a life is played, it's won just when the olm has survived, in a clear pool with its
+  // mate.
   claim if @now.olm.fate is not some(:killed(_) | :starved) {
     (@now.olm.fate is some(:nested))
-      == (@now.olm.mate is :following and @now.cave.pools.has(@now.olm.at))
+      == (@now.olm.mate is :following
+        and @now.cave.pools.has(@now.olm.at)
+        and @now.cave.mud[@now.olm.at] is none)
   }
   claim every method {
     if old @now.olm.mate is :following { @now.olm.mate is :following }
@@ -48,7 +51,7 @@ pub fn Life.is_over(self) -> Bool { @now.olm.fate is not none }
 // What threatens the olm's own chamber.
 pub fn Life.threat(self) -> Threat? { @now.cave.threat(@now.olm.at) }
 
-pub proof fn pools_are_safe(life: Life, pool: Chamber) {
+pub proof fn pools_are_never_threatened(life: Life, pool: Chamber) {
   require life.now.cave.pools.has(pool)
 
   claim life.now.cave.threat(pool) is none and life.now.cave.strike(pool) is none

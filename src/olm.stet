@@ -118,9 +118,13 @@ pub fn Olm.live_month(edit self, cave: Cave) {
     == (@fate is not some(:killed(_)) and cave.has_shrimp(@at) and (old self).can_eat_next_month())
   claim @can_eat_at == if @meals > old @meals { @age + 48 } else { old @can_eat_at }
 
-  // It wins just when it's alive in a pool with a mate.
+  // It wins just when it's alive in a clear pool with a mate.
   claim (@fate is :nested)
-    == (@mate is :following and cave.pools.has(@at) and @fate is not :killed(_) and @energy > 0)
+    == (@mate is :following
+      and cave.pools.has(@at)
+      and cave.mud[@at] is none
+      and @fate is not :killed(_)
+      and @energy > 0)
 
   claim if old @mate is :wandering(from) { @has_mate_come_from(from, cave) }
 
@@ -148,7 +152,7 @@ pub fn Olm.live_month(edit self, cave: Cave) {
 
   if @energy == 0 {
     @fate = :starved
-  } else if @mate is :following and cave.pools.has(@at) {
+  } else if @mate is :following and cave.pools.has(@at) and cave.mud[@at] is none {
     @fate = :nested
   } else if @age == lifespan {
     @fate = :old_age

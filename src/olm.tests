@@ -137,3 +137,34 @@ test "a pool wins the game with a mate, and not without" {
 
   expect (olm.fate is :nested) == has_mate
 }
+
+// Returns the end of an olm that shares its chamber with a mate, in a pool that settles then.
+fn end_in_mud(pool: Chamber, settles: Int) -> (Fate?, Int) {
+  var cave = Cave { ..solid_cave(), pools: [pool] }, olm = Olm.new(pool, mate_at: pool)
+  while olm.fate is none {
+    cave.mud[pool] = min(settles, cave.month + 84)
+    rest(edit olm, edit cave, 1)
+  }
+
+  (olm.fate, olm.age)
+}
+
+test "a pair in a muddy pool nest in the month that it settles, unless the olm starves in it" {
+  expect end_in_mud(9, settles: 30) == (:nested, 30)
+  expect end_in_mud(9, settles: 1000) == (:nested, 1000)
+  expect end_in_mud(9, settles: 1001) == (:starved, 1001)
+}
+
+test "a pool that settles at exactly a hundred wins, and a month later is too late" {
+  expect end_in_mud(10, settles: 1200) == (:nested, 1200)
+  expect end_in_mud(10, settles: 1201) == (:old_age, 1200)
+}
+
+test "a pair may leave a muddy pool, and then don't nest when it settles" {
+  var cave = gallery(), olm = Olm.new(9, mate_at: 9)
+  cave.mud[9] = 3
+  rest(edit olm, edit cave, 1)
+  olm.step(cave, :left)
+  rest(edit olm, edit cave, 2)
+  expect olm.at == 8 and olm.mate is :following and cave.mud[9] is none and olm.fate is none
+}

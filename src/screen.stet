@@ -222,7 +222,12 @@ fn complaint(outcome: Outcome, is_threatened: Bool) -> Str? {
 
 fn goal(life: Life) -> Run {
   body = life.now.olm
-  aim = if body.mate is :following { "Lead your mate to a pool" } else { "Find a mate, and a pool" }
+  aim = if body.mate is :following {
+    "Lead your mate to a clear pool"
+  } else {
+    "Find a mate, and a clear pool"
+  }
+
   Ink.plain.run("{aim}.{if body.has_appetite() { " You could eat." } else { "" }}")
 }
 
