@@ -59,6 +59,11 @@ fn with_unsensed_changed(take cave: Cave, body: Olm) -> Cave {
     }
   }
 
+  for pool in cave.pools {
+    if smelled.has(pool) { continue }
+    cave.mud[pool] = if cave.mud[pool] is none { cave.month + 30 } else { none }
+  }
+
   cave.pools.retain(pool => smelled.has(pool))
   for at in 0..grid.chamber_count {
     if felt.has(at) { continue }

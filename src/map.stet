@@ -64,6 +64,12 @@ pub fn Scene.passage(self, at: Chamber, direction: Direction) -> Passage {
   }
 }
 
+// How many months the olm expects a pool to stay muddy, or none if it expects it to be clear.
+pub fn Scene.mud_left(self, at: Chamber) -> Int? {
+  settles = try @memory.mud[at]
+  if settles > @month { settles - @month } else { none }
+}
+
 fn Scene.is_stream(self, at: Chamber) -> Bool {
   Direction.all.any(direction => @passage(at, direction) is :stream)
 }
@@ -174,7 +180,16 @@ fn Scene.figures(self, at: Chamber) -> List<Figure> {
 fn Scene.draw_contents(self, edit frame: Frame, at: Chamber) {
   figures = @figures(at)
   if figures.first() is some(upper) { @draw_figure(edit frame, at, 1, upper) }
-  if figures.get(1) is some(lower) and (lower.ink is :mate or not @smells(:pool, at)) {
+  if @mud_left(at) is some(months) {
+    @draw_figure(edit frame, at, 2, Figure {
+      text: "╰░{months.ceil_div(year)}░╯",
+      ink: :muddy_pool,
+    })
+
+    // The whole mate would hide the mud.
+    (x, y) = corner_of(at)
+    if figures.get(1)?.ink == :mate { frame.put(x + 3, y + 2, "&", Ink.mate.style(@water(at))) }
+  } else if figures.get(1) is some(lower) and (lower.ink is :mate or not @smells(:pool, at)) {
     @draw_figure(edit frame, at, 2, lower)
   } else if @smells(:pool, at) {
     @draw_figure(edit frame, at, 2, Figure { text: "╰───╯", ink: :pool })

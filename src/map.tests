@@ -53,3 +53,19 @@ test "a mate that follows swims below the olm" {
 
   expect top_left(scene)[1..3] == ["██@\}~~~██  ·      ·      ·", "██&\}~~~██"]
 }
+
+test "a muddy pool has a shape of its own, whose years are rounded up and count down to clear" {
+  var cave = sample_cave()
+  cave.mud[2] = 84
+  (month, shape) = each((0, "╰░7░╯"), (11, "╰░7░╯"), (12, "╰░6░╯"), (83, "╰░1░╯"), (84, "╰───╯"))
+  expect top_left(Scene { ..scene_in(cave, Olm.new(0, mate_at: 32)), month })[2].ends_with(shape)
+}
+
+test "nothing in a muddy pool hides its mud" {
+  var cave = Cave { ..solid_cave(), pools: [0], colonies: [each(0, 10); 4] }
+  cave.mud[0] = 40
+  alone = scene_in(cave, Olm.new(0, mate_at: 32))
+  expect top_left(alone)[1..3] == ["██~~~\{@██  ·      ·      ·", "██╰░4░╯██"]
+  expect top_left(Scene { ..alone, has_mate: true })[1..3]
+    == ["██~~~\{@██  ·      ·      ·", "██╰&4░╯██"]
+}

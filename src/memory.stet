@@ -18,14 +18,15 @@ pub data Memory {
   felt: List<Chamber> = [],
   threats: List<FeltThreat> = [],
   is_known: [Bool; chamber_count] = [false; chamber_count],
-  // Passages and scents are as it last sensed them, which may be decades ago.
+  // Passages, scents and mud are as it last sensed them, which may be decades ago.
   passages: [Passage?; wall_count] = [none; wall_count],
   scents: List<Scent> = [],
+  mud: [Int?; chamber_count] = [none; chamber_count],
 }
 
 // The whole cave as it really is, for when the life is over.
 pub fn Memory.of_everything(cave: Cave, olm: Olm) -> Memory {
-  var memory = Memory { scents: all_scents(cave, olm) }
+  var memory = Memory { scents: all_scents(cave, olm), mud: cave.mud }
   memory.feel(cave, List.filled_by(chamber_count, at => Chamber(at)))
   memory
 }
@@ -66,6 +67,7 @@ pub spec fn Memory.is_update_of(self, before: Memory, cave: Cave, olm: Olm) -> B
   @has_felt_threats(cave, olm)
     and @has_felt_walls(before, cave)
     and @has_smelled(before, cave, olm)
+    and @has_smelled_mud(before, cave, olm)
     and every at: Chamber { @felt.has(at) == can_feel(cave, olm, at) }
 }
 
@@ -92,6 +94,12 @@ spec fn Memory.has_smelled(self, before: Memory, cave: Cave, olm: Olm) -> Bool {
   }
 }
 
+spec fn Memory.has_smelled_mud(self, before: Memory, cave: Cave, olm: Olm) -> Bool {
+  every at: Chamber {
+    @mud[at] == if can_smell(cave, olm, at) { cave.mud[at] } else { before.mud[at] }
+  }
+}
+
 pub fn Memory.sense(edit self, cave: Cave, olm: Olm) {
   claim @is_update_of(old self, cave, olm)
 
@@ -100,7 +108,7 @@ pub fn Memory.sense(edit self, cave: Cave, olm: Olm) {
 }
 
 fn Memory.feel(edit self, cave: Cave, take chambers: List<Chamber>) {
-  claim @felt == old chambers and @scents == old @scents
+  claim @felt == old chambers and @scents == old @scents and @mud == old @mud
   claim @has_felt_walls(old self, cave)
   claim every felt: FeltThreat {
     @threats.has(felt) == (@felt.has(felt.at) and cave.threat(felt.at) == felt.threat)
@@ -130,8 +138,9 @@ fn Memory.feel_walls(edit self, cave: Cave, at: Chamber) {
 }
 
 fn Memory.smell(edit self, cave: Cave, olm: Olm) {
-  claim identical(self, Memory { ..old self, scents: @scents })
+  claim identical(self, Memory { ..old self, scents: @scents, mud: @mud })
   claim @has_smelled(old self, cave, olm)
+  claim @has_smelled_mud(old self, cave, olm)
 
   in_range = if cave.is_flooding {
     cave.within(flood_scent_range, olm.at, :all_but_rock)
@@ -139,6 +148,7 @@ fn Memory.smell(edit self, cave: Cave, olm: Olm) {
     cave.within(scent_range, olm.at, :open_passages)
   }
 
+  for at in in_range { @mud[at] = cave.mud[at] }
   smelled = all_scents(cave, olm).filter(scent => in_range.has(scent.at))
 
   // There's only one mate, so finding it rules out wherever it was before.

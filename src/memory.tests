@@ -50,3 +50,18 @@ test "it never remembers the mate in two places" {
   memory.sense(cave, Olm.new(5, mate_at: 3))
   expect memory.scents == [Scent { source: :mate, at: 3 }]
 }
+
+test "a pool's mud is remembered as it was last smelled" {
+  var cave = gallery(:open(never_due))
+  cave.mud[9] = 30
+  var memory = first_impression(cave, Olm.new(5, mate_at: 32))
+  expect memory.mud[9] is none
+  memory.sense(cave, Olm.new(6, mate_at: 32))
+  expect memory.mud[9] == 30
+  cave.mud[9] = if each(true, false) { 80 } else { none }
+  memory.sense(cave, Olm.new(5, mate_at: 32))
+  expect memory.mud[9] == 30
+  expect Memory.of_everything(cave, Olm.new(5, mate_at: 32)).mud[9] == cave.mud[9]
+  memory.sense(cave, Olm.new(6, mate_at: 32))
+  expect memory.mud[9] == cave.mud[9]
+}

@@ -17,6 +17,7 @@ pub table Ink | code: u8 | is_bold: Bool {
   olm         | 218      | true
   mate        | 228      | true
   pool        | 123      | true
+  muddy_pool  | 179      | true
   colony      | 150      | false
   ripple      | 69       | false
   crack       | 187      | false

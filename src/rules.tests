@@ -134,12 +134,13 @@ test "a wait doesn't end for a trout nearby that a flood will flush out" {
   check_waits(59912, [:flood, :shrimp, :scent, :passage])
 }
 
-test "the olm remembers just the walls and scents that it has sensed" (seed: u64) {
+test "the olm remembers just the walls, scents and mud that it has sensed" (seed: u64) {
   var known = Knowledge {}
   each_month(seed, (life, _) => {
     _ = known.learn(life.now.cave, life.now.olm)
     expect Set.of(life.now.memory.scents) == known.scents
     for wall, passage in life.now.memory.passages { expect passage == known.walls.get(wall) }
+    for at, mud in life.now.memory.mud { expect mud == known.mud.get(at) }
   })
 }
 

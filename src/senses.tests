@@ -5,7 +5,12 @@ import ./grid { Chamber }
 import ./memory { Scent }
 import ./olm { Olm }
 
-pub data Knowledge { walls: Map<Int, Passage> = Map(), scents: Set<Scent> = Set() }
+pub data Knowledge {
+  walls: Map<Int, Passage> = Map(),
+  scents: Set<Scent> = Set(),
+  // When each pool was going to settle, if it was muddy when it was last smelled.
+  mud: Map<Int, Int> = Map(),
+}
 
 fn spread(cave: Cave, from: Chamber, range: Int, crosses: fn(Passage) -> Bool) -> Set<Chamber> {
   var reached = Set.of([from])
@@ -39,7 +44,9 @@ pub fn Knowledge.learn(edit self, cave: Cave, olm: Olm) -> Bool {
   in_range = smelled_chambers(cave, olm)
   @scents.retain(scent => not in_range.has(scent.at))
   if olm.mate is :following { @scents.retain(scent => scent.source != :mate) }
+  @mud.retain((at, _) => not in_range.has(at))
   for at in in_range {
+    if cave.mud[at] is some(settles) { @mud[at] = settles }
     if cave.pools.has(at) { @scents.add(Scent { source: :pool, at }) }
     if cave.colonies.has(at) { @scents.add(Scent { source: :colony, at }) }
     if olm.mate == :wandering(at) {

@@ -60,7 +60,7 @@ pub fn passage(kind: Passage, month: Int) -> Text {
 
 table smell(source: Source) -> Str {
   :mate   => "another olm"
-  :pool   => "a safe pool"
+  :pool   => "a pool"
   :colony => "a shrimp colony"
 }
 
