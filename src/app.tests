@@ -405,3 +405,61 @@ test "under any threat, the status line advises a move just if the olm has a ste
 
   expect weak_deaths.size == 5
 }
+
+// Returns this olm in a pool that settles after so many months, far from any shrimp.
+fn life_in_mud(body: Olm, months: Int) -> Life {
+  var cave = Cave { ..solid_cave(), month: body.age, pools: [body.at], stream: [] }
+  cave.colonies = [if body.at == 0 { 1 } else { 0 }; 4]
+  cave.mud[body.at] = body.age + months
+  Life.new(cave, body)
+}
+
+// Returns an olm that has lain still until this age, at the colony in 10 or else fasting.
+fn olm_aged(age: Int, at: grid.Chamber) -> Olm {
+  var life = Life.new(solid_cave(), Olm.new(at, mate_at: 32))
+  while life.age() < age { life.wait([], age - life.age()) }
+  life.now.olm
+}
+
+test "in a muddy pool, the line warns of starving by the month that it settles" {
+  // This olm would starve in 51 months.
+  body = olm_aged(950, at: 0)
+  state = App { ..App.new(1), outcome: each(Outcome.stepped, :waited(9), :refused(:solid_rock)) }
+  expect message_rows(state, life_in_mud(body, 50))[0] == "The pool settles in 4 years 2 months."
+  expect message_rows(state, life_in_mud(body, 51))[0]
+    == "The pool settles in 4 years 3 months. Without a meal, you'd starve first."
+}
+
+test "in a muddy pool, the line warns of a century that ends before the month that it settles" {
+  (state, body) = (App.new(1), olm_aged(1150, at: 10))
+  expect message_rows(state, life_in_mud(body, 50))[0] == "The pool settles in 4 years 2 months."
+  expect message_rows(state, life_in_mud(body, 51))[0]
+    == "The pool settles in 4 years 3 months. Your century will be over first."
+}
+
+// Returns a well fed olm that began to swim to and fro at 92, until it had so many steps left.
+fn tired_old_olm(steps: Int) -> Olm {
+  var cave = Cave { ..solid_cave(), month: 92 * 12, stream: [10, 21], colonies: [0; 4] }
+  dig(edit cave, 10, :down, :stream)
+  var life = Life.new(cave, olm_aged(92 * 12, at: 10))
+  while life.now.olm.steps_left() > steps {
+    life.step(if life.now.olm.at == 10 { :down } else { :up })
+  }
+
+  life.now.olm
+}
+
+test "if the century ends before a pool settles, the line names hunger too only if that's sooner" {
+  (state, hungry, fed) = (App.new(1), tired_old_olm(1), tired_old_olm(2))
+  expect hungry.age + hungry.energy < 1200 < hungry.age + 83
+  expect message_rows(state, life_in_mud(hungry, 83))[0]
+    == "The pool settles in 6 years 11 months. You'll starve or end your century first."
+  expect 1200 < fed.age + fed.energy < fed.age + 83
+  expect message_rows(state, life_in_mud(fed, 83))[0]
+    == "The pool settles in 6 years 11 months. Your century will be over first."
+}
+
+test "in a muddy pool, an olm with no steps left keeps its own countdown" {
+  expect message_rows(App.new(1), life_in_mud(olm_aged(976, at: 0), each(1, 84)))[0]
+    == "You're too weak to swim, and will starve in 2 years 1 month."
+}

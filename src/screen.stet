@@ -74,7 +74,10 @@ fn page_of(state: App, journal_rows: Int) -> Page {
     }
 
     keys = key_row([("←↑↓→", "step")] + waits + [("?", "help"), ("q", "quit")])
-    ([ways_out(scene), status(state, life)], [choices(state.chosen), keys])
+    (
+      [ways_out(scene), status(state, life, scene.mud_left(scene.olm_at))],
+      [choices(state.chosen), keys],
+    )
   }
 
   Page { header: header(life, state.cave_number), scene, captions, journal: lines, footer }
@@ -177,12 +180,14 @@ fn ways_out(scene: Scene) -> List<Run> {
 }
 
 // One line on what matters most just now. Nothing hides a threat to the olm's life.
-fn status(state: App, life: Life) -> List<Run> {
+fn status(state: App, life: Life, mud_left: Int?) -> List<Run> {
   if state.lapse is not none { return [Ink.faint.run("You lie still…")] }
   is_weak = life.now.olm.steps_left() == 0
   if life.threat() is not none or is_weak {
     return [Ink.danger.run(nearest_death(life.threat(), life.now.olm.energy, life.age(), is_weak))]
   }
+
+  if mud_left is some(months) { return settling(months, life.now.olm.energy, life.age()) }
 
   match state.outcome {
     _ if life.now.feels_rising_water() and life.now.cave.stream.has(life.now.olm.at) => {
@@ -208,6 +213,19 @@ fn nearest_death(threat: Threat?, energy: Size, age: Month, is_weak: Bool) -> Te
   }
 
   if is_weak and threat is not none { "{line} You're too weak to flee." } else { line }
+}
+
+// Counts down to a clear pool, and warns an olm that wouldn't live to nest in it.
+fn settling(months: Int, energy: Size, age: Month) -> List<Run> {
+  century_left = lifespan - age
+  warning = match (energy <= min(months, century_left), century_left < months) {
+    (true, true) => " You'll starve or end your century first."
+    (true, false) => " Without a meal, you'd starve first."
+    (false, true) => " Your century will be over first."
+    (false, false) => ""
+  }
+
+  [Ink.muddy_pool.run("The pool settles in {words.span(months)}."), Ink.danger.run(warning)]
 }
 
 // Why the last key did nothing.
