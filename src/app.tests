@@ -208,6 +208,30 @@ test "a flood's many scents don't push its danger off the screen" {
   expect message_rows(App.new(1), life).join(" ").contains("It sweeps you downstream.")
 }
 
+test "a crowded month leaves out its scents, then its mud, and never its dangers" {
+  // As the olm turns 80, a flood sweeps it to 47, and muddies a pool on either side.
+  var cave = Cave {
+    ..solid_cave(),
+    month: 959,
+    passages: [Passage.crack(never_due); grid.wall_count],
+    pools: [23, 27],
+    colonies: [34, 36, 38, 45],
+    next_flood: 960,
+  }
+
+  for from in [23, 34, 27, 38] { dig(edit cave, from, :down, :open(never_due)) }
+  var life = Life.new(cave, olm_aged(959, at: 44))
+  life.wait([], 1)
+  expect life.latest.any(item => item is :scent(_))
+
+  // A refusal takes one of the journal's three rows.
+  (outcome, muddied) = each((Outcome.stepped, 2), (Outcome.refused(:solid_rock), 1))
+  shown = message_rows(App { ..App.new(1), outcome }, life).join(" ")
+  expect shown.contains("A flood roars through. It sweeps you downstream.")
+  expect shown.contains("You're 80, and no olm outlives its century.")
+  expect shown.count("The flood muddies the pool") == muddied and not shown.contains("You smell")
+}
+
 test "no mix of a flood's other news pushes its dangers off the screen" {
   // The olm is warned of hunger in month 726, and it's swept to 47.
   (next_flood, mate_at) = (each(1, 726), each(26, 47))

@@ -142,12 +142,7 @@ fn Memory.smell(edit self, cave: Cave, olm: Olm) {
   claim @has_smelled(old self, cave, olm)
   claim @has_smelled_mud(old self, cave, olm)
 
-  in_range = if cave.is_flooding {
-    cave.within(flood_scent_range, olm.at, :all_but_rock)
-  } else {
-    cave.within(scent_range, olm.at, :open_passages)
-  }
-
+  in_range = smelled_chambers(cave, olm)
   for at in in_range { @mud[at] = cave.mud[at] }
   smelled = all_scents(cave, olm).filter(scent => in_range.has(scent.at))
 
@@ -158,6 +153,16 @@ fn Memory.smell(edit self, cave: Cave, olm: Olm) {
     scent => not in_range.has(scent.at) and not (scent.source is :mate and has_found_mate)
   )
   @scents.extend(smelled)
+}
+
+pub fn smelled_chambers(cave: Cave, olm: Olm) -> List<Chamber> {
+  claim every at: Chamber { result.has(at) == can_smell(cave, olm, at) }
+
+  if cave.is_flooding {
+    cave.within(flood_scent_range, olm.at, :all_but_rock)
+  } else {
+    cave.within(scent_range, olm.at, :open_passages)
+  }
 }
 
 fn all_scents(cave: Cave, olm: Olm) -> List<Scent> {

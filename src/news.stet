@@ -11,6 +11,8 @@ pub type Event = flood | shrimp | scent | passage | meal
 
 pub type Change = dissolved | scoured | silted
 
+pub type PoolChange = muddied | settled
+
 pub type Danger =
   | hazard(Peril, Chamber)
   | rising_water
@@ -25,6 +27,7 @@ pub type News =
   | scent(Scent)
   | met_mate
   | passage(Direction, Change)
+  | pool(Chamber, PoolChange)
   | danger(Danger)
   | ended(Fate)
 
@@ -40,6 +43,7 @@ pub fn News.ends_wait(self, chosen: [Event]) -> Bool {
     :uneaten_shrimp => chosen.has(:shrimp)
     :scent(_) | :met_mate => chosen.has(:scent)
     :passage(_, _) => chosen.has(:passage)
+    :pool(_, _) => false
     :danger(_) | :ended(_) => true
   }
 }
@@ -56,7 +60,15 @@ pub spec fn Situation.follows(self, before: Situation) -> Bool {
   before.is_sound()
     and @is_sound()
     and @cave.has_weathered(before.cave)
+    and @has_mud_after(before)
     and @olm.energy >= before.olm.energy - 25
+}
+
+pub spec fn Situation.has_mud_after(self, before: Situation) -> Bool {
+  before.cave.is_sound()
+    and @cave.month == before.cave.month + 1
+    and @cave.pools == before.cave.pools
+    and @cave.has_mud_after(before.cave)
 }
 
 pub fn Situation.feels_rising_water(self) -> Bool {
@@ -92,6 +104,14 @@ pub fn between(before: Situation, after: Situation, rested_at: Chamber) -> List<
     result.any(item => item is :passage(_, _)) == reasons.has_happened(:passage, before, after)
   }
 
+  claim if after.olm.fate is not some(:killed(_)) and after.follows(before) {
+    every at: Chamber {
+      every change: PoolChange {
+        result.has(:pool(at, change)) == reasons.is_sensed(:pool(at, change), before, after)
+      }
+    }
+  }
+
   claim if is_alive and after.follows(before) {
     result.any(item => item is :danger(_))
       == (after.olm.at != rested_at or reasons.is_new_warning(before, after))
@@ -99,6 +119,7 @@ pub fn between(before: Situation, after: Situation, rested_at: Chamber) -> List<
 
   claim if after.memory.is_update_of(before.memory, after.cave, after.olm)
       and after.is_sound()
+      and after.has_mud_after(before)
       and (after.olm.at == rested_at or reasons.is_felt(:swept_away, after)) {
     every item in result { reasons.is_sensed(item, before, after) }
   }
@@ -109,6 +130,7 @@ pub fn between(before: Situation, after: Situation, rested_at: Chamber) -> List<
   has_eaten = after.olm.meals > before.olm.meals
   if has_eaten { news.push(:meal) }
   if after.olm.mate is :following and before.olm.mate is :wandering(_) { news.push(:met_mate) }
+  if after.olm.fate is not some(:killed(_)) { news.append(pool_changes(before, after)) }
   if after.olm.fate is some(fate) { return news + [:ended(fate)] }
 
   if after.cave.has_shrimp(after.olm.at) and not has_eaten { news.push(:uneaten_shrimp) }
@@ -152,6 +174,27 @@ fn passage_changes(before: Cave, after: Cave, at: Chamber) -> List<News> {
 
     News.passage(way.direction, change)
   })
+}
+
+fn pool_changes(before: Situation, after: Situation) -> List<News> {
+  claim every item in result { item is :pool(_, _) }
+  claim if after.has_mud_after(before) {
+    every at: Chamber {
+      every change: PoolChange {
+        result.has(:pool(at, change)) == reasons.is_sensed(:pool(at, change), before, after)
+      }
+    }
+  }
+
+  var news = List<News>()
+  for at in after.cave.pools {
+    mud = after.cave.mud[at]
+    if mud != before.cave.mud[at] and memory.smelled_chambers(after.cave, after.olm).has(at) {
+      news.push(:pool(at, if mud is none { :settled } else { :muddied }))
+    }
+  }
+
+  news
 }
 
 fn new_dangers(before: Situation, after: Situation) -> List<Danger> {

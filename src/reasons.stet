@@ -3,7 +3,7 @@
 import ./cave { Cave }
 import ./grid { Chamber, Direction }
 import ./memory { Scent, can_feel, can_smell, is_really_there }
-import ./news { Change, Danger, Event, News, Situation }
+import ./news { Change, Danger, Event, News, PoolChange, Situation }
 
 // `before` and `after` are one month of lying still apart.
 pub spec fn should_end_wait(before: Situation, after: Situation, chosen: [Event]) -> Bool {
@@ -78,6 +78,8 @@ pub spec fn is_sensed(item: News, before: Situation, after: Situation) -> Bool {
     :met_mate => after.olm.mate is :following
     :passage(direction, change) =>
       exit_change(before.cave, after.cave, after.olm.at, direction) == change
+    :pool(at, change) =>
+      pool_change(before.cave, after.cave, at) == change and can_smell(after.cave, after.olm, at)
     :danger(danger) => is_felt(danger, after)
     :ended(fate) => after.olm.fate == fate
   }
@@ -90,6 +92,11 @@ pub spec fn exit_change(before: Cave, after: Cave, at: Chamber, direction: Direc
     (false, true) => if before.passages[way.wall] is :silt { :scoured } else { :dissolved }
     else => none
   }
+}
+
+spec fn pool_change(before: Cave, after: Cave, at: Chamber) -> PoolChange? {
+  if after.is_muddied(at) { return :muddied }
+  if before.mud[at] == after.month { :settled } else { none }
 }
 
 pub spec fn is_felt(danger: Danger, now: Situation) -> Bool {

@@ -6,7 +6,7 @@ import ./cave { Cave, Passage }
 import ./fixtures { dig, each_month, solid_cave }
 import ./grid { Chamber, Direction }
 import ./life { Life }
-import ./news { Event }
+import ./news { Event, News }
 import ./olm { Olm }
 import ./senses { Knowledge }
 
@@ -141,6 +141,24 @@ test "the olm remembers just the walls, scents and mud that it has sensed" (seed
     expect Set.of(life.now.memory.scents) == known.scents
     for wall, passage in life.now.memory.passages { expect passage == known.walls.get(wall) }
     for at, mud in life.now.memory.mud { expect mud == known.mud.get(at) }
+  })
+}
+
+// What became of the pools that the olm can smell, going by how many months of mud each has left.
+fn pool_news(before: Life, after: Life) -> List<News> {
+  cave = after.now.cave
+  smelled = senses.smelled_chambers(cave, after.now.olm)
+  cave.pools.filter(at => smelled.has(at)).filter_map(at => {
+    if cave.mud[at] == cave.month + 84 { return News.pool(at, :muddied) }
+    if before.now.cave.mud[at] == cave.month { News.pool(at, :settled) } else { none }
+  })
+}
+
+test "the journal tells of just the changes in pools that the olm can smell" (seed: u64) {
+  each_month(seed, (before, after) => {
+    is_killed = after.now.olm.fate is some(:killed(_))
+    expected = if is_killed { List<News>() } else { pool_news(before, after) }
+    expect after.latest.filter(item => item is :pool(_, _)) == expected
   })
 }
 

@@ -259,6 +259,8 @@ fn news_ink(item: News) -> Ink {
       :pool => :pool
       :colony => :colony
     }
+    :pool(_, :muddied) => :muddy_pool
+    :pool(_, :settled) => :pool
     :meal | :uneaten_shrimp => :colony
     :flood | :passage(_, _) => :plain
   }
@@ -286,6 +288,7 @@ table importance(item: News) -> Int {
   :scent(_)                   => 0
   :meal or :uneaten_shrimp    => 1
   :met_mate or :passage(_, _) => 1
+  :pool(_, _)                 => 1
   :flood                      => 2
   :danger(_) or :ended(_)     => 3
 }

@@ -72,6 +72,8 @@ pub fn entry(noted: Entry) -> Text {
     :scent(scent) => "You smell {smell(scent.source)} {bearing(noted.at, scent.at)}."
     :met_mate => "Another olm touches your snout, and stays."
     :passage(direction, change) => passage_change(direction, change)
+    :pool(at, :muddied) => "The flood muddies the pool {bearing(noted.at, at)}."
+    :pool(at, :settled) => "The pool {bearing(noted.at, at)} settles, and is clear."
     :danger(danger) => warning(danger, noted.at)
     :ended(fate) => ending(fate)
   }
