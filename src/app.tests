@@ -137,8 +137,8 @@ test "two lives that differ only behind rock look the same from hatching until t
           0..=7 if state.lapse is not none => state.advance_lapse()
           _ if state.lapse is not none => state.end_lapse()
           0..=3 => state.step(Direction.all[move])
-          4..=8 => state.toggle(Event.all[move - 4])
-          9 if state.life.threat() is not none => state.stay()
+          4..=9 => state.toggle(Event.all[move - 4])
+          10 if state.life.threat() is not none => state.stay()
           else => state.wait()
         }
       }

@@ -7,7 +7,7 @@ import ./olm { Fate, Olm }
 import ./reasons
 
 // What the player can choose to wait for.
-pub type Event = flood | shrimp | scent | passage | meal
+pub type Event = flood | shrimp | scent | passage | meal | pool
 
 pub type Change = dissolved | scoured | silted
 
@@ -43,7 +43,7 @@ pub fn News.ends_wait(self, chosen: [Event]) -> Bool {
     :uneaten_shrimp => chosen.has(:shrimp)
     :scent(_) | :met_mate => chosen.has(:scent)
     :passage(_, _) => chosen.has(:passage)
-    :pool(_, _) => false
+    :pool(_, _) => chosen.has(:pool)
     :danger(_) | :ended(_) => true
   }
 }

@@ -26,6 +26,10 @@ pub spec fn has_happened(event: Event, before: Situation, after: Situation) -> B
       before.cave.is_open_between(at, to) != after.cave.is_open_between(at, to)
     }
     :meal => after.olm.meals > before.olm.meals
+    :pool => any pool: Chamber {
+      pool_change(before.cave, after.cave, pool) is not none
+        and can_smell(after.cave, after.olm, pool)
+    }
   }
 }
 

@@ -65,6 +65,7 @@ fn happened(event: Event, before: Life, after: Life, has_new_scent: Bool) -> Boo
     :scent =>
       has_new_scent or (after.now.olm.mate is :following and before.now.olm.mate is not :following)
     :meal => after.now.olm.energy > before.now.olm.energy
+    :pool => not pool_news(before, after).is_empty()
   }
 }
 

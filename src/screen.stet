@@ -23,6 +23,7 @@ pub table event_key(event: Event) -> Char {
   :scent   => 'n'
   :passage => 'p'
   :meal    => 'e'
+  :pool    => 'o'
 }
 
 table event_title(event: Event) -> Str {
@@ -31,6 +32,7 @@ table event_title(event: Event) -> Str {
   :scent   => "new scent"
   :passage => "passage"
   :meal    => "meal"
+  :pool    => "pool"
 }
 
 // The screen's parts, from top to bottom.
@@ -232,7 +234,7 @@ fn settling(months: Int, energy: Size, age: Month) -> List<Run> {
 fn complaint(outcome: Outcome, is_threatened: Bool) -> Str? {
   match outcome {
     :refused(reason) => words.refusal(reason, is_threatened)
-    :nothing_chosen => "Choose something to wait for first, with f, s, n, p or e."
+    :nothing_chosen => "Choose something to wait for first, with f, s, n, p, e or o."
     :under_threat => "You won't wait while this chamber is under threat. Press w to stay anyway."
     :nothing_yet | :stepped | :waited(_) => none
   }
@@ -318,7 +320,7 @@ fn paragraph(entries: [Entry], is_fresh: Bool) -> List<List<Run>> {
 fn choices(chosen: [Event]) -> List<Run> {
   [Ink.plain.run("Wait for:")] + Event.all.flat_map(event => {
     (ink, mark) = if chosen.has(event) { (Ink.plain, "x") } else { (Ink.faint, " ") }
-    [Ink.key.run("  {event_key(event)}"), ink.run(" [{mark}] {event_title(event)}")]
+    [Ink.key.run(" {event_key(event)}"), ink.run("[{mark}] {event_title(event)}")]
   })
 }
 

@@ -54,10 +54,13 @@ test "a refused step says why, and costs nothing" {
 
 test "the letters choose what to wait for" {
   expect screen_after("")
-    .contains("Wait for:  f [x] flood  s [ ] shrimp  n [x] new scent  p [x] passage  e [ ] meal")
-  expect screen_after("e").contains("p [x] passage  e [x] meal")
-  expect screen_after("fs").contains("f [ ] flood  s [x] shrimp")
-  expect screen_after("fnp ").contains("Choose something to wait for first, with f, s, n, p or e.")
+    .contains("Wait for: f[x] flood s[ ] shrimp n[x] new scent p[x] passage e[ ] meal o[ ] pool")
+  expect screen_after("e").contains("p[x] passage e[x] meal o[ ] pool")
+  expect screen_after("o").contains("e[ ] meal o[x] pool")
+    and screen_after("oo") == screen_after("")
+  expect screen_after("fs").contains("f[ ] flood s[x] shrimp")
+  expect screen_after("fnp ")
+    .contains("Choose something to wait for first, with f, s, n, p, e or o.")
 }
 
 test "a year's wait is twelve of a month" {
@@ -92,6 +95,7 @@ test "each wait's key stops for just what's chosen, or else at its own limit" {
     ("fp", [:scent]),
     ("fn", [:passage]),
     ("fnpe", [:meal]),
+    ("fnpo", [:pool]),
     ("ffs", [:flood, :shrimp, :scent, :passage]),
   ]
 
@@ -101,7 +105,7 @@ test "each wait's key stops for just what's chosen, or else at its own limit" {
     for _ in 0..3 {
       press(edit state, key)
       state.end_lapse()
-      expected.wait(chosen, limit)
+      if expected.threat() is none { expected.wait(chosen, limit) }
       expect state.life == expected
     }
   }
@@ -179,10 +183,10 @@ test "the end shows the whole cave, and offers another life" {
 
 test "what's chosen is kept for the next life" {
   var state = App.new(1)
-  _ = type_keys(edit state, "fe")
+  _ = type_keys(edit state, "feo")
   wait_to_the_end(edit state)
   expect type_keys(edit state, each("r", "c"))
-    .contains("f [ ] flood  s [ ] shrimp  n [x] new scent  p [x] passage  e [x] meal")
+    .contains("f[ ] flood s[ ] shrimp n[x] new scent p[x] passage e[x] meal o[x] pool")
 }
 
 test "r and c don't throw away a life that's going on" {
@@ -326,6 +330,112 @@ test "in cave 31, a step refused for weakness advises waiting for a shrimp, but 
   expect shown.contains("You're too weak to swim.") and not shown.contains("Wait for a shrimp")
 }
 
+// Returns the screen after these keys, with _ for Space. Each time-lapse plays out before the next.
+fn play(edit state: App, keys: Str) -> Text {
+  for key in keys.replace("_", " ").chars {
+    press(edit state, :char(key))
+    while state.lapse is not none { state.advance_lapse() }
+  }
+
+  type_keys(edit state, "")
+}
+
+// Checks the age at the top of the screen, and the whole status line.
+fn expect_status(shown: Str, age: Str, status: Str) {
+  expect shown.starts_with("Age {age} ")
+  expect shown.lines()[18].trim() == status
+}
+
+test "in cave 21, the pool is clear, and the pair nest as they arrive" {
+  var state = App.new(21)
+  expect play(edit state, "lllklklkl____l__hj_llk")
+    .contains("You nested at 18 years 8 months, after 15 steps and 1 meal.")
+}
+
+const keys_to_pool_41 = "lllklllljlklk__________kl"
+
+test "in cave 41, a wait for a pool ends each time that it's muddied again, and when it settles" {
+  var state = App.new(41)
+  arrival = play(edit state, keys_to_pool_41)
+  expect_status(arrival, "20y 10m", "The pool settles in 6 years 10 months.")
+  expect arrival.contains("21 steps left") and arrival.contains("╰&7░╯")
+  expect not arrival.contains("safe")
+  for (keys, age) in [("fnpo_", "25y 5m"), ("_", "29y 1m")] {
+    shown = play(edit state, keys)
+    expect_status(shown, age, "The pool settles in 7 years.")
+    expect state.life.latest.has(:pool(state.life.now.olm.at, :muddied))
+    expect shown.contains("The flood muddies the pool here.")
+  }
+
+  ending = play(edit state, "_")
+  expect ending.contains("You nested at 36 years 1 month")
+  expect ending.contains("The pool here settles, and is clear.")
+}
+
+test "in cave 41, a wait for nothing runs past the mud, and ends as the pair nest" {
+  var state = App.new(41)
+  shown = play(edit state, "{keys_to_pool_41}fnpd")
+  expect_status(shown, "30y 10m", "The pool settles in 5 years 3 months.")
+  expect shown.contains("19 steps left")
+  expect play(edit state, "d").contains("You nested at 36 years 1 month")
+}
+
+test "in cave 44, a flood in the month that the pool would settle keeps it muddy" {
+  var state = App.new(44)
+  shown = play(edit state, "lllljllkl__hhkh__khh__k__k_hkkllfnpo__")
+  expect_status(shown, "27y 0m", "The pool settles in 11 months.")
+  expect_status(play(edit state, "_"), "27y 11m", "The pool settles in 7 years.")
+  expect play(edit state, "__").contains("You nested at 34 years 11 months")
+}
+
+test "in cave 5, a flood muddies the other pool, and leaves this one to settle" {
+  var state = App.new(5)
+  shown = play(edit state, "lkll___ljlk_lhl__h____lk_k_k__hhlfnpo____")
+  expect_status(shown, "29y 6m", "The pool settles in 1 year 5 months.")
+  expect shown.contains("The flood muddies the pool below and to the left.")
+  expect play(edit state, "_").contains("You nested at 30 years 11 months")
+}
+
+test "in cave 19, the olm is warned that it would starve before the pool settles, and does" {
+  var state = App.new(19)
+  hopeful = play(edit state, "lkl__lljllk_k_j_____kjk_j___lkkhfnpo______")
+  expect_status(hopeful, "49y 7m", "The pool settles in 2 years 4 months.")
+  warned = play(edit state, "_")
+  expect_status(
+    warned,
+    "51y 4m",
+    "The pool settles in 7 years. Without a meal, you'd starve first.",
+  )
+  expect hopeful.contains(" 3 steps left") and warned.contains(" 3 steps left")
+  expect play(edit state, "___").contains("You starved at 57 years 11 months")
+}
+
+test "in cave 28, the map shows the muddied pool that the olm smells, and not the other" {
+  var state = App.new(28)
+  shown = play(edit state, "lkfnpo_")
+  expect shown.starts_with("Age 21y 7m") and shown.contains("30 steps left")
+  expect shown.contains("The flood muddies the pool above and to the right.")
+  expect shown.contains("╰░7░╯") and shown.count("╰") == 1 and not shown.contains("safe")
+  expect state.life.now.cave.mud.count(mud => mud == state.life.age() + 84) == 2
+}
+
+test "in cave 50, mud that the olm couldn't smell ends no wait, and shows only on the final map" {
+  var state = App.new(50)
+  shown = play(edit state, "fnpok_jj_")
+  expect shown.starts_with("Age 18y 7m") and shown.contains("31 steps left")
+  expect state.life.threat() is not none
+  now = state.life.now
+  expect now.memory.scents.any(scent => {
+    scent.source is :pool and now.cave.mud[scent.at] == 18 * 12 + 3 + 84
+  })
+
+  expect not state.life.journal.any(
+    entry => entry.month == 18 * 12 + 3 and entry.news is :pool(_, _)
+  )
+  expect shown.contains("╰───╯") and not shown.contains("░")
+  expect play(edit state, "wwww").contains("╰░7░╯")
+}
+
 test "the guide explains e and w" {
   guide_page = screen_after("?")
   expect guide_page.contains("f s n p e") and guide_page.contains("passage change or meal")
@@ -340,7 +450,7 @@ test "in cave 12, a refused step doesn't push the flood's danger out of the jour
 
 test "no keys break the screen" (presses: List<u8>) {
   set_time_limit(120s)  // Every frame of every time-lapse is drawn.
-  keys = "hjkllll   fsnpemydw?rc"
+  keys = "hjkllll   fsnpeomydw?rc"
   var state = App.new(3)
   for press in presses {
     index = press % keys.size

@@ -38,6 +38,7 @@ proof fn what_ends_a_wait(latest: [News], chosen: [Event]) {
     }
   } by {
     if item is :scent(scent) { prove latest.has(:scent(scent)) }
+    if item is :pool(at, change) { prove latest.has(:pool(at, change)) }
     if item is :ended(fate) { prove latest.has(:ended(fate)) }
     cases item
   }
@@ -50,5 +51,8 @@ spec fn tells_of(latest: [News], event: Event) -> Bool {
     :scent => latest.has(:met_mate) or any scent: Scent { latest.has(:scent(scent)) }
     :passage => latest.any(item => item is :passage(_, _))
     :meal => latest.has(:meal)
+    :pool => any at: Chamber {
+      latest.has(:pool(at, :muddied)) or latest.has(:pool(at, :settled))
+    }
   }
 }
