@@ -442,6 +442,14 @@ test "the guide explains e and w" {
   expect guide_page.contains("w stays a month anyway")
 }
 
+test "the guide explains mud and o, and its last row fits" {
+  rows = screen_after("?").lines()
+  expect rows.any(row => row.contains("for 7 years. You can't nest in mud."))
+  expect rows.any(row => row.contains("╰░4░╯  muddy: settles in 4 years"))
+  expect rows.any(row => row.starts_with("  o ") and row.contains("is muddied, or settles"))
+  expect rows[23].contains("w stays a month anyway")
+}
+
 test "in cave 12, a refused step doesn't push the flood's danger out of the journal" {
   var state = App.new(12)
   shown = type_keys(edit state, "l{"m".repeat(16)}h{"m".repeat(6)}j")
