@@ -58,13 +58,20 @@ pub data Cave {
   next_flood: Int,
 }
 
-// The pools are off the stream, each rockfall or trout is in a place where it may be, and mud lies
-// only in pools, for seven years at most.
-pub spec fn Cave.is_sound(self) -> Bool {
+pub spec fn Cave.is_sound(self) -> Bool { @has_sound_hazards() and @has_sound_mud() }
+
+// The pools are off the stream, and each rockfall or trout is in a place where it may be.
+spec fn Cave.has_sound_hazards(self) -> Bool {
   every at: Chamber {
     not (@pools.has(at) and @stream.has(at))
-      and (if @hazards[at] is some(hazard) { @may_hold(at, hazard) })
-      and (if @mud[at] is some(settles) { @pools.has(at) and @month < settles <= @month + 7 * 12 })
+      and if @hazards[at] is some(hazard) { @may_hold(at, hazard) }
+  }
+}
+
+// Mud lies only in pools, and will settle within seven years.
+spec fn Cave.has_sound_mud(self) -> Bool {
+  every at: Chamber {
+    if @mud[at] is some(settles) { @pools.has(at) and @month < settles <= @month + 7 * 12 }
   }
 }
 
@@ -292,17 +299,15 @@ pub spec fn Cave.is_muddied(self, at: Chamber) -> Bool {
     and any source in @stream { @is_within(chamber_count, at, source, :open_passages) }
 }
 
-// A pool is muddy for just seven years from the last flood that reached it.
+// A pool is muddy for just seven years from the last flood that reached it. `was` is a chamber's
+// mud in the month before.
+spec fn Cave.mud_from(self, was: Int?, at: Chamber) -> Int? {
+  if @is_muddied(at) { return @month + 7 * 12 }
+  if was == @month { none } else { was }
+}
+
 pub spec fn Cave.has_mud_after(self, before: Cave) -> Bool {
-  every at: Chamber {
-    if @is_muddied(at) {
-      @mud[at] == @month + 7 * 12
-    } else if before.mud[at] == @month {
-      @mud[at] is none
-    } else {
-      @mud[at] == before.mud[at]
-    }
-  }
+  every at: Chamber { @mud[at] == @mud_from(before.mud[at], at) }
 }
 
 pub fn Cave.pass_month(edit self) {
@@ -311,7 +316,7 @@ pub fn Cave.pass_month(edit self) {
   claim @pools == old @pools and @stream == old @stream
   claim if (old self).is_sound() { @is_sound() }
   claim @has_weathered(old self)
-  claim if (old self).is_sound() { @has_mud_after(old self) }
+  claim @has_mud_after(old self)
 
   // Nothing strikes that wasn't a threat the month before.
   claim every at: Chamber {
@@ -351,10 +356,9 @@ pub fn Cave.pass_month(edit self) {
     @colonies[index] = @shifted_colony(@colonies[index], u8(index))
   }
 
-  for pool in @pools { @mud[pool] = @next_mud(pool) }
-
   @end_hazards()
   @begin_hazard()
+  @stir_mud()
 }
 
 pub fn Cave.next_month(take self) -> Cave {
@@ -364,13 +368,45 @@ pub fn Cave.next_month(take self) -> Cave {
   self
 }
 
-// Returns what this month makes of a pool's mud, once the passages have weathered.
-fn Cave.next_mud(self, pool: Chamber) -> Int? {
-  if @is_flooding and @within(chamber_count, pool, :open_passages).any(at => @stream.has(at)) {
-    return @month + settling_months
+// Muddies and settles the pools, once the passages have weathered.
+fn Cave.stir_mud(edit self) {
+  claim identical(self, Cave { ..old self, mud: @mud })
+  claim @has_mud_after(old self)
+
+  var mud = @mud
+  for at in 0..chamber_count {
+    invariant every other: Chamber {
+      mud[other] == if other < at { @mud_from(@mud[other], other) } else { @mud[other] }
+    }
+
+    if @is_flooding and @pools.has(at) and @is_open_to_stream(at) {
+      mud[at] = @month + settling_months
+    } else if mud[at] == @month {
+      mud[at] = none
+    }
   }
 
-  if @mud[pool] == @month { none } else { @mud[pool] }
+  @mud = mud
+  prove every at: Chamber { @is_muddied(at) == (old self).is_muddied(at) } by {
+    same_reach(self, old self, chamber_count, at)
+  }
+}
+
+proof fn same_reach(a: Cave, b: Cave, range: Int, from: Chamber) {
+  require a.passages == b.passages
+
+  claim every to: Chamber {
+    a.is_within(range, from, to, :open_passages) == b.is_within(range, from, to, :open_passages)
+  }
+
+  if range > 0 { same_reach(a, b, range - 1, from) }
+}
+
+fn Cave.is_open_to_stream(self, from: Chamber) -> Bool {
+  claim result == any at in @stream { @is_within(chamber_count, from, at, :open_passages) }
+
+  joined = @within(chamber_count, from, :open_passages)
+  @stream.any(at => joined.has(at))
 }
 
 // A flood flushes the trout out, so it never carries the olm to one.
@@ -393,7 +429,7 @@ fn Cave.end_hazards(edit self) {
 }
 
 fn Cave.begin_hazard(edit self) {
-  claim if (old self).is_sound() { @is_sound() }
+  claim if (old self).has_sound_hazards() { @has_sound_hazards() }
 
   if @is_flooding or not @dice().one_in(5, :hazard_timing) { return }
   at = @dice().below(chamber_count, :hazard_place)

@@ -5,7 +5,7 @@ import ./calendar { Month }
 import ./cave { Cave, Threat }
 import ./grid { Chamber, Direction }
 import ./memory { Memory, Scent }
-import ./news { Event, News, Situation }
+import ./news { Event, News, PoolChange, Situation }
 import ./olm { Fate, Olm }
 import ./reasons { should_end_wait }
 
@@ -187,6 +187,21 @@ fn Life.month_later(take self, resting: Olm) -> Life {
   claim result.now.memory.is_update_of(old @now.memory, result.now.cave, result.now.olm)
   claim if old @now.olm.mate is :wandering(from) {
     result.now.olm.has_mate_come_from(from, result.now.cave)
+  }
+
+  // No pair nests in a flood's fresh mud, or in older mud that has longer to settle.
+  claim if result.now.olm.fate is some(:nested) {
+    not result.now.cave.is_muddied(result.now.olm.at)
+      and if (old @now.cave).mud[result.now.olm.at] is some(settles) { settles <= result.age() }
+  }
+
+  // Unless it's killed, the olm misses no change in a pool that it can smell.
+  claim every at: Chamber {
+    every change: PoolChange {
+      if reasons.is_sensed(:pool(at, change), old @now, result.now) {
+        result.latest.has(:pool(at, change)) or result.now.olm.fate is some(:killed(_))
+      }
+    }
   }
 
   // The journal gains this month's news, and that's only what the olm sensed.

@@ -143,7 +143,14 @@ fn Memory.smell(edit self, cave: Cave, olm: Olm) {
   claim @has_smelled_mud(old self, cave, olm)
 
   in_range = smelled_chambers(cave, olm)
-  for at in in_range { @mud[at] = cave.mud[at] }
+  for index, at in in_range {
+    invariant every other: Chamber {
+      @mud[other] == if in_range[..index].has(other) { cave.mud[other] } else { (old @mud)[other] }
+    }
+
+    @mud[at] = cave.mud[at]
+  }
+
   smelled = all_scents(cave, olm).filter(scent => in_range.has(scent.at))
 
   // There's only one mate, so finding it rules out wherever it was before.

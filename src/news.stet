@@ -187,7 +187,15 @@ fn pool_changes(before: Situation, after: Situation) -> List<News> {
   }
 
   var news = List<News>()
-  for at in after.cave.pools {
+  for index, at in after.cave.pools {
+    invariant if after.has_mud_after(before) {
+      every done in after.cave.pools[..index] {
+        every change: PoolChange {
+          if reasons.is_sensed(:pool(done, change), before, after) { news.has(:pool(done, change)) }
+        }
+      }
+    }
+
     mud = after.cave.mud[at]
     if mud != before.cave.mud[at] and memory.smelled_chambers(after.cave, after.olm).has(at) {
       news.push(:pool(at, if mud is none { :settled } else { :muddied }))
