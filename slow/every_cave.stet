@@ -16,6 +16,7 @@ fn main() {
     while not life.is_over() { life.wait([], lifespan) }
     if life.now.olm.fate is not some(:nested) { panic("cave {number} wasn't won") }
     if life.age() <= 15 * year { panic("cave {number} was won too soon") }
+    if life.age() > 50 * year { panic("cave {number} was won too late") }
     if can_reach_a_pool(start.cave, start.olm.at, by_month: 15 * year) {
       panic("cave {number} has a pool that can be reached too soon")
     }

@@ -15,6 +15,11 @@ test "following a cave's solution wins the real game, after fifteen years at lea
   expect 15 * 12 < life.age() <= 50 * 12
 }
 
+test "a number keeps the cave that it had before there was mud, if that can still be won by fifty" {
+  expect fair_start(34).cave.seed == 15928955646837030576
+    and fair_start(35).cave.seed != 11772363608930768964
+}
+
 test "no route at all reaches a pool by the age of fifteen" {
   start = fair_start(each(1..=60))
   expect not can_reach_a_pool(start.cave, start.olm.at, by_month: 15 * 12)
