@@ -2,7 +2,12 @@
 
 A terminal game. You're an olm, a blind cave salamander that may live a hundred years but has energy
 for only forty steps. Choose what to wait for while cracks dissolve open, silt closes passages and
-shrimp colonies drift. Find a mate, and lead it to a safe pool.
+shrimp colonies drift. Find a mate, and lead it to a clear pool.
+
+A flood muddies every pool that open passages join to the stream, and the pair won't nest there until
+it settles, seven years after the last flood that reached it. Mud does no harm, but you have to stay
+fed while you wait. The map shows a clear pool as `╰───╯`, and one with four years to settle as
+`╰░4░╯`. You learn of a pool's water only by smelling it, so the map may be out of date.
 
     stet build
     tmp/main              # a random cave
@@ -15,6 +20,7 @@ It needs a terminal of 80 by 24 or more. The first screen explains the map's sym
 | arrows, or `h` `j` `k` `l` | Take a step |
 | `f` `s` `n` `p` | Choose whether to wait for a flood, a shrimp, a new scent or a passage changing |
 | `e` | Choose whether to wait for a meal, which passes over any shrimp that the olm can't eat |
+| `o` | Choose whether to wait for a pool: for one that the olm can smell to be muddied, even again, or to settle |
 | Space or Enter | Wait until something chosen happens, or there's danger |
 | `m` `y` `d` | The same, for a month, a year or a decade at most |
 | `w` | Stay one month in a chamber that's under threat, where the other waits are refused. It can be fatal |
@@ -30,6 +36,8 @@ The proofs cover calls that return, so they don't rule out a crash or a hang.
 - A wait ends in the first month that has a chosen event, a sensed danger or the end of the life, or
   else at its limit. src/reasons.stet says what each of those is, in terms of the cave itself. So a
   wait for a meal never runs past one, and an uneaten shrimp ends it only if shrimp are chosen too.
+  A wait for a pool never runs past a muddying or a settling that the olm can smell, and never stops
+  for one that it can't.
 - During play, `m`, `y` and `d` make that wait, for just what's chosen, with limits of 1, 12 and 120
   months. Space and Enter make it with no limit, if anything is chosen. While the olm's own chamber
   is under threat, those five pass no time, and `w` waits one month. No other key but a step's
@@ -55,16 +63,23 @@ The proofs cover calls that return, so they don't rule out a crash or a hang.
   when it began, in starvation only if the olm was already too weak to step, and in old age only if
   it was already 95. That the screen shows each warning is only tested.
 
+**Mud**
+- Every pool starts clear. A flood muddies just the pools that are joined to the stream, by up to 55
+  open passages as they stand at the end of that month. The cave has only 55 chambers.
+- A pool settles exactly seven years after the last flood that reached it. The mud is part of the
+  cave, so no step or wait changes it.
+
 **Winning**
-- A life is won just when the olm has survived a month, and is in a pool with a mate following.
-  Nothing ever threatens a pool.
+- A life is won just when the olm has survived a month, and is in a clear pool with a mate following.
+  Nothing ever threatens a pool, muddy or clear.
 - The olm hatches without a mate. The mate crosses at most one open passage a month, begins to follow
   just when the two share a chamber, and then follows for good.
 
 **Blindness**
 - Each month, the olm's memory gets the truth about the walls and threats that it can feel and the
-  scents in range, and learns nothing of the rest, except that a mate it has found is nowhere else.
-  Its journal tells only of what it sensed.
+  scents and mud in range, and learns nothing of the rest, except that a mate it has found is nowhere
+  else. Its journal tells only of what it sensed, and gains every change in a pool that it can smell,
+  unless it's killed in that month.
 - While it lives, the playing screen depends only on that memory and journal, the olm's own body,
   whether a mate follows, whether there's a flood, when the water that it feels rising will flood,
   the cave's number, the screen's height, and the player's choices and what came of the last key. The
@@ -73,9 +88,11 @@ The proofs cover calls that return, so they don't rule out a crash or a hang.
 ## What's only tested
 - How a cave is laid out, how often floods, hazards and shrimp come, how colonies shift, how far a
   flood carries the olm, and which way the mate chooses to go.
-- That each cave can be won, and that no route reaches a pool by the age of 15. The program checks
-  both each time that it deals a cave. The tests check some caves again by other means, and
-  slow/every_cave.stet checks all 9,999.
-- That the screen shows what the olm knows correctly, including every danger and countdown, why a
-  wait was refused, and that an olm with no steps left is too weak to flee.
+- That mud changes nothing else in the cave.
+- That each cave can be won by the age of 50, and that no route reaches a pool by the age of 15. The
+  program checks both each time that it deals a cave. The tests check some caves again by other
+  means, and slow/every_cave.stet checks all 9,999.
+- That the screen shows what the olm knows correctly, including every danger and countdown, a pool's
+  mud and the warnings there, what a crowded journal leaves out, why a step or a wait was refused,
+  and that an olm with no steps left is too weak to flee.
 - Which letter chooses which event, and the terminal itself.
