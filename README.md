@@ -88,7 +88,7 @@ The proofs cover calls that return, so they don't rule out a crash or a hang.
 ## What's only tested
 - How a cave is laid out, how often floods, hazards and shrimp come, how colonies shift, how far a
   flood carries the olm, and which way the mate chooses to go.
-- That mud changes nothing else in the cave.
+- That mud affects nothing but nesting.
 - That each cave can be won by the age of 50, and that no route reaches a pool by the age of 15. The
   program checks both each time that it deals a cave. The tests check some caves again by other
   means, and slow/every_cave.stet checks all 9,999.

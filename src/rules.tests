@@ -163,6 +163,32 @@ test "the journal tells of just the changes in pools that the olm can smell" (se
   })
 }
 
+// Returns the life with its pools as clear, or as muddy, as they can be.
+fn with_water(life: Life, is_muddy: Bool) -> Life {
+  var cave = copy life.now.cave
+  for pool in cave.pools {
+    cave.mud[pool] = if is_muddy { cave.month + 84 } else { none }
+  }
+
+  Life.new(cave, life.now.olm)
+}
+
+test "until the pair nest, mud makes no difference to steps, scents, shrimp or the mate" {
+  _ = each_move(u64(each(0..20)), Event.all, (life, move) => {
+    var twins = [with_water(life, false), with_water(life, true)]
+    for edit twin in twins {
+      match move {
+        :step(direction) => twin.step(direction) catch _ {}
+        :wait(chosen, _) => twin.wait(chosen.filter(event => event != :pool), 12)
+      }
+    }
+
+    (clear, muddy) = (twins[0].now, twins[1].now)
+    if clear.olm.fate is some(:nested) { return }
+    expect clear.olm == muddy.olm and clear.memory.scents == muddy.memory.scents
+  })
+}
+
 test "the mate comes only through open passages, and then follows for good" (seed: u64) {
   each_month(seed, (before, after) => {
     now = after.now
