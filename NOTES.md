@@ -1,7 +1,12 @@
 # Notes
 
 ## Open questions about the spec
-None.
+- Should an olm in a muddy pool be able to sense whether it's open to the stream? The ticket "Say
+  whether a muddy pool is open to the stream" asks the status line to say so through however many
+  passages, but doesn't name rule 7, and the answer often depends on passages that the olm has never
+  felt, or that may have changed since. There rule 7 is kept, and the line gives the countdown alone.
+  That's about half of the months that the balance test's player could be told in, in caves 1 to 300.
+  A new sense, such as feeling the current, would let the line always say.
 
 ## Rules that must always hold
 1. Waiting a decade gives exactly the same cave as waiting the same time month by month.
@@ -21,6 +26,8 @@ None.
 11. I learn of a pool's water only by smelling it. A wait for a pool never runs past a change that I
     can smell, or stops for one that I can't.
 12. The mud is the same, month for month, whatever I do and however I wait.
+13. The status line never calls a pool open to the stream when it's cut off, or cut off when it's
+    open. That sentence never hides or shortens a warning or the countdown.
 
 ## Other rules
 - A step takes a month, and is the shortest wait, so the player may step again at once.
@@ -53,6 +60,14 @@ None.
 - In a muddy pool, with or without a mate, the status line counts down to its settling, unless the
   olm has no steps left. It warns if the olm would starve by then without a meal, or if its century
   would end earlier. It names both only if the olm would starve within its century.
+- Where that countdown has no warning, it's followed by "It's open to the stream." or "It's cut off
+  from the stream.", if the olm can be sure which is true in that month. A change in that sentence
+  isn't news, and ends no wait.
+- In a flood's month the olm is always sure, by whether the pool is muddied. In any other, it goes by
+  the walls that it has felt, and not by scents or older mud. It needs a way to the stream that must
+  be open, or else every way must be shut.
+- The olm counts on a crack to open on time and stay open for six years, which is the least that any
+  does, and on an open passage to close on time. It counts on silt only until the next flood.
 - The journal tells when a pool that the olm can smell in that month is muddied, even again, or
   settles. It does so in a life's last month too, unless the olm is crushed, eaten or washed out.
   Just that news ends a wait for a pool. It isn't a new scent, and finding a pool muddy isn't news.
@@ -76,6 +91,8 @@ None.
   threat, starvation or the end of its century. Under threat with no steps left, it's told that it's
   too weak to flee, whichever comes first, and isn't advised to move, or to wait for a shrimp when a
   step is refused. With a step left, it's advised to move even if it can't get clear.
+- On reaching 0 steps, the journal says "Only a shrimp can save you" even under threat, since a meal
+  would give the olm steps to flee with.
 - The olm refuses to step into a chamber that will be struck in that month. It may step into a
   threat that's due later, even one that it then can't flee.
 - The mate wanders a step about every four years, or comes a step a year toward an olm that it can
