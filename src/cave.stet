@@ -15,6 +15,9 @@ pub const flood_reach = 3
 // How long a muddied pool takes to settle.
 pub const settling_months = 7 * year
 
+// A passage that opens stays open for at least this long.
+pub const min_open_months = 6 * year
+
 // What's in a wall. A crack dissolves open, an open passage silts up, and a flood may scour it open
 // again. Rock and the stream never change.
 pub type Passage = rock | stream | crack(opens: Int) | open(closes: Int) | silt
@@ -468,5 +471,5 @@ fn weathered(passage: Passage, wall: u8, is_flooding: Bool, dice: Dice) -> Passa
 }
 
 fn newly_open(wall: u8, dice: Dice) -> Passage {
-  :open(dice.month + 6 * year + dice.below(24 * year, :silting, wall))
+  :open(dice.month + min_open_months + dice.below(24 * year, :silting, wall))
 }

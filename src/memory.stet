@@ -1,5 +1,6 @@
 // What a blind olm knows of its cave. The map is drawn from this alone.
-import ./cave { Cave, Passage, Threat }
+import ./calendar { Month }
+import ./cave { Cave, Passage, Threat, min_open_months }
 import ./grid { Chamber, Wall, chamber_count, wall_count }
 import ./mate { scent_range }
 import ./olm { Olm }
@@ -22,6 +23,9 @@ pub data Memory {
   passages: [Passage?; wall_count] = [none; wall_count],
   scents: List<Scent> = [],
   mud: [Int?; chamber_count] = [none; chamber_count],
+  // When it last felt each of the walls that it knows, and last heard a flood.
+  felt_in: [Month; wall_count] = [0; wall_count],
+  last_flood: Month? = none,
 }
 
 // The whole cave as it really is, for when the life is over.
@@ -29,6 +33,22 @@ pub fn Memory.of_everything(cave: Cave, olm: Olm) -> Memory {
   var memory = Memory { scents: all_scents(cave, olm), mud: cave.mud }
   memory.feel(cave, List.filled_by(chamber_count, at => Chamber(at)))
   memory
+}
+
+// Whether a wall is open in this month, or none if the olm can't be sure.
+pub fn Memory.is_open(self, wall: Wall, month: Month) -> Bool? {
+  passage = try @passages[wall]
+  match passage {
+    _ if @felt_in[wall] == month => passage.is_open()
+    :crack(opens) if opens <= month => if opens > month - min_open_months { true } else { none }
+    :open(closes) if closes <= month => if @has_heard_flood_after(closes) { none } else { false }
+    :silt if @has_heard_flood_after(@felt_in[wall]) => none
+    else => passage.is_open()
+  }
+}
+
+fn Memory.has_heard_flood_after(self, month: Int) -> Bool {
+  @last_flood is some(flood) and flood > month
 }
 
 pub spec fn can_feel(cave: Cave, olm: Olm, at: Chamber) -> Bool {
@@ -68,6 +88,7 @@ pub spec fn Memory.is_update_of(self, before: Memory, cave: Cave, olm: Olm) -> B
     and @has_felt_walls(before, cave)
     and @has_smelled(before, cave, olm)
     and @has_smelled_mud(before, cave, olm)
+    and @last_flood == (if cave.is_flooding { some(cave.month) } else { before.last_flood })
     and every at: Chamber { @felt.has(at) == can_feel(cave, olm, at) }
 }
 
@@ -75,9 +96,9 @@ spec fn Memory.has_felt_walls(self, before: Memory, cave: Cave) -> Bool {
   has_chambers = every at: Chamber { @is_known[at] == (before.is_known[at] or @felt.has(at)) }
   has_chambers and every wall: Wall {
     if any at in @felt { is_wall_of(wall, at) } {
-      @passages[wall] == cave.passages[wall]
+      @passages[wall] == cave.passages[wall] and @felt_in[wall] == cave.month
     } else {
-      @passages[wall] == before.passages[wall]
+      @passages[wall] == before.passages[wall] and @felt_in[wall] == before.felt_in[wall]
     }
   }
 }
@@ -105,10 +126,12 @@ pub fn Memory.sense(edit self, cave: Cave, olm: Olm) {
 
   @feel(cave, cave.within(1, olm.at, :open_passages))
   @smell(cave, olm)
+  if cave.is_flooding { @last_flood = cave.month }
 }
 
 fn Memory.feel(edit self, cave: Cave, take chambers: List<Chamber>) {
   claim @felt == old chambers and @scents == old @scents and @mud == old @mud
+  claim @last_flood == old @last_flood
   claim @has_felt_walls(old self, cave)
   claim every felt: FeltThreat {
     @threats.has(felt) == (@felt.has(felt.at) and cave.threat(felt.at) == felt.threat)
@@ -125,16 +148,19 @@ fn Memory.feel(edit self, cave: Cave, take chambers: List<Chamber>) {
 }
 
 fn Memory.feel_walls(edit self, cave: Cave, at: Chamber) {
-  claim identical(self, Memory { ..old self, passages: @passages })
+  claim identical(self, Memory { ..old self, passages: @passages, felt_in: @felt_in })
   claim every wall: Wall {
     if is_wall_of(wall, at) {
-      @passages[wall] == cave.passages[wall]
+      @passages[wall] == cave.passages[wall] and @felt_in[wall] == cave.month
     } else {
-      @passages[wall] == (old @passages)[wall]
+      @passages[wall] == (old @passages)[wall] and @felt_in[wall] == (old @felt_in)[wall]
     }
   }
 
-  for way in grid.exits(at) { @passages[way.wall] = cave.passages[way.wall] }
+  for way in grid.exits(at) {
+    @passages[way.wall] = cave.passages[way.wall]
+    @felt_in[way.wall] = cave.month
+  }
 }
 
 fn Memory.smell(edit self, cave: Cave, olm: Olm) {

@@ -1,4 +1,4 @@
-import ./fixtures { dig, never_due, solid_cave }
+import ./fixtures { dig, each_month, never_due, solid_cave }
 
 fn first_impression(cave: Cave, olm: Olm) -> Memory {
   var memory = Memory {}
@@ -64,4 +64,46 @@ test "a pool's mud is remembered as it was last smelled" {
   expect Memory.of_everything(cave, Olm.new(5, mate_at: 32)).mud[9] == cave.mud[9]
   memory.sense(cave, Olm.new(6, mate_at: 32))
   expect memory.mud[9] == cave.mud[9]
+}
+
+// Whether an olm that felt this passage in month 0, and then left, takes it to be open later on.
+fn is_open_later(passage: Passage, month: Month, flood: Month? = none) -> Bool? {
+  cave = gallery(passage)
+  var memory = first_impression(cave, Olm.new(0, mate_at: 32))
+  if flood is some(heard) {
+    memory.sense(Cave { ..cave, month: heard, is_flooding: true }, Olm.new(22, mate_at: 32))
+  }
+
+  memory.is_open(0, month)
+}
+
+test "it counts on a crack to open on time, and to stay open for six years" {
+  expect is_open_later(:crack(10), 9, flood: 5) == false
+  expect is_open_later(:crack(10), each(10, 81)) == true
+  expect is_open_later(:crack(10), 82) is none
+}
+
+test "it counts on a passage to close on time, and on silt until the next flood" {
+  expect is_open_later(:open(10), 9, flood: 5) == true
+  expect is_open_later(:open(10), each(10, 99), flood: 10) == false
+  expect is_open_later(:open(10), 11, flood: 11) is none
+  expect is_open_later(:silt, 99) == false
+  expect is_open_later(:silt, 1, flood: 1) is none
+}
+
+test "it's sure of rock and the stream for good, and never of a wall that it hasn't felt" {
+  expect is_open_later(:rock, 1200, flood: 5) == false
+  expect is_open_later(:stream, 1200, flood: 5) == true
+  expect first_impression(gallery(:rock), Olm.new(22, mate_at: 32)).is_open(0, 0) is none
+}
+
+test "it's never wrong about a wall that it's sure of" (seed: u64) {
+  each_month(
+    seed,
+    (_, life) => for wall, passage in life.now.cave.passages {
+      if life.now.memory.is_open(wall, life.age()) is some(is_open) {
+        expect is_open == passage.is_open()
+      }
+    },
+  )
 }
