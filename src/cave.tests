@@ -1,4 +1,4 @@
-import ./fixtures { dig, never_due, solid_cave }
+import ./fixtures { dig, joined_to_stream, never_due, solid_cave }
 
 // Calls `check` with the cave before and after each month of a century.
 fn each_month(seed: u64, check: fn(Cave, Cave)) {
@@ -216,19 +216,6 @@ test "mud settles in seven years, unless a flood reaches it again, even in that 
   expect mud_after(Cave { ..cut_off, next_flood }, 83) == 94
   expect mud_after(Cave { ..cut_off, next_flood }, 84) is none
   expect mud_after(Cave { ..joined, next_flood }, next_flood - 10) == next_flood + 84
-}
-
-// The chambers that open passages join to the stream. This shares no code with Cave.within.
-fn joined_to_stream(cave: Cave) -> Set<Chamber> {
-  var joined = Set.of(cave.stream)
-  loop {
-    size = joined.size
-    for way in joined.keys().flat_map(at => grid.exits(at)) {
-      if cave.passages[way.wall] is :stream | :open(_) { joined.add(way.to) }
-    }
-
-    if joined.size == size { return joined }
-  }
 }
 
 test "a pool is muddy for just the seven years after the last flood that reached it" (seed: u64) {

@@ -41,3 +41,16 @@ pub fn each_month(seed: u64, check: fn(Life, Life)) {
     check(before, life)
   }
 }
+
+// The chambers that open passages join to the stream. This shares no code with Cave.within.
+pub fn joined_to_stream(cave: Cave) -> Set<Chamber> {
+  var joined = Set.of(cave.stream)
+  loop {
+    size = joined.size
+    for way in joined.keys().flat_map(at => grid.exits(at)) {
+      if cave.passages[way.wall] is :stream | :open(_) { joined.add(way.to) }
+    }
+
+    if joined.size == size { return joined }
+  }
+}
