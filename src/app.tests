@@ -1,6 +1,6 @@
 import random
 import ./cave { Cave, Passage, Peril, Threat }
-import ./fixtures { dig, each_month, never_due, solid_cave }
+import ./fixtures { dig, each_month, joined_to_stream, never_due, solid_cave }
 import ./grid
 import ./news { Danger }
 import ./screen
@@ -449,14 +449,16 @@ test "in a muddy pool, the line warns of starving by the month that it settles" 
   // This olm would starve in 51 months.
   body = olm_aged(950, at: 0)
   state = App { ..App.new(1), outcome: each(Outcome.stepped, :waited(9), :refused(:solid_rock)) }
-  expect message_rows(state, life_in_mud(body, 50))[0] == "The pool settles in 4 years 2 months."
+  expect message_rows(state, life_in_mud(body, 50))[0]
+    == "The pool settles in 4 years 2 months. It's cut off from the stream."
   expect message_rows(state, life_in_mud(body, 51))[0]
     == "The pool settles in 4 years 3 months. Without a meal, you'd starve first."
 }
 
 test "in a muddy pool, the line warns of a century that ends before the month that it settles" {
   (state, body) = (App.new(1), olm_aged(1150, at: 10))
-  expect message_rows(state, life_in_mud(body, 50))[0] == "The pool settles in 4 years 2 months."
+  expect message_rows(state, life_in_mud(body, 50))[0]
+    == "The pool settles in 4 years 2 months. It's cut off from the stream."
   expect message_rows(state, life_in_mud(body, 51))[0]
     == "The pool settles in 4 years 3 months. Your century will be over first."
 }
@@ -486,4 +488,58 @@ test "if the century ends before a pool settles, the line names hunger too only 
 test "in a muddy pool, an olm with no steps left keeps its own countdown" {
   expect message_rows(App.new(1), life_in_mud(olm_aged(976, at: 0), each(1, 84)))[0]
     == "You're too weak to swim, and will starve in 2 years 1 month."
+}
+
+test "in any muddy pool, the whole countdown is followed by a warning, the truth or nothing" {
+  state = App.new(1)
+  var endings = Set<Text>()
+  for seed in 0..12 {
+    start = Cave.new(u64(seed))
+    pool = start.pools[seed % 2]
+    var life = Life.new(start, Olm.new(pool, mate_at: 54))
+    while not life.is_over() and life.now.olm.steps_left() > 0 and life.age() < 90 * 12 {
+      if life.now.cave.mud[pool] is some(settles) {
+        months = settles - life.age()
+        line = message_rows(state, life)[0]
+        countdown = "The pool settles in {words.span(months)}."
+        if life.now.olm.energy <= months {
+          expect line == "{countdown} Without a meal, you'd starve first."
+        } else if line != countdown or life.now.cave.is_flooding {
+          truth = if joined_to_stream(life.now.cave).has(pool) { "open to" } else { "cut off from" }
+          expect line == "{countdown} It's {truth} the stream."
+        }
+
+        endings.add(line.trim_prefix(countdown))
+      }
+
+      life.wait([:flood, :passage], 6)
+    }
+  }
+
+  expect endings.size == 4
+}
+
+test "a pool that's cut off one chamber away is no news, and ends no wait" {
+  var cave = solid_cave()
+  cave.pools = [31]
+  cave.mud[31] = 84
+  dig(edit cave, 31, :down, :open(never_due))
+  dig(edit cave, 42, :down, :open(3))
+  for from in 44..54 { dig(edit cave, from, :right, :stream) }
+  var life = Life.new(cave, Olm.new(42, mate_at: 0))
+  life.step(:up)
+  state = App.new(1)
+  expect message_rows(state, life)[0]
+    == "The pool settles in 6 years 11 months. It's open to the stream."
+
+  journal = life.journal
+  life.wait(Event.all, 4)
+  expect life.age() == 5 and life.journal == journal
+  expect message_rows(state, life)[0]
+    == "The pool settles in 6 years 7 months. It's cut off from the stream."
+}
+
+test "the longest line that tells of the stream fits" {
+  expect message_rows(App.new(1), life_in_mud(olm_aged(0, at: 0), 83))[0]
+    == "The pool settles in 6 years 11 months. It's cut off from the stream."
 }

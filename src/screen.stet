@@ -7,6 +7,7 @@ import ./calendar { Month, lifespan, year }
 import ./cave { Threat }
 import ./grid { Direction }
 import ./life { Entry, Life }
+import ./link { Link }
 import ./map { Scene }
 import ./memory { FeltThreat, Memory }
 import ./news { Event, News }
@@ -189,7 +190,10 @@ fn status(state: App, life: Life, mud_left: Int?) -> List<Run> {
     return [Ink.danger.run(nearest_death(life.threat(), life.now.olm.energy, life.age(), is_weak))]
   }
 
-  if mud_left is some(months) { return settling(months, life.now.olm.energy, life.age()) }
+  if mud_left is some(months) {
+    stream_link = link.to_stream(life.now.memory, life.now.olm.at, life.age())
+    return settling(months, life.now.olm.energy, life.age(), stream_link)
+  }
 
   match state.outcome {
     _ if life.now.feels_rising_water() and life.now.cave.stream.has(life.now.olm.at) => {
@@ -217,17 +221,24 @@ fn nearest_death(threat: Threat?, energy: Size, age: Month, is_weak: Bool) -> Te
   if is_weak and threat is not none { "{line} You're too weak to flee." } else { line }
 }
 
-// Counts down to a clear pool, and warns an olm that wouldn't live to nest in it.
-fn settling(months: Int, energy: Size, age: Month) -> List<Run> {
+table link_sentence(stream_link: Link) -> Str {
+  :open    => " It's open to the stream."
+  :cut_off => " It's cut off from the stream."
+  :unsure  => ""
+}
+
+// Counts down to a clear pool. It warns an olm that wouldn't live to nest in it, and tells any
+// other what it knows of the way to the stream.
+fn settling(months: Int, energy: Size, age: Month, stream_link: Link) -> List<Run> {
   century_left = lifespan - age
-  warning = match (energy <= min(months, century_left), century_left < months) {
-    (true, true) => " You'll starve or end your century first."
-    (true, false) => " Without a meal, you'd starve first."
-    (false, true) => " Your century will be over first."
-    (false, false) => ""
+  remark = match (energy <= min(months, century_left), century_left < months) {
+    (true, true) => Ink.danger.run(" You'll starve or end your century first.")
+    (true, false) => Ink.danger.run(" Without a meal, you'd starve first.")
+    (false, true) => Ink.danger.run(" Your century will be over first.")
+    (false, false) => Ink.plain.run(link_sentence(stream_link))
   }
 
-  [Ink.muddy_pool.run("The pool settles in {words.span(months)}."), Ink.danger.run(warning)]
+  [Ink.muddy_pool.run("The pool settles in {words.span(months)}."), remark]
 }
 
 // Why the last key did nothing.

@@ -1,4 +1,5 @@
 // A Session runs the view with no terminal.
+import ./fixtures { joined_to_stream }
 
 fn render(edit session: ui.Session, edit state: App) -> Text {
   session.render((edit provider) => with ui.View = edit provider { show(edit state) }).text()
@@ -357,12 +358,16 @@ const keys_to_pool_41 = "lllklllljlklk__________kl"
 test "in cave 41, a wait for a pool ends each time that it's muddied again, and when it settles" {
   var state = App.new(41)
   arrival = play(edit state, keys_to_pool_41)
-  expect_status(arrival, "20y 10m", "The pool settles in 6 years 10 months.")
+  expect_status(
+    arrival,
+    "20y 10m",
+    "The pool settles in 6 years 10 months. It's open to the stream.",
+  )
   expect arrival.contains("21 steps left") and arrival.contains("╰&7░╯")
   expect not arrival.contains("safe")
   for (keys, age) in [("fnpo_", "25y 5m"), ("_", "29y 1m")] {
     shown = play(edit state, keys)
-    expect_status(shown, age, "The pool settles in 7 years.")
+    expect_status(shown, age, "The pool settles in 7 years. It's open to the stream.")
     expect state.life.latest.has(:pool(state.life.now.olm.at, :muddied))
     expect shown.contains("The flood muddies the pool here.")
   }
@@ -375,7 +380,11 @@ test "in cave 41, a wait for a pool ends each time that it's muddied again, and 
 test "in cave 41, a wait for nothing runs past the mud, and ends as the pair nest" {
   var state = App.new(41)
   shown = play(edit state, "{keys_to_pool_41}fnpd")
-  expect_status(shown, "30y 10m", "The pool settles in 5 years 3 months.")
+  expect_status(
+    shown,
+    "30y 10m",
+    "The pool settles in 5 years 3 months. It's cut off from the stream.",
+  )
   expect shown.contains("19 steps left")
   expect play(edit state, "d").contains("You nested at 36 years 1 month")
 }
@@ -383,15 +392,23 @@ test "in cave 41, a wait for nothing runs past the mud, and ends as the pair nes
 test "in cave 44, a flood in the month that the pool would settle keeps it muddy" {
   var state = App.new(44)
   shown = play(edit state, "lllljllkl__hhkh__khh__k__k_hkkllfnpo__")
-  expect_status(shown, "27y 0m", "The pool settles in 11 months.")
-  expect_status(play(edit state, "_"), "27y 11m", "The pool settles in 7 years.")
+  expect_status(shown, "27y 0m", "The pool settles in 11 months. It's open to the stream.")
+  expect_status(
+    play(edit state, "_"),
+    "27y 11m",
+    "The pool settles in 7 years. It's open to the stream.",
+  )
   expect play(edit state, "__").contains("You nested at 34 years 11 months")
 }
 
 test "in cave 5, a flood muddies the other pool, and leaves this one to settle" {
   var state = App.new(5)
   shown = play(edit state, "lkll___ljlk_lhl__h____lk_k_k__hhlfnpo____")
-  expect_status(shown, "29y 6m", "The pool settles in 1 year 5 months.")
+  expect_status(
+    shown,
+    "29y 6m",
+    "The pool settles in 1 year 5 months. It's cut off from the stream.",
+  )
   expect shown.contains("The flood muddies the pool below and to the left.")
   expect play(edit state, "_").contains("You nested at 30 years 11 months")
 }
@@ -434,6 +451,80 @@ test "in cave 50, mud that the olm couldn't smell ends no wait, and shows only o
   )
   expect shown.contains("╰───╯") and not shown.contains("░")
   expect play(edit state, "wwww").contains("╰░7░╯")
+}
+
+test "in cave 41, the pool is open to the stream until its only passage silts up" {
+  var state = App.new(41)
+  arrival = play(edit state, keys_to_pool_41)
+  expect_status(
+    arrival,
+    "20y 10m",
+    "The pool settles in 6 years 10 months. It's open to the stream.",
+  )
+  silted = play(edit state, "___")
+  expect_status(
+    silted,
+    "32y 10m",
+    "The pool settles in 3 years 3 months. It's cut off from the stream.",
+  )
+  expect play(edit state, "_").contains("You nested at 36 years 1 month")
+}
+
+test "in cave 5, an olm that's alone is told of a stream four passages away, until it leaves" {
+  var state = App.new(5)
+  shown = play(edit state, "lkll___ljlk_lhl__h____lk_k_k__h")
+  expect_status(shown, "18y 4m", "The pool settles in 6 years 11 months. It's open to the stream.")
+  expect state.life.now.olm.mate is not :following
+  expect_status(play(edit state, "h"), "18y 5m", "Lead your mate to a clear pool. You could eat.")
+}
+
+test "in cave 39, a pool whose two open passages are dead ends is cut off" {
+  var state = App.new(39)
+  shown = play(edit state, "ljllllkllk__jhhk________h___l______lkkh_")
+  expect_status(
+    shown,
+    "34y 3m",
+    "The pool settles in 4 years 1 month. It's cut off from the stream.",
+  )
+}
+
+test "in cave 31, a flood scours a way into a pool that was cut off" {
+  var state = App.new(31)
+  shown = play(edit state, "lkljlklklk_____jj___lll__hlh_hk_k____ljkh________k_________")
+  expect_status(
+    shown,
+    "60y 7m",
+    "The pool settles in 1 year 11 months. It's cut off from the stream.",
+  )
+  scoured = play(edit state, "_")
+  expect_status(scoured, "61y 0m", "The pool settles in 7 years. It's open to the stream.")
+}
+
+test "in cave 23, the line stops telling of the stream when the olm has no steps left" {
+  var state = App.new(23)
+  shown = play(edit state, "lk_____jlhlhkjl_____hkjkjlklll___kk___hkll____")
+  expect_status(
+    shown,
+    "43y 10m",
+    "The pool settles in 4 years 9 months. It's cut off from the stream.",
+  )
+  weak = play(edit state, "_")
+  expect_status(weak, "48y 1m", "You're too weak to swim, and will starve in 2 years 1 month.")
+  expect weak.contains(" 0 steps left")
+}
+
+test "in cave 24, the line doesn't give away a way to the stream that the olm can't know of" {
+  var state = App.new(24)
+  shown = play(edit state, "l{"m".repeat(47)}lhhhkll{"m".repeat(233)}lkk")
+  expect joined_to_stream(state.life.now.cave).has(state.life.now.olm.at)
+  expect_status(shown, "24y 3m", "The pool settles in 6 months.")
+}
+
+test "a time-lapse in a muddy pool doesn't tell of the stream" {
+  var state = App.new(41), session = ui.Session.new((80, 24))
+  _ = play(edit state, keys_to_pool_41)
+  session.send_keys("y")
+  expect_status(render(edit session, edit state), "20y 10m", "You lie still…")
 }
 
 test "the guide explains e and w" {
