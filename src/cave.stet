@@ -282,11 +282,13 @@ pub fn Cave.threat(self, at: Chamber) -> Threat? {
   if hazard.ends > @month + 1 and not is_flushed_first { hazard } else { none }
 }
 
-// A crack opens and a passage closes just when it's due, and only a flood clears silt.
+// A crack opens and a passage closes just when it's due, and only a flood clears silt. What a crack
+// opens will last six years or more.
 pub spec fn Cave.has_weathered(self, before: Cave) -> Bool {
   every wall: Wall {
     match before.passages[wall] {
-      :crack(opens) if opens <= @month => @passages[wall] is :open(_)
+      :crack(opens) if opens <= @month =>
+        @passages[wall] is :open(closes) and closes >= @month + 6 * 12
       :open(closes) if closes <= @month => @passages[wall] is :silt
       :silt if @is_flooding => @passages[wall] is :silt | :open(_)
       else => @passages[wall] == before.passages[wall]

@@ -4,7 +4,7 @@ part proofs/life
 import ./calendar { Month }
 import ./cave { Cave, Threat }
 import ./grid { Chamber, Direction }
-import ./memory { Memory, Scent }
+import ./memory { Memory, Scent, begins_true, stays_true }
 import ./news { Event, News, PoolChange, Situation }
 import ./olm { Fate, Olm }
 import ./reasons { should_end_wait }
@@ -20,6 +20,7 @@ pub type Life {
 }
   claim @now.olm.age == @now.cave.month
   claim @now.is_sound()
+  claim @now.memory.is_true_to(@now.cave)
   // However a life is played, it's won just when the olm has survived, in a clear pool with its
   // mate.
   claim if @now.olm.fate is not some(:killed(_) | :starved) {
@@ -41,6 +42,7 @@ pub fn Life.new(take cave: Cave, olm: Olm) -> Life {
 
   var memory = Memory {}
   memory.sense(cave, olm)
+  proof begins_true(memory, cave, olm)
   Life { now: Situation { cave, olm, memory } }
 }
 
@@ -213,6 +215,7 @@ fn Life.month_later(take self, resting: Olm) -> Life {
   var next = Situation { cave: @now.cave.next_month(), olm: resting, memory: copy @now.memory }
   next.olm.live_month(next.cave)
   next.memory.sense(next.cave, next.olm)
+  proof stays_true(@now.memory, @now.cave, next.memory, next.cave, next.olm)
   latest = news.between(@now, next, resting.at)
   entries = latest.map(item => Entry { month: next.olm.age, at: next.olm.at, news: item })
   Life { now: next, latest, journal: @journal + entries }

@@ -1,4 +1,6 @@
 // What a blind olm knows of its cave. The map is drawn from this alone.
+part proofs/memory
+
 import ./calendar { Month }
 import ./cave { Cave, Passage, Threat, min_open_months }
 import ./grid { Chamber, Wall, chamber_count, wall_count }
@@ -49,6 +51,48 @@ pub fn Memory.is_open(self, wall: Wall, month: Month) -> Bool? {
 
 fn Memory.has_heard_flood_after(self, month: Int) -> Bool {
   @last_flood is some(flood) and flood > month
+}
+
+// Whether each wall that's remembered can only have become what it now is.
+pub spec fn Memory.is_true_to(self, cave: Cave) -> Bool {
+  opaque
+
+  has_heard = if cave.is_flooding {
+    @last_flood == cave.month
+  } else {
+    not @has_heard_flood_after(cave.month - 1)
+  }
+
+  has_walls = every at: Chamber {
+    every wall: Wall {
+      if @is_known[at] and is_wall_of(wall, at) { @passages[wall] is not none }
+    }
+  }
+
+  has_heard and has_walls and every wall: Wall { @foresees(wall, cave.passages[wall], cave.month) }
+}
+
+spec fn Memory.foresees(self, wall: Wall, real: Passage, month: Month) -> Bool {
+  felt = @passages[wall] else return true
+  @felt_in[wall] <= month and (real is :stream) == (felt is :stream) and match felt {
+    _ if @felt_in[wall] == month => real == felt
+    :crack(opens) if opens <= month =>
+      month >= opens + 6 * 12 or (real is :open(closes) and closes >= opens + 6 * 12)
+    :open(closes) if closes <= month => real is :silt or @has_heard_flood_after(closes)
+    :silt => real is :silt or @has_heard_flood_after(@felt_in[wall])
+    else => real == felt
+  }
+}
+
+// The olm is never wrong about a wall that it's sure of.
+pub proof fn is_right_when_sure(memory: Memory, cave: Cave) {
+  require memory.is_true_to(cave)
+
+  claim every wall: Wall {
+    if memory.is_open(wall, cave.month) is some(is_open) {
+      is_open == cave.passages[wall].is_open()
+    }
+  }
 }
 
 pub spec fn can_feel(cave: Cave, olm: Olm, at: Chamber) -> Bool {
