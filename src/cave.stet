@@ -63,6 +63,25 @@ pub data Cave {
 
 pub spec fn Cave.is_sound(self) -> Bool { @has_sound_hazards() and @has_sound_mud() }
 
+// The stream's passages join its chambers one after another, and touch no others.
+pub spec fn is_one_stream(stream: [Chamber], passages: [Passage; wall_count]) -> Bool {
+  opaque
+
+  is_joined = every index in 1..stream.size {
+    grid.wall_between(stream[index], stream[index - 1]) is some(wall) and passages[wall] is :stream
+  }
+
+  stream.size >= 2 and is_joined and keeps_to(stream, passages)
+}
+
+spec fn keeps_to(stream: [Chamber], passages: [Passage; wall_count]) -> Bool {
+  every at: Chamber {
+    every to: Chamber {
+      if grid.wall_between(at, to) is some(wall) and passages[wall] is :stream { stream.has(at) }
+    }
+  }
+}
+
 // The pools are off the stream, and each rockfall or trout is in a place where it may be.
 spec fn Cave.has_sound_hazards(self) -> Bool {
   every at: Chamber {
@@ -96,7 +115,7 @@ spec fn Cave.may_hold(self, at: Chamber, hazard: Threat) -> Bool {
 }
 
 pub fn Cave.new(seed: u64) -> Cave {
-  claim result.is_sound()
+  claim result.is_sound() and result.has_sound_water()
   claim every at: Chamber { result.mud[at] is none }
 
   var rng = random.new(seed)
@@ -119,9 +138,13 @@ pub fn Cave.new(seed: u64) -> Cave {
 // The stream crosses the cave from left to right, wandering among the lower three rows.
 fn lay_stream(edit rng: random.Rng) -> List<Chamber> {
   claim every at in result { at >= 2 * grid.columns }
+  claim result.size >= 2 and is_path(result)
 
   var stream = List<Chamber>(), row = grid.rows - 2
   for column in 0..grid.columns {
+    invariant stream.size >= column and is_path(stream)
+    invariant column == 0 or stream[stream.size - 1] == row * grid.columns + column - 1
+
     stream.push(grid.chamber_at(column, row))
     next_row = row + rng.between(-1, 1)
     is_inside = 0 < column < grid.columns - 1 and grid.rows - 3 <= next_row < grid.rows
@@ -134,7 +157,15 @@ fn lay_stream(edit rng: random.Rng) -> List<Chamber> {
   stream
 }
 
+spec fn is_path(chambers: [Chamber]) -> Bool {
+  every index in 1..chambers.size {
+    grid.wall_between(chambers[index], chambers[index - 1]) is not none
+  }
+}
+
 fn lay_passages(stream: [Chamber], edit rng: random.Rng) -> [Passage; wall_count] {
+  claim if stream.size >= 2 and is_path(stream) { is_one_stream(stream, result) }
+
   var passages = [Passage.rock; wall_count]
   for from in 0..chamber_count {
     for way in grid.exits(from) {
@@ -149,12 +180,31 @@ fn lay_passages(stream: [Chamber], edit rng: random.Rng) -> [Passage; wall_count
   }
 
   for index in 1..stream.size {
-    for way in grid.exits(stream[index]) {
-      if way.to == stream[index - 1] { passages[way.wall] = :stream }
+    invariant keeps_to(stream, passages)
+    invariant every done in 1..index {
+      if grid.wall_between(stream[done], stream[done - 1]) is some(wall) {
+        passages[wall] is :stream
+      }
     }
+
+    lay_stream_passage(edit passages, stream[index], stream[index - 1])
   }
 
   passages
+}
+
+fn lay_stream_passage(edit passages: [Passage; wall_count], from: Chamber, to: Chamber) {
+  claim every wall: Wall {
+    if grid.wall_between(from, to) == wall {
+      passages[wall] is :stream
+    } else {
+      passages[wall] == (old passages)[wall]
+    }
+  }
+
+  for way in grid.exits(from) {
+    if way.to == to { passages[way.wall] = :stream }
+  }
 }
 
 pub fn Cave.dice(self) -> Dice { Dice { seed: @seed, month: @month } }
@@ -296,12 +346,22 @@ pub spec fn Cave.has_weathered(self, before: Cave) -> Bool {
   }
 }
 
-// Whether a flood reaches a pool here in this month. No way to the stream needs more passages than
-// the cave has chambers.
+// No way to the stream needs more passages than the cave has chambers.
+pub spec fn Cave.is_joined_to_stream(self, at: Chamber) -> Bool {
+  any source in @stream { @is_within(chamber_count, at, source, :open_passages) }
+}
+
+// Whether a flood reaches a pool here in this month.
 pub spec fn Cave.is_muddied(self, at: Chamber) -> Bool {
-  @is_flooding
-    and @pools.has(at)
-    and any source in @stream { @is_within(chamber_count, at, source, :open_passages) }
+  @is_flooding and @pools.has(at) and @is_joined_to_stream(at)
+}
+
+// There's one stream, and the mud is fresh in just the pools that a flood has reached this month.
+pub spec fn Cave.has_sound_water(self) -> Bool {
+  opaque
+
+  is_one_stream(@stream, @passages)
+    and every at: Chamber { (@mud[at] == @month + 7 * 12) == @is_muddied(at) }
 }
 
 // A pool is muddy for just seven years from the last flood that reached it. `was` is a chamber's
@@ -397,6 +457,20 @@ fn Cave.stir_mud(edit self) {
   }
 }
 
+pub proof fn water_stays_sound(before: Cave, after: Cave) {
+  require before.is_sound() and before.has_sound_water()
+  require after.month == before.month + 1 and after.stream == before.stream
+  require after.has_weathered(before) and after.has_mud_after(before)
+
+  claim after.has_sound_water()
+
+  prove every wall: Wall {
+    (after.passages[wall] is :stream) == (before.passages[wall] is :stream)
+  }
+
+  prove is_one_stream(after.stream, after.passages)
+}
+
 proof fn same_reach(a: Cave, b: Cave, range: Int, from: Chamber) {
   require a.passages == b.passages
 
@@ -408,7 +482,7 @@ proof fn same_reach(a: Cave, b: Cave, range: Int, from: Chamber) {
 }
 
 fn Cave.is_open_to_stream(self, from: Chamber) -> Bool {
-  claim result == any at in @stream { @is_within(chamber_count, from, at, :open_passages) }
+  claim result == @is_joined_to_stream(from)
 
   joined = @within(chamber_count, from, :open_passages)
   @stream.any(at => joined.has(at))

@@ -2,7 +2,7 @@
 part proofs/life
 
 import ./calendar { Month }
-import ./cave { Cave, Threat }
+import ./cave { Cave, Threat, water_stays_sound }
 import ./grid { Chamber, Direction }
 import ./memory { Memory, Scent, begins_true, stays_true }
 import ./news { Event, News, PoolChange, Situation }
@@ -20,7 +20,8 @@ pub type Life {
 }
   claim @now.olm.age == @now.cave.month
   claim @now.is_sound()
-  claim @now.memory.is_true_to(@now.cave)
+  claim @now.memory.is_true_to(@now.cave) and @now.cave.has_sound_water()
+  claim @now.memory.mud[@now.olm.at] == @now.cave.mud[@now.olm.at]
   // However a life is played, it's won just when the olm has survived, in a clear pool with its
   // mate.
   claim if @now.olm.fate is not some(:killed(_) | :starved) {
@@ -35,7 +36,7 @@ pub type Life {
 
 pub fn Life.new(take cave: Cave, olm: Olm) -> Life {
   require olm.age == cave.month
-  proved require olm.is_hatchling() and cave.is_sound()
+  proved require olm.is_hatchling() and cave.is_sound() and cave.has_sound_water()
 
   claim result.now.memory.is_update_of(Memory {}, result.now.cave, olm)
   claim result.now.olm == olm and result.journal.is_empty()
@@ -215,7 +216,9 @@ fn Life.month_later(take self, resting: Olm) -> Life {
   var next = Situation { cave: @now.cave.next_month(), olm: resting, memory: copy @now.memory }
   next.olm.live_month(next.cave)
   next.memory.sense(next.cave, next.olm)
+  proof water_stays_sound(@now.cave, next.cave)
   proof stays_true(@now.memory, @now.cave, next.memory, next.cave, next.olm)
+  prove next.has_mud_after(@now)
   latest = news.between(@now, next, resting.at)
   entries = latest.map(item => Entry { month: next.olm.age, at: next.olm.at, news: item })
   Life { now: next, latest, journal: @journal + entries }

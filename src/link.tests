@@ -1,4 +1,4 @@
-import ./cave { Cave, Passage }
+import ./cave { Passage }
 import ./fixtures { dig, each_month, joined_to_stream, never_due, solid_cave }
 import ./olm { Olm }
 

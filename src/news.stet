@@ -104,7 +104,7 @@ pub fn between(before: Situation, after: Situation, rested_at: Chamber) -> List<
     result.any(item => item is :passage(_, _)) == reasons.has_happened(:passage, before, after)
   }
 
-  claim if after.olm.fate is not some(:killed(_)) and after.follows(before) {
+  claim if after.olm.fate is not some(:killed(_)) and after.has_mud_after(before) {
     every at: Chamber {
       every change: PoolChange {
         result.has(:pool(at, change)) == reasons.is_sensed(:pool(at, change), before, after)

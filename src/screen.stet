@@ -184,6 +184,18 @@ fn ways_out(scene: Scene) -> List<Run> {
 
 // One line on what matters most just now. Nothing hides a threat to the olm's life.
 fn status(state: App, life: Life, mud_left: Int?) -> List<Run> {
+  spec is_in_mud = mud_left is not none and life.now.cave.pools.has(life.now.olm.at)
+  spec is_joined = life.now.cave.is_joined_to_stream(life.now.olm.at)
+
+  // It never calls a muddy pool open when it's cut off, or cut off when it's open.
+  claim if is_in_mud and not is_joined {
+    every run in result { run.text != " It's open to the stream." }
+  }
+
+  claim if is_in_mud and is_joined {
+    every run in result { run.text != " It's cut off from the stream." }
+  }
+
   if state.lapse is not none { return [Ink.faint.run("You lie still…")] }
   is_weak = life.now.olm.steps_left() == 0
   if life.threat() is not none or is_weak {
@@ -191,6 +203,10 @@ fn status(state: App, life: Life, mud_left: Int?) -> List<Run> {
   }
 
   if mud_left is some(months) {
+    proof if is_in_mud {
+      link.is_never_wrong(life.now.memory, life.now.cave, life.now.olm.at)
+    }
+
     stream_link = link.to_stream(life.now.memory, life.now.olm.at, life.age())
     return settling(months, life.now.olm.energy, life.age(), stream_link)
   }
@@ -230,6 +246,14 @@ table link_sentence(stream_link: Link) -> Str {
 // Counts down to a clear pool. It warns an olm that wouldn't live to nest in it, and tells any
 // other what it knows of the way to the stream.
 fn settling(months: Int, energy: Size, age: Month, stream_link: Link) -> List<Run> {
+  // Whatever the olm knows of the stream, it gets the whole countdown, and any warning.
+  claim result.size == 2 and result[0].text == "The pool settles in {words.span(months)}."
+  claim if energy <= months or age + months > 100 * 12 {
+    result[1].text == " You'll starve or end your century first."
+      or result[1].text == " Without a meal, you'd starve first."
+      or result[1].text == " Your century will be over first."
+  }
+
   century_left = lifespan - age
   remark = match (energy <= min(months, century_left), century_left < months) {
     (true, true) => Ink.danger.run(" You'll starve or end your century first.")
