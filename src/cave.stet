@@ -142,7 +142,6 @@ fn lay_stream(edit rng: random.Rng) -> List<Chamber> {
 
   var stream = List<Chamber>(), row = grid.rows - 2
   for column in 0..grid.columns {
-    invariant stream.size >= column and is_path(stream)
     invariant column == 0 or stream[stream.size - 1] == row * grid.columns + column - 1
 
     stream.push(grid.chamber_at(column, row))
@@ -463,12 +462,6 @@ pub proof fn water_stays_sound(before: Cave, after: Cave) {
   require after.has_weathered(before) and after.has_mud_after(before)
 
   claim after.has_sound_water()
-
-  prove every wall: Wall {
-    (after.passages[wall] is :stream) == (before.passages[wall] is :stream)
-  }
-
-  prove is_one_stream(after.stream, after.passages)
 }
 
 proof fn same_reach(a: Cave, b: Cave, range: Int, from: Chamber) {

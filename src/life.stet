@@ -218,7 +218,6 @@ fn Life.month_later(take self, resting: Olm) -> Life {
   next.memory.sense(next.cave, next.olm)
   proof water_stays_sound(@now.cave, next.cave)
   proof stays_true(@now.memory, @now.cave, next.memory, next.cave, next.olm)
-  prove next.has_mud_after(@now)
   latest = news.between(@now, next, resting.at)
   entries = latest.map(item => Entry { month: next.olm.age, at: next.olm.at, news: item })
   Life { now: next, latest, journal: @journal + entries }

@@ -31,10 +31,6 @@ pub proof fn is_never_wrong(memory: Memory, cave: Cave, pool: Chamber) {
     (answer == :open) == cave.is_joined_to_stream(pool)
   }
 
-  prove (memory.last_flood == cave.month) == cave.is_flooding
-  prove (cave.mud[pool] == cave.month + 84) == cave.is_muddied(pool)
-  prove is_one_stream(cave.stream, cave.passages)
-
   open_is_true(memory, cave, pool)
   cut_off_is_true(memory, cave, pool)
 }
@@ -60,7 +56,6 @@ fn joined(memory: Memory, from: Chamber, month: Month, if_unsure: Bool) -> List<
 
   var found: List<Chamber> = [from], done = 0
   while done < found.size {
-    invariant found.size >= 1 and found[0] == from and found.all_distinct(at => Int(at))
     invariant every index in 1..found.size {
       any earlier in 0..index {
         leads(memory, found[earlier], found[index], month, if_unsure)
@@ -76,7 +71,6 @@ fn joined(memory: Memory, from: Chamber, month: Month, if_unsure: Bool) -> List<
     spec before = found
     ways = grid.exits(found[done])
     for index, way in ways {
-      invariant before.is_prefix_of(found)
       invariant every tried in ways[..index] {
         if leads(memory, before[done], tried.to, month, if_unsure) { found.has(tried.to) }
       }

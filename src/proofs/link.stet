@@ -10,8 +10,6 @@ proof fn open_is_true(memory: Memory, cave: Cave, pool: Chamber) {
     }
   }
 
-  is_right_when_sure(memory, cave)
-  knows_the_stream(memory, cave)
   if joined(memory, pool, cave.month, false) returns found {
     all_in_reach(cave, found, chamber_count)
   }
@@ -54,8 +52,6 @@ proof fn knows_the_stream(memory: Memory, cave: Cave) {
     next = cave.stream[if index == 0 { 1 } else { index - 1 }]
     prove grid.wall_between(cave.stream[index], next) is some(wall)
       and cave.passages[wall] is :stream
-    prove grid.wall_between(cave.stream[index], next) is some(wall)
-      and memory.passages[wall] is some(:stream)
   }
 }
 
@@ -97,9 +93,5 @@ proof fn stream_is_undivided(cave: Cave, sealed: [Chamber], index: Int) {
 
   claim sealed.has(cave.stream[index]) == sealed.has(cave.stream[0])
 
-  if index > 0 {
-    stream_is_undivided(cave, sealed, index - 1)
-    prove cave.is_open_between(cave.stream[index], cave.stream[index - 1])
-    prove cave.is_open_between(cave.stream[index - 1], cave.stream[index])
-  }
+  if index > 0 { stream_is_undivided(cave, sealed, index - 1) }
 }

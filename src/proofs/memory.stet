@@ -12,8 +12,4 @@ pub proof fn stays_true(before: Memory, was: Cave, memory: Memory, cave: Cave, o
   require cave.month == was.month + 1 and cave.has_weathered(was)
 
   claim memory.is_true_to(cave)
-
-  prove every wall: Wall { memory.foresees(wall, cave.passages[wall], cave.month) } by {
-    prove before.foresees(wall, was.passages[wall], was.month)
-  }
 }
