@@ -5,8 +5,8 @@
   whether a muddy pool is open to the stream" asks the status line to say so through however many
   passages, but doesn't name rule 7, and the answer often depends on passages that the olm has never
   felt, or that may have changed since. There rule 7 is kept, and the line gives the countdown alone.
-  That's about half of the months that the balance test's player could be told in, in caves 1 to 300.
-  A new sense, such as feeling the current, would let the line always say.
+  For the balance test's player in caves 1 to 300, that's about half of the months in which the ticket
+  asks for the sentence. A new sense, such as feeling the current, would let the line always say.
 
 ## Rules that must always hold
 1. Waiting a decade gives exactly the same cave as waiting the same time month by month.

@@ -9,6 +9,13 @@ it settles, seven years after the last flood that reached it. Mud does no harm, 
 fed while you wait. The map shows a clear pool as `╰───╯`, and one with four years to settle as
 `╰░4░╯`. You learn of a pool's water only by smelling it, so the map may be out of date.
 
+In a muddy pool, the status line counts down to its settling. Unless it has a warning to give, it adds
+"It's open to the stream." if open passages, however many, join the pool to the stream, or "It's cut
+off from the stream." if they don't. That speaks of the passages as they stand in that month, and is no
+forecast. A crack may yet open, or a flood may scour silt away and muddy a pool that was cut off. The
+olm is blind, so it goes by the walls that it has felt, or by the mud in a flood's month. If the answer
+depends on a passage that it has never felt, or can no longer be sure of, the line says neither.
+
     stet build
     tmp/main              # a random cave
     tmp/main --cave 12    # one of caves 1 to 9999, the same each time
@@ -68,6 +75,10 @@ The proofs cover calls that return, so they don't rule out a crash or a hang.
   open passages as they stand at the end of that month. The cave has only 55 chambers.
 - A pool settles exactly seven years after the last flood that reached it. The mud is part of the
   cave, so no step or wait changes it.
+- The status line never calls a muddy pool open to the stream when it's cut off, or cut off when it's
+  open. That sentence leaves the countdown's text whole, and never takes the place of a warning that
+  the olm won't live to see the pool settle. When the sentence appears, and that it fits, are only
+  tested.
 
 **Winning**
 - A life is won just when the olm has survived a month, and is in a clear pool with a mate following.
@@ -78,8 +89,8 @@ The proofs cover calls that return, so they don't rule out a crash or a hang.
 **Blindness**
 - Each month, the olm's memory gets the truth about the walls and threats that it can feel and the
   scents and mud in range, and learns nothing of the rest, except that a mate it has found is nowhere
-  else. Its journal tells only of what it sensed, and gains every change in a pool that it can smell,
-  unless it's killed in that month.
+  else. It also keeps when it felt each wall, and when it last heard a flood. Its journal tells only of
+  what it sensed, and gains every change in a pool that it can smell, unless it's killed in that month.
 - While it lives, the playing screen depends only on that memory and journal, the olm's own body,
   whether a mate follows, whether there's a flood, when the water that it feels rising will flood,
   the cave's number, the screen's height, and the player's choices and what came of the last key. The
