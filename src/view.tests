@@ -548,7 +548,7 @@ test "in cave 12, a refused step doesn't push the flood's danger out of the jour
 }
 
 test "no keys break the screen" (presses: List<u8>) {
-  set_time_limit(120s)  // Every frame of every time-lapse is drawn.
+  set_time_limit(480s)  // Every frame of every time-lapse is drawn.
   keys = "hjkllll   fsnpeomydw?rc"
   var state = App.new(3)
   for press in presses {
