@@ -35,28 +35,29 @@ It needs a terminal of 80 by 24 or more. The first screen explains the map's sym
 | `?` `q` | Show the guide, or quit |
 
 ## What's proved
-The proofs cover calls that return, so they don't rule out a crash or a hang.
+The proofs don't rule out a crash or a hang. They begin once a key has been read, and end before the
+screen is sent to the terminal.
 
 **Waiting**
 - A wait leaves the cave, the olm and its memory exactly as the same time does month by month. A step
   leaves the cave as a month's wait would.
 - A wait ends in the first month that has a chosen event, a sensed danger or the end of the life, or
-  else at its limit. src/reasons.stet says what each of those is, in terms of the cave itself. So a
-  wait for a meal never runs past one, and an uneaten shrimp ends it only if shrimp are chosen too.
-  A wait for a pool never runs past a muddying or a settling that the olm can smell, and never stops
+  else at its limit. src/reasons.stet says what counts as each of those.
+- A wait for a meal never runs past one, and an uneaten shrimp ends it only if shrimp are chosen too.
+- A wait for a pool never runs past a muddying or a settling that the olm can smell, and never stops
   for one that it can't.
-- During play, `m`, `y` and `d` make that wait, for just what's chosen, with limits of 1, 12 and 120
-  months. Space and Enter make it with no limit, if anything is chosen. While the olm's own chamber
-  is under threat, those five pass no time, and `w` waits one month. No other key but a step's
-  changes a life that's going on, and none does during the guide or a time-lapse. Nor does the
-  time-lapse itself. The proof begins once a key has been read from the terminal.
+- `m`, `y` and `d` wait for just what's chosen, for 1, 12 and 120 months at most. Space and Enter wait
+  with no limit, if anything is chosen. While the olm's own chamber is under threat, those five pass
+  no time, and `w` waits one month.
+- Only the keys for steps and waits change a life that's going on. Nothing changes it while the guide
+  or a time-lapse is showing.
 
 **Energy and steps**
 - Energy is always the starting amount, less the months and steps, plus the meals. The olm eats just
   when a shrimp passes and it's able to, and no olm takes more than 72 steps.
 - An arrow or its letter takes just one step, in its own direction, unless that's refused.
-- A step goes through an open passage, and never kills the olm, though it may use its last month.
-  One that's refused changes nothing, and an open way is refused only for lack of energy, or for a
+- A step goes through an open passage, and never kills the olm, though its century may end during one.
+- A step that's refused changes nothing. An open way is refused only for lack of energy, or for a
   threat there that's due by the time the olm would arrive.
 
 **Warnings**
@@ -71,30 +72,30 @@ The proofs cover calls that return, so they don't rule out a crash or a hang.
   it was already 95. That the screen shows each warning is only tested.
 
 **Mud**
-- Every pool starts clear. A flood muddies just the pools that are joined to the stream, by up to 55
-  open passages as they stand at the end of that month. The cave has only 55 chambers.
-- A pool settles exactly seven years after the last flood that reached it. The mud is part of the
-  cave, so no step or wait changes it.
+- Every pool starts clear. A flood muddies just the pools that open passages, however many, join to
+  the stream at the end of that month.
+- A pool settles exactly seven years after the last flood that reached it, whatever the olm does.
 - The status line never calls a muddy pool open to the stream when it's cut off, or cut off when it's
-  open. That sentence leaves the countdown's text whole, and never takes the place of a warning that
-  the olm won't live to see the pool settle. When the sentence appears, and that it fits, are only
-  tested.
+  open. When that sentence appears, and that it fits, are only tested.
+- That sentence never shortens the countdown, or replaces its warning that the olm won't live to see
+  the pool settle. Two things there are only tested: that the line is worked out from the real age,
+  energy and mud, and that an olm with no steps left is told that it's too weak instead.
 
 **Winning**
-- A life is won just when the olm has survived a month, and is in a clear pool with a mate following.
+- A life is won just when a month ends with the olm alive in a clear pool, and a mate following.
   Nothing ever threatens a pool, muddy or clear.
-- The olm hatches without a mate. The mate crosses at most one open passage a month, begins to follow
-  just when the two share a chamber, and then follows for good.
+- The olm hatches without a mate. The mate crosses at most one open passage a month. It begins to
+  follow just when the two share a chamber, once any flood has moved the olm, and follows for good.
 
 **Blindness**
 - Each month, the olm's memory gets the truth about the walls and threats that it can feel and the
   scents and mud in range, and learns nothing of the rest, except that a mate it has found is nowhere
-  else. It also keeps when it felt each wall, and when it last heard a flood. Its journal tells only of
-  what it sensed, and gains every change in a pool that it can smell, unless it's killed in that month.
+  else. It also keeps when it felt each wall, and when it last heard a flood.
+- Its journal records only what it sensed. That includes every change in a pool that it can smell,
+  unless it's killed in that month. The screen may not have room for all of a month's news.
 - While it lives, the playing screen depends only on that memory and journal, the olm's own body,
   whether a mate follows, whether there's a flood, when the water that it feels rising will flood,
-  the cave's number, the screen's height, and the player's choices and what came of the last key. The
-  proof stops at the frame that's handed to the terminal.
+  the cave's number, the screen's height, and the player's choices and what came of the last key.
 
 ## What's only tested
 - How a cave is laid out, how often floods, hazards and shrimp come, how colonies shift, how far a
