@@ -40,3 +40,36 @@ Start the cave and close the guide. `_` is Space, and each time-lapse plays out 
 6. **The map hides a colony that shares a chamber with two other things,** such as the olm and a pool,
    or the olm and its mate. Cave 1921, `lnklk__p_lk`: the olm's muddy pool holds a colony, which bears
    on whether to stay, and the screen doesn't show it. NOTES.md doesn't give this rule.
+
+## 2027-01-08, a second review, of commit c5c5ae5
+**No bug found.** I looked where the review above didn't, and its six points still stand.
+
+### What I tried
+- One whole life in each of 250 caves from 2280 to 9999, at heights of 24 to 60. A separate script,
+  with a memory of its own, checked 38,420 screens, half of them frames of time-lapses. Every wall on
+  the map was as the olm would remember it, and every frame showed the cave as waiting month by month
+  does. The stream's sentence showed just when NOTES.md says that the olm can be sure. The last
+  screens showed the real cave, but for point 2 below and point 6 above.
+- A century of each of caves 5001 to 5500. All 100,214 new threats could be fled, a washout in three
+  steps and the others in one. Floods, scouring and shrimp came as often as NOTES.md says.
+- slow/every_cave.stet, which won all 9,999 caves.
+- The built program on a terminal: Ctrl-Z and `fg`, and SIGTERM, SIGHUP, SIGINT and SIGQUIT, each also
+  during a time-lapse. Also closing the terminal, redirected input or output, 16 colors and none,
+  function keys, capitals, and an arrow's bytes arriving apart. The time-lapses that I timed took under
+  two seconds, even at 400 by 150, and an idle game used no processor time.
+
+### For the owner to decide
+These look deliberate, and NOTES.md doesn't give them. Keys are written as above.
+
+1. **A crack that opens after the olm has left is drawn as open for good.** Cave 131, `_l__l`. At 12y
+   5m the way down from the hatching chamber is drawn `▌   ▐`, like a passage with over nine years left,
+   but it has silted up. Such a passage lasts 6 to 30 years, and the stream's sentence stops trusting it
+   after six, but the map never does. So a player may spend steps on a way that's shut. About two in
+   five of my playing screens had one. Should the map mark a wall that the olm is no longer sure of?
+2. **A threat hides the mate.** Cave 509, `___wl_l_h___l__`. The washout's mark replaces the following
+   mate, and the warning replaces "Lead your mate to a clear pool", so nothing on the screen shows
+   that the mate is still there. The last screen, which says "This is the whole cave", can lose the
+   mate in the same way, and never shows the pool that the pair nested in.
+3. **The journal's top row may begin in mid-sentence, with no year.** Cave 131, `_l__l`, at 80 by 24:
+   "above and to the left. You smell a shrimp colony above and to the right." It's only older news
+   scrolling off, but it was on about one screen in seven.
