@@ -1,12 +1,7 @@
 # Notes
 
 ## Open questions about the spec
-- Should an olm in a muddy pool be able to sense whether it's open to the stream? The ticket "Say
-  whether a muddy pool is open to the stream" asks the status line to say so through however many
-  passages, but doesn't name rule 7, and the answer often depends on passages that the olm has never
-  felt, or that may have changed since. There rule 7 is kept, and the line gives the countdown alone.
-  For the balance test's player in caves 1 to 300, that's about half of the months in which the ticket
-  asks for the sentence. A new sense, such as feeling the current, would let the line always say.
+None.
 
 ## Rules that must always hold
 1. Waiting a decade gives exactly the same cave as waiting the same time month by month.
@@ -65,7 +60,7 @@
   isn't news, and ends no wait.
 - In a flood's month the olm is always sure, by whether the pool is muddied. In any other, it goes by
   the walls that it has felt, and not by scents or older mud. It needs a way to the stream that must
-  be open, or else every way must be shut.
+  be open, or else every way must be shut. It has no sense for the current, as the owner has decided.
 - The olm counts on a crack to open on time and stay open for six years, which is the least that any
   does, and on an open passage to close on time. It counts on silt only until the next flood.
 - The journal tells when a pool that the olm can smell in that month is muddied, even again, or
@@ -102,6 +97,7 @@
   else. Keys with Ctrl or Alt, and arrows with Shift, don't count as keys, there or in the guide.
 - If a month has more news than the journal has rows, its scents are the first to be left out, and
   its dangers the last. News of a pool's water goes in between.
+- Older news scrolls off the journal a row at a time, so its top row may begin in mid-sentence.
 - Every cave can be won by the age of 50, in spite of its mud. When a life ends, the whole cave is
   shown as it really is, with the age and steps of a route that would have won.
 - What the player has chosen to wait for is kept for the next life.
