@@ -500,6 +500,21 @@ test "in cave 31, a flood scours a way into a pool that was cut off" {
   expect_status(scoured, "61y 0m", "The pool settles in 7 years. It's open to the stream.")
 }
 
+test "in cave 1638, a pair with no steps left is told that the pool settles before it'd starve" {
+  var state = App.new(1638)
+  weak = play(edit state, "lkllllk________l____l_jll_________klk_jh_k_")
+  expect_status(weak, "76y 7m", "The pool settles in 8 months. You'd starve in 2 years 1 month.")
+  expect weak.lines()[21].trim() == "76y You're too weak to swim until you eat."
+  expect play(edit state, "_").contains("You nested at 77 years 3 months")
+}
+
+test "in cave 19, a pair with no steps left that can't outlast the mud is told that it will starve" {
+  var state = App.new(19)
+  weak = play(edit state, "lkl__lljllk_k_j_____kjk_j___lkkhfnpo_________")
+  expect_status(weak, "55y 10m", "You're too weak to swim, and will starve in 2 years 1 month.")
+  expect state.life.now.cave.mud[state.life.now.olm.at] == state.life.age() + 6 * 12 + 2
+}
+
 test "in cave 23, the line stops telling of the stream when the olm has no steps left" {
   var state = App.new(23)
   shown = play(edit state, "lk_____jlhlhkjl_____hkjkjlklll___kk___hkll____")
@@ -509,7 +524,7 @@ test "in cave 23, the line stops telling of the stream when the olm has no steps
     "The pool settles in 4 years 9 months. It's cut off from the stream.",
   )
   weak = play(edit state, "_")
-  expect_status(weak, "48y 1m", "You're too weak to swim, and will starve in 2 years 1 month.")
+  expect_status(weak, "48y 1m", "The pool settles in 6 months. You'd starve in 2 years 1 month.")
   expect weak.contains(" 0 steps left")
 }
 
