@@ -490,6 +490,54 @@ test "in a muddy pool, an olm with no steps left keeps its own countdown" {
     == "You're too weak to swim, and will starve in 2 years 1 month."
 }
 
+// Returns an olm in each month from when it has no steps left until it dies. It lay at a colony
+// until this age, and then swam to and fro.
+fn spent_olms(age: Int, mate_at: grid.Chamber) -> List<Olm> {
+  var fed = Life.new(solid_cave(), Olm.new(10, mate_at))
+  while fed.age() < age { fed.wait([], age - fed.age()) }
+  var cave = Cave { ..solid_cave(), month: age, stream: [10, 21], colonies: [0; 4] }
+  dig(edit cave, 10, :down, :stream)
+  var life = Life.new(cave, fed.now.olm), found = List<Olm>()
+  while life.now.olm.steps_left() > 0 {
+    life.step(if life.now.olm.at == 10 { :down } else { :up })
+  }
+
+  while not life.is_over() {
+    found.push(life.now.olm)
+    life.wait([], 1)
+  }
+
+  found
+}
+
+test "in mud with no steps left, the line foretells a nest just if one comes, and always a death" {
+  state = App.new(1)
+  var seen = Set<Text>()
+  for (age, mate_at) in [(1, 10), (1, 32), (96 * 12, 10), (96 * 12, 32)] {
+    for body in spent_olms(age, mate_at) {
+      dead = foreseeable_death(life_in_mud(body, 84)) else panic("it can't outlast that mud")
+      (starves, left) = (dead.fate is some(:starved), words.span(dead.age - body.age))
+      for months in 1..=26 {
+        life = life_in_mud(body, months)
+        var later = copy life
+        while not later.is_over() { later.wait([], 26) }
+        nests = later.now.olm.fate is some(:nested)
+        settling = "The pool settles in {words.span(later.age() - body.age)}."
+        expect message_rows(state, life)[0] == match (nests, starves) {
+          (true, true) => "{settling} You'd starve in {left}."
+          (true, false) => "{settling} Your century ends in {left}."
+          (false, true) => "You're too weak to swim, and will starve in {left}."
+          (false, false) => "Your century will be over in {left}."
+        }
+
+        seen.add("{nests} {starves}")
+      }
+    }
+  }
+
+  expect seen.size == 4
+}
+
 test "in any muddy pool, the whole countdown is followed by a warning, the truth or nothing" {
   state = App.new(1)
   var endings = Set<Text>()
