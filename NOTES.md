@@ -55,9 +55,11 @@ None.
 - In a muddy pool, with or without a mate, the status line counts down to its settling, unless the
   olm has no steps left. It warns if the olm would starve by then without a meal, or if its century
   would end earlier. It names both only if the olm would starve within its century.
-- Where that countdown has no warning, it's followed by "It's open to the stream." or "It's cut off
-  from the stream.", if the olm can be sure which is true in that month. A change in that sentence
-  isn't news, and ends no wait.
+- With no steps left, only a pair that would live to nest gets that countdown. It's followed by one to
+  starvation, or to the century's end if that's sooner, and never by a sentence about the stream.
+- With a step left, where that countdown has no warning, it's followed by "It's open to the stream."
+  or "It's cut off from the stream.", if the olm can be sure which is true in that month. A change in
+  that sentence isn't news, and ends no wait.
 - In a flood's month the olm is always sure, by whether the pool is muddied. In any other, it goes by
   the walls that it has felt, and not by scents or older mud. It needs a way to the stream that must
   be open, or else every way must be shut. It has no sense for the current, as the owner has decided.
@@ -86,8 +88,7 @@ None.
   threat, starvation or the end of its century. Under threat with no steps left, it's told that it's
   too weak to flee, whichever comes first, and isn't advised to move, or to wait for a shrimp when a
   step is refused. With a step left, it's advised to move even if it can't get clear.
-- On reaching 0 steps, the journal says "Only a shrimp can save you" even under threat, since a meal
-  would give the olm steps to flee with.
+- On reaching 0 steps, wherever the olm is, the journal says "You're too weak to swim until you eat."
 - The olm refuses to step into a chamber that will be struck in that month. It may step into a
   threat that's due later, even one that it then can't flee.
 - The mate wanders a step about every four years, or comes a step a year toward an olm that it can

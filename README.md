@@ -16,6 +16,9 @@ forecast. A crack may yet open, or a flood may scour silt away and muddy a pool 
 olm is blind, so it goes by the walls that it has felt, or by the mud in a flood's month. If the answer
 depends on a passage that it has never felt, or can no longer be sure of, the line says neither.
 
+With no steps left, the line counts down to your death instead. But if your mate is with you, and you'd
+live to nest, it gives both: "The pool settles in 8 months. You'd starve in 2 years 1 month."
+
     stet build
     tmp/main              # a random cave
     tmp/main --cave 12    # one of caves 1 to 9999, the same each time
@@ -79,7 +82,7 @@ screen is sent to the terminal.
   open. When that sentence appears, and that it fits, are only tested.
 - That sentence never shortens the countdown, or replaces its warning that the olm won't live to see
   the pool settle. Two things there are only tested: that the line is worked out from the real age,
-  energy and mud, and that an olm with no steps left is told that it's too weak instead.
+  energy and mud, and what an olm with no steps left is told instead.
 
 **Winning**
 - A life is won just when a month ends with the olm alive in a clear pool, and a mate following.

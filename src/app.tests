@@ -162,7 +162,7 @@ fn expected_warning(danger: Danger) -> Text {
     :hazard(peril, _) => if peril is :trout { "A trout is on the prowl" } else { "The roof groans" }
     :rising_water => "The stream is rising."
     :swept_away => "It sweeps you downstream."
-    :hunger(0) => "Only a shrimp can save you."
+    :hunger(0) => "You're too weak to swim until you eat."
     :hunger(steps) => "only {steps} steps left in you"
     :age(years) => "You're {years}, and"
   }
@@ -485,7 +485,7 @@ test "if the century ends before a pool settles, the line names hunger too only 
     == "The pool settles in 6 years 11 months. Your century will be over first."
 }
 
-test "in a muddy pool, an olm with no steps left keeps its own countdown" {
+test "in a muddy pool, a lone olm with no steps left keeps its own countdown" {
   expect message_rows(App.new(1), life_in_mud(olm_aged(976, at: 0), each(1, 84)))[0]
     == "You're too weak to swim, and will starve in 2 years 1 month."
 }

@@ -197,9 +197,16 @@ fn status(state: App, life: Life, mud_left: Int?) -> List<Run> {
   }
 
   if state.lapse is not none { return [Ink.faint.run("You lie still…")] }
-  is_weak = life.now.olm.steps_left() == 0
+  body = life.now.olm
+  is_weak = body.steps_left() == 0
+  if is_weak and body.mate is :following and mud_left is some(months) {
+    if months < body.energy and months <= lifespan - life.age() {
+      return settling_in_time(months, body.energy, life.age())
+    }
+  }
+
   if life.threat() is not none or is_weak {
-    return [Ink.danger.run(nearest_death(life.threat(), life.now.olm.energy, life.age(), is_weak))]
+    return [Ink.danger.run(nearest_death(life.threat(), body.energy, life.age(), is_weak))]
   }
 
   if mud_left is some(months) {
@@ -262,7 +269,23 @@ fn settling(months: Int, energy: Size, age: Month, stream_link: Link) -> List<Ru
     (false, false) => Ink.plain.run(link_sentence(stream_link))
   }
 
-  [Ink.muddy_pool.run("The pool settles in {words.span(months)}."), remark]
+  [pool_countdown(months), remark]
+}
+
+// Both countdowns, for a pair that's too weak to leave but will live to nest.
+fn settling_in_time(months: Int, energy: Size, age: Month) -> List<Run> {
+  century_left = lifespan - age
+  death = if century_left < energy {
+    " Your century ends in {words.span(century_left)}."
+  } else {
+    " You'd starve in {words.span(energy)}."
+  }
+
+  [pool_countdown(months), Ink.danger.run(death)]
+}
+
+fn pool_countdown(months: Int) -> Run {
+  Ink.muddy_pool.run("The pool settles in {words.span(months)}.")
 }
 
 // Why the last key did nothing.

@@ -93,7 +93,7 @@ fn warning(danger: Danger, olm_at: Chamber) -> Text {
     :hazard(:trout, at) => "A trout is on the prowl {bearing(olm_at, at)}."
     :hazard(:washout, _) | :rising_water => "The stream is rising."
     :swept_away => "It sweeps you downstream."
-    :hunger(0) => "You're too weak to swim. Only a shrimp can save you."
+    :hunger(0) => "You're too weak to swim until you eat."
     :hunger(steps) => "You're growing thin, with only {steps} steps left in you."
     :age(years) => "You're {years}, and no olm outlives its century."
   }
