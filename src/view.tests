@@ -542,6 +542,31 @@ test "a time-lapse in a muddy pool doesn't tell of the stream" {
   expect_status(render(edit session, edit state), "20y 10m", "You lie still…")
 }
 
+// Returns the five cells across a chamber. Rows 1 and 2 are inside it, and row 3 is the way down.
+fn chamber_row(shown: Str, at: grid.Chamber, row: Int) -> Text {
+  cells = shown.lines()[1 + 3 * grid.row_of(at) + row].pad_end(80).char_list()
+  left = 7 * grid.column_of(at) + 2
+  cells[left..left + 5].map(cell => "{cell}").join("")
+}
+
+test "in cave 131, a crack that opened unfelt is drawn as open for six years, and then in doubt" {
+  var state = App.new(131)
+  hatched_at = state.life.now.olm.at
+  sure = play(edit state, "_l_yyyyyymmmmmmm")
+  expect sure.starts_with("Age 10y 4m ") and chamber_row(sure, hatched_at, 3) == "▌   ▐"
+  expect chamber_row(play(edit state, "m"), hatched_at, 3) == ". ? ."
+  expect state.life.now.cave.open_exits(hatched_at).any(way => way.direction is :down)
+}
+
+test "in cave 131, a crack that has opened and silted up is in doubt until it's felt again" {
+  var state = App.new(131)
+  hatched_at = state.life.now.olm.at
+  unsure = play(edit state, "_l__l")
+  expect unsure.starts_with("Age 12y 5m ") and chamber_row(unsure, hatched_at, 3) == ". ? ."
+  expect not state.life.now.cave.open_exits(hatched_at).any(way => way.direction is :down)
+  expect chamber_row(play(edit state, "hhhhhh"), hatched_at, 3) == ":::::"
+}
+
 test "the guide explains e and w" {
   guide_page = screen_after("?")
   expect guide_page.contains("f s n p e") and guide_page.contains("passage change or meal")
