@@ -1,5 +1,5 @@
 import ./cave { Cave, Threat }
-import ./fixtures { dig, never_due, solid_cave }
+import ./fixtures { dig, each_month, never_due, solid_cave }
 import ./olm { Olm }
 
 fn scene_in(cave: Cave, olm: Olm) -> Scene {
@@ -42,6 +42,48 @@ test "remembered cracks and silt go on growing" {
   scene = Scene { ..scene_in(sample_cave(), Olm.new(0, mate_at: 32)), month: 13 * year }
   expect scene.passage(0, :down).is_open() and scene.passage(1, :right) == :silt
   expect top_left(scene)[2..4] == ["██▖   ▗▄▄▖   ▗::╰───╯", "██▌   ▐██:::::██"]
+}
+
+// Returns a block of the map's cells, row after row.
+fn block(lines: [Str], left: Int, top: Int, columns: Int, rows: Int) -> Text {
+  lines[top..top + rows]
+    .flat_map(line => line.pad_end(width).char_list()[left..left + columns].map(cell => "{cell}"))
+    .join("")
+}
+
+test "a way that's drawn as open really is, and only a crack that opened six years ago is in doubt" {
+  var seen = Set<Text>()
+  for seed in 0..12 {
+    each_month(u64(seed), (_, life) => {
+      if life.age() % 7 != 0 { return }
+      now = life.now
+      shown = draw(Scene { memory: now.memory, month: life.age(), olm_at: now.olm.at }).text()
+      lines = shown.lines()
+      for at in 0..chamber_count {
+        (x, y) = corner_of(at)
+        for way in grid.exits(at).filter(way => way.to > at) {
+          felt = now.memory.passages[way.wall] else continue
+          shape = if way.direction is :down {
+            block(lines, x + 2, y + 3, 5, 1)
+          } else {
+            block(lines, x + 7, y + 1, 2, 2)
+          }
+
+          is_in_doubt = shape == ". ? ." or shape == "  .?"
+          looks_open = not is_in_doubt and ["▌", "▀", "."].any(part => shape.contains(part))
+          if looks_open { expect now.cave.passages[way.wall].is_open() }
+          expect is_in_doubt == (felt is :crack(opens) and life.age() >= opens + 72)
+          if felt is :crack(opens) and opens <= life.age() < opens + 72 {
+            expect shape == "▌   ▐" or shape == "▀▀▄▄"
+          }
+
+          if is_in_doubt { seen.add("{shape} {now.cave.passages[way.wall].is_open()}") }
+        }
+      }
+    })
+  }
+
+  expect seen.size == 4
 }
 
 test "a mate that follows swims below the olm" {
