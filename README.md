@@ -19,6 +19,10 @@ depends on a passage that it has never felt, or can no longer be sure of, the li
 With no steps left, the line counts down to your death instead. But if your mate is with you, and you'd
 live to nest, it gives both: "The pool settles in 8 months. You'd starve in 2 years 1 month."
 
+A crack that opens while you're away is drawn as open for six years, which is the least that any
+passage lasts. From then until you feel it again, it's drawn as `. ? .`, or `.?` in a side wall: it may
+still be open, or may have silted up.
+
     stet build
     tmp/main              # a random cave
     tmp/main --cave 12    # one of caves 1 to 9999, the same each time

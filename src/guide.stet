@@ -21,14 +21,15 @@ const legend = [
   Symbol { shape: "~~~\{&", ink: :mate, meaning: "a mate, where last smelled" },
   Symbol { shape: ". 3 .", ink: :silt, meaning: "open, but silts up in 3 years" },
   Symbol { shape: "╰───╯", ink: :pool, meaning: "a clear pool, safe to nest in" },
-  Symbol { shape: ":::::", ink: :silt, meaning: "silted up, until some flood" },
+  Symbol { shape: ". ? .", ink: :silt, meaning: "opened, but may have silted up" },
   Symbol { shape: "╰░4░╯", ink: :muddy_pool, meaning: "muddy: settles in 4 years" },
-  Symbol { shape: " ≈ ≈ ", ink: :ripple, meaning: "the stream, flowing right" },
+  Symbol { shape: ":::::", ink: :silt, meaning: "silted up, until some flood" },
   Symbol { shape: " s§s ", ink: :colony, meaning: "a shrimp colony" },
-  Symbol { shape: "!≈≈≈!", ink: :danger, meaning: "a flood will wash you out" },
+  Symbol { shape: " ≈ ≈ ", ink: :ripple, meaning: "the stream, flowing right" },
   Symbol { shape: "!▼▼▼!", ink: :danger, meaning: "a roof about to fall" },
-  Symbol { shape: "  ·  ", ink: :faint, meaning: "a chamber you've never felt" },
+  Symbol { shape: "!≈≈≈!", ink: :danger, meaning: "a flood will wash you out" },
   Symbol { shape: "!<><!", ink: :danger, meaning: "a trout" },
+  Symbol { shape: "  ·  ", ink: :faint, meaning: "a chamber you've never felt" },
 ]
 
 const keys = [

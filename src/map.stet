@@ -53,12 +53,17 @@ fn corner_of(at: Chamber) -> (Int, Int) {
 }
 
 // What the olm expects of a wall by now. It can feel how fast a crack or silt is growing, but it
-// can't know what floods have done since it left.
-pub fn Scene.passage(self, at: Chamber, direction: Direction) -> Passage {
+// can't know what floods have done since it left. It's none for a crack that has opened unfelt, and
+// may have silted up since.
+pub fn Scene.passage(self, at: Chamber, direction: Direction) -> Passage? {
   way = grid.exit(at, direction) else return :rock
   passage = @memory.passages[way.wall] else panic("a known chamber's walls are known")
   match passage {
-    :crack(opens) if opens <= @month => :open(Int.max_value())
+    :crack(_) => if try @memory.is_open(way.wall, @month) {
+      :open(Int.max_value())
+    } else {
+      passage
+    }
     :open(closes) if closes <= @month => :silt
     else => passage
   }
@@ -71,7 +76,7 @@ pub fn Scene.mud_left(self, at: Chamber) -> Int? {
 }
 
 fn Scene.is_stream(self, at: Chamber) -> Bool {
-  Direction.all.any(direction => @passage(at, direction) is :stream)
+  Direction.all.any(direction => @passage(at, direction) is some(:stream))
 }
 
 fn Scene.water(self, at: Chamber) -> Color {
@@ -107,7 +112,9 @@ fn draw_rock(edit frame: Frame, left: Int, top: Int, lines: [Str], background: C
 fn Scene.draw_wall(self, edit frame: Frame, at: Chamber, direction: Direction, x: Int, y: Int) {
   is_flat = direction is :up | :down
   water = @water(at)
-  match @passage(at, direction) {
+  passage =
+    @passage(at, direction) else return draw_narrowing(edit frame, x, y, is_flat, "?", water)
+  match passage {
     :rock =>
       draw_rock(edit frame, x, y, if is_flat { ["█████"][..] } else { ["██", "██"][..] }, water)
     :crack(opens) => {
@@ -128,20 +135,17 @@ fn Scene.draw_wall(self, edit frame: Frame, at: Chamber, direction: Direction, x
       if is_flat { ":::::" } else { "::\n::" },
       Ink.silt.style(palette.mud),
     )
-    :open(closes) if closes <= @month + narrowing_months => {
-      years = (closes - @month).ceil_div(year)
-      put_lines(
-        edit frame,
-        x,
-        y,
-        if is_flat { ". {years} ." } else { "  \n.{years}" },
-        Ink.silt.style(water),
-      )
-    }
+    :open(closes) if closes <= @month + narrowing_months =>
+      draw_narrowing(edit frame, x, y, is_flat, "{(closes - @month).ceil_div(year)}", water)
     :open(_) | :stream => {
       draw_rock(edit frame, x, y, if is_flat { ["▌   ▐"][..] } else { ["▀▀", "▄▄"][..] }, water)
     }
   }
+}
+
+fn draw_narrowing(edit frame: Frame, x: Int, y: Int, is_flat: Bool, years: Str, water: Color) {
+  text = if is_flat { ". {years} ." } else { "  \n.{years}" }
+  put_lines(edit frame, x, y, text, Ink.silt.style(water))
 }
 
 fn put_lines(edit frame: Frame, x: Int, y: Int, text: Str, style: Style) {

@@ -40,7 +40,7 @@ test "the map shows what's felt and smelled, and leaves the rest dark" {
 
 test "remembered cracks and silt go on growing" {
   scene = Scene { ..scene_in(sample_cave(), Olm.new(0, mate_at: 32)), month: 13 * year }
-  expect scene.passage(0, :down).is_open() and scene.passage(1, :right) == :silt
+  expect scene.passage(0, :down) is some(:open(_)) and scene.passage(1, :right) == :silt
   expect top_left(scene)[2..4] == ["██▖   ▗▄▄▖   ▗::╰───╯", "██▌   ▐██:::::██"]
 }
 

@@ -567,6 +567,10 @@ test "in cave 131, a crack that has opened and silted up is in doubt until it's 
   expect chamber_row(play(edit state, "hhhhhh"), hatched_at, 3) == ":::::"
 }
 
+test "the guide explains a way that's in doubt" {
+  expect screen_after("?").contains(". ? .  opened, but may have silted up")
+}
+
 test "the guide explains e and w" {
   guide_page = screen_after("?")
   expect guide_page.contains("f s n p e") and guide_page.contains("passage change or meal")
