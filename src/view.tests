@@ -567,6 +567,28 @@ test "in cave 131, a crack that has opened and silted up is in doubt until it's 
   expect chamber_row(play(edit state, "hhhhhh"), hatched_at, 3) == ":::::"
 }
 
+// Returns the journal's rows as one line.
+fn journal_text(shown: Str) -> Text { shown.lines()[19..22].map(row => row.trim()).join(" ") }
+
+test "in cave 1117, a starving olm is told how long it's digesting for, and isn't called full" {
+  var state = App.new(1117)
+  shown = play(edit state, "llllklllll__hhoohhhlhhh_k______kjjllll__hhlh")
+  expect shown.starts_with("Age 26y 11m ")
+  expect journal_text(shown).contains("A shrimp passes, but you're digesting for 9 months more.")
+  expect journal_text(shown).contains("You're too weak to swim until you eat.")
+}
+
+test "in cave 8, an olm that's digesting is called full only while a meal wouldn't fit" {
+  var state = App.new(8)
+  full = play(edit state, "s_______")
+  expect full.starts_with("Age 12y 2m ")
+  expect journal_text(full).contains("A shrimp passes, but you're full.")
+  later = play(edit state, "_")
+  expect later.starts_with("Age 13y 3m ")
+  expect journal_text(later)
+    .contains("A shrimp passes, but you're digesting for 2 years 4 months more.")
+}
+
 test "the guide explains a way that's in doubt" {
   expect screen_after("?").contains(". ? .  opened, but may have silted up")
 }
