@@ -193,6 +193,62 @@ test "every danger is put into words in the month that it's noticed, whatever th
   expect seen.size == 9
 }
 
+// Returns how long it is until this olm, lying still, has an appetite, if it lives to.
+fn months_to_appetite(body: Olm) -> Int? {
+  var life = Life.new(Cave { ..solid_cave(), month: body.age, stream: [], pools: [] }, body)
+  while not life.is_over() {
+    life.wait([], 1)
+    if life.now.olm.has_appetite() or life.latest.has(:meal) { return life.age() - body.age }
+  }
+
+  none
+}
+
+test "an uneaten shrimp's sentence gives the real reason, and the first month for a meal" {
+  state = App.new(1)
+  var seen = Set<Text>()
+  for seed in 0..12 {
+    // It begins at a colony, and takes a step every so many months, until it starves or grows old.
+    var cave = Cave {
+      ..solid_cave(),
+      seed: u64(seed),
+      stream: [10, 21],
+      colonies: [10, 10, 21, 21],
+    }
+
+    dig(edit cave, 10, :down, :stream)
+    var life = Life.new(cave, Olm.new(10, mate_at: 32)), last_meal = 0
+    while not life.is_over() {
+      before = life.age()
+      if before % (5 + 2 * seed) == 4 or life.threat() is not none {
+        life.step(if life.now.olm.at == 10 { :down } else { :up }) catch _ {}
+      }
+
+      if life.age() == before { life.wait([], 1) }
+      body = life.now.olm
+      if life.latest.has(:meal) { last_meal = life.age() }
+      if life.is_over() or last_meal == life.age() or not life.now.cave.has_shrimp(body.at) {
+        continue
+      }
+
+      months = last_meal + 48 - life.age()
+      is_full = body.energy + 75 > 1001
+      reason = if is_full { "full" } else { "digesting for {words.span(months)} more" }
+      expect message_rows(state, life).join(" ").contains("A shrimp passes, but you're {reason}.")
+      if is_full {
+        seen.add("full, digesting {months > 0 and last_meal > 0}")
+      } else if months_to_appetite(body) is some(waited) {
+        expect waited == months
+        seen.add("lives to eat")
+      } else {
+        seen.add("dies first")
+      }
+    }
+  }
+
+  expect seen.size == 4
+}
+
 test "a flood's many scents don't push its danger off the screen" {
   cave = Cave {
     ..solid_cave(),
