@@ -31,6 +31,8 @@ None.
   starves at 0, and dies of old age at 100.
 - The olm eats by itself, during any wait or step, if four years have passed since its last meal and
   the whole meal fits. A shrimp that it can't eat is on the screen only in the month that it passes.
+- The journal calls the olm full just when the whole meal wouldn't fit, digesting or not. Otherwise it
+  counts the months of digesting to the first in which the olm could eat, even if it won't live to.
 - Any shrimp ends a wait for a shrimp, but only one that the olm eats ends a wait for a meal. A life
   starts with a flood, a new scent and a passage chosen, unless an earlier one's choices are kept.
 - Shrimp pass about every 4 months at a colony, every 2 years one open passage from one, and every 8

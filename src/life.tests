@@ -34,7 +34,7 @@ test "a wait for a shrimp ends in a meal, once the olm has room for one" {
   var life = after_wait(life_at(10, solid_cave()), [:shrimp])
   expect life.age() < 75
   while life.age() < 75 {
-    expect life.latest == [:uneaten_shrimp] and life.now.olm.energy == 1001 - life.age()
+    expect life.latest == [:uneaten_shrimp(:full)] and life.now.olm.energy == 1001 - life.age()
     life.wait([:shrimp], lifespan)
   }
 

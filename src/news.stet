@@ -3,7 +3,7 @@ import ./calendar { year }
 import ./cave { Cave, Peril }
 import ./grid { Chamber, Direction }
 import ./memory { FeltThreat, Memory, Scent, can_feel }
-import ./olm { Fate, Olm }
+import ./olm { Fate, Olm, Satiety }
 import ./reasons
 
 // What the player can choose to wait for.
@@ -23,7 +23,7 @@ pub type Danger =
 pub type News =
   | flood
   | meal
-  | uneaten_shrimp
+  | uneaten_shrimp(Satiety)
   | scent(Scent)
   | met_mate
   | passage(Direction, Change)
@@ -40,7 +40,7 @@ pub fn News.ends_wait(self, chosen: [Event]) -> Bool {
   match self {
     :flood => chosen.has(:flood)
     :meal => chosen.has(:shrimp) or chosen.has(:meal)
-    :uneaten_shrimp => chosen.has(:shrimp)
+    :uneaten_shrimp(_) => chosen.has(:shrimp)
     :scent(_) | :met_mate => chosen.has(:scent)
     :passage(_, _) => chosen.has(:passage)
     :pool(_, _) => chosen.has(:pool)
@@ -90,8 +90,11 @@ pub fn between(before: Situation, after: Situation, rested_at: Chamber) -> List<
   spec is_alive = after.olm.fate is none
   claim result.has(:flood) == after.cave.is_flooding
   claim result.has(:meal) == (after.olm.meals > before.olm.meals)
-  claim result.has(:uneaten_shrimp)
-    == (is_alive and reasons.is_sensed(:uneaten_shrimp, before, after))
+  claim every satiety: Satiety {
+    result.has(:uneaten_shrimp(satiety))
+      == (is_alive and reasons.is_sensed(:uneaten_shrimp(satiety), before, after))
+  }
+
   claim result.has(:met_mate)
     == (after.olm.mate is :following and before.olm.mate is not :following)
   claim every fate: Fate { result.has(:ended(fate)) == (after.olm.fate == fate) }
@@ -133,7 +136,10 @@ pub fn between(before: Situation, after: Situation, rested_at: Chamber) -> List<
   if after.olm.fate is not some(:killed(_)) { news.append(pool_changes(before, after)) }
   if after.olm.fate is some(fate) { return news + [:ended(fate)] }
 
-  if after.cave.has_shrimp(after.olm.at) and not has_eaten { news.push(:uneaten_shrimp) }
+  if after.cave.has_shrimp(after.olm.at) and not has_eaten {
+    news.push(:uneaten_shrimp(after.olm.satiety()))
+  }
+
   if after.olm.at == rested_at {
     news.append(passage_changes(before.cave, after.cave, rested_at))
   }

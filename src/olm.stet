@@ -18,6 +18,9 @@ pub type Fate = nested | starved | old_age | killed(Peril)
 // Why the olm won't take a step.
 pub type Refusal = solid_rock | only_a_crack | silted_up | too_weak | deadly(Peril)
 
+// Why the olm lets a shrimp pass.
+pub type Satiety = full | digesting(months: Int)
+
 pub type Olm {
   pub readonly at: Chamber,
   pub readonly age: Month = 0,
@@ -25,7 +28,7 @@ pub type Olm {
   pub readonly steps: Size = 0,
   pub readonly meals: Size = 0,
   // The age at which it will have digested its last meal, or the egg's yolk.
-  can_eat_at: Int = 1,
+  pub readonly can_eat_at: Int = 1,
   pub readonly mate: Mate,
   pub readonly fate: Fate? = none,
 }
@@ -62,6 +65,11 @@ pub fn Olm.steps_left(self) -> Int {
 
 pub fn Olm.has_appetite(self) -> Bool {
   @age >= @can_eat_at and @energy + meal_energy <= full_energy
+}
+
+// For an olm that has no appetite. A meal that would fit now still will once it has digested.
+pub fn Olm.satiety(self) -> Satiety {
+  if @energy + meal_energy > full_energy { :full } else { :digesting(@can_eat_at - @age) }
 }
 
 // Whether by then it will have digested its last meal, and have room for the whole of another.

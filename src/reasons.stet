@@ -4,6 +4,7 @@ import ./cave { Cave }
 import ./grid { Chamber, Direction }
 import ./memory { Scent, can_feel, can_smell, is_really_there }
 import ./news { Change, Danger, Event, News, PoolChange, Situation }
+import ./olm { Olm, Satiety }
 
 // `before` and `after` are one month of lying still apart.
 pub spec fn should_end_wait(before: Situation, after: Situation, chosen: [Event]) -> Bool {
@@ -76,7 +77,9 @@ pub spec fn is_sensed(item: News, before: Situation, after: Situation) -> Bool {
   match item {
     :flood => after.cave.is_flooding
     :meal => after.olm.meals > before.olm.meals
-    :uneaten_shrimp => after.cave.has_shrimp(after.olm.at) and after.olm.meals <= before.olm.meals
+    :uneaten_shrimp(satiety) => after.cave.has_shrimp(after.olm.at)
+      and after.olm.meals <= before.olm.meals
+      and is_sated(satiety, after.olm)
     :scent(scent) =>
       is_really_there(after.cave, after.olm, scent) and can_smell(after.cave, after.olm, scent.at)
     :met_mate => after.olm.mate is :following
@@ -86,6 +89,14 @@ pub spec fn is_sensed(item: News, before: Situation, after: Situation) -> Bool {
       pool_change(before.cave, after.cave, at) == change and can_smell(after.cave, after.olm, at)
     :danger(danger) => is_felt(danger, after)
     :ended(fate) => after.olm.fate == fate
+  }
+}
+
+spec fn is_sated(satiety: Satiety, olm: Olm) -> Bool {
+  has_room = olm.energy + 75 <= 1001
+  match satiety {
+    :full => not has_room
+    :digesting(months) => has_room and olm.age + months == olm.can_eat_at
   }
 }
 

@@ -321,7 +321,7 @@ fn news_ink(item: News) -> Ink {
     }
     :pool(_, :muddied) => :muddy_pool
     :pool(_, :settled) => :pool
-    :meal | :uneaten_shrimp => :colony
+    :meal | :uneaten_shrimp(_) => :colony
     :flood | :passage(_, _) => :plain
   }
 }
@@ -330,7 +330,7 @@ fn news_ink(item: News) -> Ink {
 fn journal(life: Life, fresh_after: Int, row_count: Int) -> List<List<Run>> {
   // At a colony, the shrimp of earlier months would crowd out all else.
   notable =
-    life.journal.filter(entry => entry.news is not :uneaten_shrimp or entry.month == life.age())
+    life.journal.filter(entry => entry.news is not :uneaten_shrimp(_) or entry.month == life.age())
   var rows = List<List<Run>>()
   for entries in notable.chunks_by(entry => entry.month).list().last_items(row_count) {
     month = entries[0].month
@@ -346,7 +346,7 @@ fn journal(life: Life, fresh_after: Int, row_count: Int) -> List<List<Run>> {
 // The map shows the scents too. "It sweeps you downstream" needs the flood before it.
 table importance(item: News) -> Int {
   :scent(_)                   => 0
-  :meal or :uneaten_shrimp    => 1
+  :meal or :uneaten_shrimp(_) => 1
   :met_mate or :passage(_, _) => 1
   :pool(_, _)                 => 1
   :flood                      => 2

@@ -68,7 +68,9 @@ pub fn entry(noted: Entry) -> Text {
   match noted.news {
     :flood => "A flood roars through."
     :meal => "You snap up a shrimp."
-    :uneaten_shrimp => "A shrimp passes, but you're full."
+    :uneaten_shrimp(:full) => "A shrimp passes, but you're full."
+    :uneaten_shrimp(:digesting(months)) =>
+      "A shrimp passes, but you're digesting for {span(months)} more."
     :scent(scent) => "You smell {smell(scent.source)} {bearing(noted.at, scent.at)}."
     :met_mate => "Another olm touches your snout, and stays."
     :passage(direction, change) => passage_change(direction, change)

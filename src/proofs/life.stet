@@ -47,7 +47,7 @@ proof fn what_ends_a_wait(latest: [News], chosen: [Event]) {
 spec fn tells_of(latest: [News], event: Event) -> Bool {
   match event {
     :flood => latest.has(:flood)
-    :shrimp => latest.has(:meal) or latest.has(:uneaten_shrimp)
+    :shrimp => latest.has(:meal) or latest.any(item => item is :uneaten_shrimp(_))
     :scent => latest.has(:met_mate) or any scent: Scent { latest.has(:scent(scent)) }
     :passage => latest.any(item => item is :passage(_, _))
     :meal => latest.has(:meal)
