@@ -589,6 +589,20 @@ test "in cave 8, an olm that's digesting is called full only while a meal wouldn
     .contains("A shrimp passes, but you're digesting for 2 years 4 months more.")
 }
 
+test "in cave 1090, the journal keeps a scent that ended the wait, whatever key comes next" {
+  var state = App.new(1090)
+  shown = play(edit state, "ljlkkljllfk________h__p____________")
+  expect shown.starts_with("Age 54y 4m ") and state.chosen == [:scent]
+  journal = journal_text(shown)
+  expect journal.contains("A flood roars through.")
+  expect journal.contains("You smell a shrimp colony above.")
+    or journal.contains("You smell a shrimp colony below and to the right.")
+
+  // Choosing anew doesn't change what ended that wait, and nor does a quiet month.
+  expect journal_text(play(edit state, "nf")) == journal
+  expect journal_text(play(edit state, "m")) == journal and state.life.latest.is_empty()
+}
+
 test "the guide explains a way that's in doubt" {
   expect screen_after("?").contains(". ? .  opened, but may have silted up")
 }
