@@ -1,8 +1,10 @@
 import random
+import extra/tui
 import ./cave { Cave, Passage, Peril, Threat }
 import ./fixtures { dig, each_month, joined_to_stream, never_due, solid_cave }
 import ./grid
-import ./news { Danger }
+import ./life { Entry }
+import ./news { Danger, News }
 import ./screen
 import ./senses
 import ./words
@@ -321,6 +323,78 @@ test "no mix of a flood's other news pushes its dangers off the screen" {
   }
 
   expect has_seen_shrimp
+}
+
+// A crowded month leaves out its news in this order, by NOTES.md.
+table keeping_rank(item: News) -> Int {
+  :scent(_)               => 0
+  :flood                  => 2
+  :danger(_) or :ended(_) => 3
+  _                       => 1
+}
+
+fn fits_in(rows: Int, entries: [Entry]) -> Bool {
+  sentences = Set.of(entries.map(entry => words.entry(entry))).keys()
+  tui.wrap([tui.Run { text: sentences.join(" "), style: tui.Style {} }], 75).size <= rows
+}
+
+// Checks the journal's rows against the month that ended a wait for `chosen`. Returns whether the
+// chosen news was kept ahead of news that would otherwise outrank it.
+fn expect_awaited_news(state: App, chosen: [Event], rows: Int) -> Bool {
+  shown = message_rows(state, state.life)[1..=rows].join(" ")
+  month = state.life.journal.filter(entry => entry.month == state.life.age())
+  told = month.filter(entry => shown.contains(words.entry(entry)))
+  awaited = month.filter(entry => keeping_rank(entry.news) < 3 and entry.news.ends_wait(chosen))
+  expect month.all(entry => keeping_rank(entry.news) < 3 or told.has(entry))
+  if fits_in(rows, month) {
+    expect told == month
+    return false
+  }
+
+  has_room = awaited.any(one => {
+    fits_in(rows, month.filter(entry => entry == one or keeping_rank(entry.news) == 3))
+  })
+
+  expect has_room == awaited.any(entry => told.has(entry))
+
+  // Nothing else is kept ahead of its rank.
+  left_out = month.filter(entry => not told.has(entry)).map(entry => keeping_rank(entry.news))
+  promoted = told.filter(entry => left_out.any(rank => rank > keeping_rank(entry.news)))
+  expect promoted.all(entry => awaited.has(entry))
+  expect Set.of(promoted.map(entry => words.entry(entry))).size <= 1
+  not promoted.is_empty()
+}
+
+test "only dangers and the life's end crowd out the last of the news that ended a wait" {
+  start = App.new(1)
+  var promotions = 0
+  for seed in 0..60 {
+    var rng = random.new(seed)
+    life = Life.new(Cave.new(u64(seed)), Olm.new(rng.below(55), mate_at: rng.below(55)))
+    var state = App { ..start, life }
+    while not state.life.is_over() {
+      if state.life.threat() is not none or rng.below(4) == 0 {
+        state.step(Direction.all[rng.below(4)])
+        if state.life.is_over() { break }
+      }
+
+      chosen = [Event.all[rng.below(6)], Event.all[rng.below(6)]]
+      for event in Event.all {
+        if state.chosen.has(event) != chosen.has(event) { state.toggle(event) }
+      }
+
+      if state.life.threat() is none { state.wait() } else { state.stay() }
+      state.end_lapse()
+      if state.life.latest.size < 3 { continue }
+      if expect_awaited_news(state, chosen, 3) { promotions += 1 }
+
+      // A refusal takes one of the journal's rows, and the player may have chosen anew by then.
+      refused = App { ..state, outcome: :refused(:solid_rock), chosen: [] }
+      if expect_awaited_news(refused, chosen, 2) { promotions += 1 }
+    }
+  }
+
+  expect promotions >= 10
 }
 
 test "a refused wait leaves the countdown in view, and as many dangers as a month can have" {
