@@ -99,7 +99,10 @@ None.
 - A wait plays back as a time-lapse of two seconds at most. Any key but q skips it, and does nothing
   else. Keys with Ctrl or Alt, and arrows with Shift, don't count as keys, there or in the guide.
 - If a month has more news than the journal has rows, its scents are the first to be left out, and
-  its dangers the last. News of a pool's water goes in between.
+  its dangers the last. News of a pool's water goes in between, and the flood just before the dangers.
+- A month that ended a wait keeps one sentence of the news that was chosen for that wait, if any fits
+  beside its dangers and the life's end. That holds whatever is chosen later, and even if the flood
+  has to go from before "It sweeps you downstream." `m` and `w` count as waits here, and a step doesn't.
 - Older news scrolls off the journal a row at a time, so its top row may begin in mid-sentence.
 - Every cave can be won by the age of 50, in spite of its mud. When a life ends, the whole cave is
   shown as it really is, with the age and steps of a route that would have won.

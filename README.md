@@ -102,7 +102,8 @@ screen is sent to the terminal.
   unless it's killed in that month. The screen may not have room for all of a month's news.
 - While it lives, the playing screen depends only on that memory and journal, the olm's own body,
   whether a mate follows, whether there's a flood, when the water that it feels rising will flood,
-  the cave's number, the screen's height, and the player's choices and what came of the last key.
+  the cave's number, the screen's height, the player's choices, when each wait ended and what it was
+  for, and what came of the last key.
 
 ## What's only tested
 - How a cave is laid out, how often floods, hazards and shrimp come, how colonies shift, how far a

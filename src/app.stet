@@ -15,6 +15,9 @@ pub type Outcome =
   | nothing_chosen
   | under_threat
 
+// A wait that the player has made.
+pub data Wait { ended: Month, chosen: List<Event> }
+
 // A time-lapse has about this many frames at most, however long the wait was.
 const lapse_frames = 50
 
@@ -26,6 +29,8 @@ pub type App {
   // How the scout's olm ended up in this cave.
   pub readonly scouted: Olm,
   pub readonly chosen: List<Event> = [:flood, :scent, :passage],
+  // The journal needs what each wait was for, since the player may have chosen anew.
+  pub readonly waits: List<Wait> = [],
   pub readonly outcome: Outcome = :nothing_yet,
   // The olm's age before its last step or wait. Later news is shown as fresh.
   pub readonly fresh_after: Month = 0,
@@ -106,6 +111,7 @@ fn App.lie_still(edit self, limit: Int) {
   @fresh_after = @life.age()
   before = @life
   @life.wait(@chosen, limit)
+  @waits.push(Wait { ended: @life.age(), chosen: @chosen })
   months = @life.age() - @fresh_after
   @outcome = :waited(months)
   @lapse = if months > 1 { before } else { none }

@@ -2,7 +2,7 @@
 part proofs/screen
 
 import extra/tui { Frame, Run }
-import ./app { App, Outcome }
+import ./app { App, Outcome, Wait }
 import ./calendar { Month, lifespan, year }
 import ./cave { Threat }
 import ./grid { Direction }
@@ -58,9 +58,9 @@ fn page_of(state: App, journal_rows: Int) -> Page {
   life = state.shown_life()
   scene = scene_of(life, state.faces_left)
   lines = if complaint(state.outcome, life.threat() is not none) is some(text) {
-    journal(life, state.fresh_after, journal_rows - 1) + [[Ink.silt.run(text)]]
+    journal(life, state.waits, state.fresh_after, journal_rows - 1) + [[Ink.silt.run(text)]]
   } else {
-    journal(life, state.fresh_after, journal_rows)
+    journal(life, state.waits, state.fresh_after, journal_rows)
   }
 
   (captions, footer) = if life.now.olm.fate is some(fate) {
@@ -113,6 +113,7 @@ pub proof fn shows_only_what_is_known(a: App, b: App, height: Int) {
 spec fn has_same_controls(a: App, b: App) -> Bool {
   a.cave_number == b.cave_number
     and a.chosen == b.chosen
+    and a.waits == b.waits
     and a.outcome == b.outcome
     and a.fresh_after == b.fresh_after
     and a.faces_left == b.faces_left
@@ -327,14 +328,15 @@ fn news_ink(item: News) -> Ink {
 }
 
 // Returns the journal's last rows. Each month that had any news is a paragraph.
-fn journal(life: Life, fresh_after: Int, row_count: Int) -> List<List<Run>> {
+fn journal(life: Life, waits: [Wait], fresh_after: Int, row_count: Int) -> List<List<Run>> {
   // At a colony, the shrimp of earlier months would crowd out all else.
   notable =
     life.journal.filter(entry => entry.news is not :uneaten_shrimp(_) or entry.month == life.age())
   var rows = List<List<Run>>()
   for entries in notable.chunks_by(entry => entry.month).list().last_items(row_count) {
     month = entries[0].month
-    for index, row in fitted_paragraph(entries, row_count, is_fresh: month > fresh_after) {
+    chosen = waits.last_where(wait => wait.ended == month)?.chosen else []
+    for index, row in fitted_paragraph(entries, chosen, row_count, is_fresh: month > fresh_after) {
       label = if index == 0 { "{month / year}y " } else { "" }
       rows.push([Ink.faint.run(label.pad_start(5))] + row)
     }
@@ -353,16 +355,37 @@ table importance(item: News) -> Int {
   :danger(_) or :ended(_)     => 3
 }
 
-// Leaves out the least important news until the rest fits.
-fn fitted_paragraph(entries: [Entry], row_count: Int, is_fresh: Bool) -> List<List<Run>> {
+// Leaves out the least important news until the rest fits. `chosen` is what the olm was waiting
+// for, if this month ended a wait.
+fn fitted_paragraph(
+  entries: [Entry],
+  chosen: [Event],
+  row_count: Int,
+  is_fresh: Bool,
+) -> List<List<Run>> {
   var kept = copy entries
   loop {
     lines = paragraph(kept, is_fresh)
     if lines.size <= row_count { return lines }
-    least = kept.find_min_by(entry => importance(entry.news)) else panic("one sentence always fits")
+    spared = awaited_entry(kept, chosen, row_count)
+    least = kept.find_min_by(entry => (entry == spared, importance(entry.news)))
+      else panic("one sentence always fits")
     _ = kept.remove(least)
   }
 }
+
+// Of the chosen news that would fit beside the dangers and the life's end, returns the last that
+// would be left out.
+fn awaited_entry(entries: [Entry], chosen: [Event], row_count: Int) -> Entry? {
+  entries.sorted_by(entry => importance(entry.news)).last_where(entry => {
+    with_dangers = entries.filter(other => other == entry or is_vital(other.news))
+    entry.news.ends_wait(chosen)
+      and not is_vital(entry.news)
+      and paragraph(with_dangers, is_fresh: false).size <= row_count
+  })
+}
+
+fn is_vital(item: News) -> Bool { item is :danger(_) | :ended(_) }
 
 fn paragraph(entries: [Entry], is_fresh: Bool) -> List<List<Run>> {
   var sentences = List<Run>()
