@@ -603,6 +603,28 @@ test "in cave 1090, the journal keeps a scent that ended the wait, whatever key 
   expect journal_text(play(edit state, "m")) == journal and state.life.latest.is_empty()
 }
 
+fn own_chamber(shown: Str, state: App) -> List<Text> {
+  [1, 2].map(row => chamber_row(shown, state.life.now.olm.at, row))
+}
+
+test "in cave 509, a washout's mark doesn't hide the mate" {
+  var state = App.new(509)
+  shown = play(edit state, "___wl_l_h___l__")
+  expect shown.starts_with("Age 20y 5m ") and own_chamber(shown, state) == ["&~~\{@", "!≈≈≈!"]
+}
+
+test "in cave 1921, the olm's muddy pool shows its colony" {
+  var state = App.new(1921)
+  shown = play(edit state, "lnklk__p_lk")
+  expect shown.starts_with("Age 17y 5m ") and own_chamber(shown, state) == ["~~~\{@", "╰§7░╯"]
+}
+
+test "in cave 1638, the winning screen shows the pair in their clear pool" {
+  var state = App.new(1638)
+  shown = play(edit state, "lkllllk________l____l_jll_________klk_jh_k__")
+  expect shown.contains("You win!") and own_chamber(shown, state) == ["@\}~~~", "╰&──╯"]
+}
+
 test "the guide explains a way that's in doubt" {
   expect screen_after("?").contains(". ? .  opened, but may have silted up")
 }
