@@ -1,5 +1,6 @@
 import ./cave { Cave, Threat }
 import ./fixtures { dig, each_month, never_due, solid_cave }
+import ./memory { FeltThreat }
 import ./olm { Olm }
 
 fn scene_in(cave: Cave, olm: Olm) -> Scene {
@@ -110,4 +111,48 @@ test "nothing in a muddy pool hides its mud" {
   expect top_left(alone)[1..3] == ["██~~~\{@██  ·      ·      ·", "██╰░4░╯██"]
   expect top_left(Scene { ..alone, has_mate: true })[1..3]
     == ["██~~~\{@██  ·      ·      ·", "██╰&4░╯██"]
+}
+
+test "a chamber shows just what's known to be in it, in every mix" {
+  // Nothing ever threatens a pool, so a chamber has one of these at most.
+  (peril, mud, has_pool, marks): (Peril?, Int?, Bool, List<Str>) = each(
+    (none, none, false, []),
+    (none, none, true, ["╰", "─╯"]),
+    (none, 40, true, ["╰", "4░╯"]),
+    (:rockfall, none, false, ["!▼▼▼!"]),
+    (:trout, none, false, ["!<><!"]),
+    (:washout, none, false, ["!≈≈≈!"]),
+  )
+
+  for mix in 0..32 {
+    [has_olm, has_mate, has_colony, faces_left, is_felt] = [1, 2, 4, 8, 16].map(
+      bit => (mix & bit) != 0
+    ) else {
+      panic("there are five")
+    }
+
+    var memory = if is_felt {
+      scene_in(solid_cave(), Olm.new(0, mate_at: 32)).memory
+    } else {
+      Memory {}
+    }
+
+    memory.mud[0] = mud
+    if has_pool { memory.scents.push(Scent { source: :pool, at: 0 }) }
+    if has_colony { memory.scents.push(Scent { source: :colony, at: 0 }) }
+    if has_mate and not has_olm { memory.scents.push(Scent { source: :mate, at: 0 }) }
+    if peril is some(coming) {
+      memory.threats.push(FeltThreat { at: 0, threat: Threat { peril: coming, due: 4, ends: 5 } })
+    }
+
+    olm_at = if has_olm { 0 } else { 54 }
+    shown =
+      draw(Scene { memory, month: 0, olm_at, faces_left, has_mate: has_mate and has_olm }).text()
+    cells = block(shown.lines(), 2, 1, 5, 2)
+    expect cells.contains(if faces_left { "@\}~" } else { "~\{@" }) == has_olm
+    expect cells.count("&") == (if has_mate { 1 } else { 0 })
+    expect cells.count("§") == (if has_colony { 1 } else { 0 })
+    expect marks.all(mark => cells.contains(mark))
+    expect cells.contains("╰") == has_pool and cells.contains("!") == (peril is not none)
+  }
 }

@@ -625,6 +625,32 @@ test "in cave 1638, the winning screen shows the pair in their clear pool" {
   expect shown.contains("You win!") and own_chamber(shown, state) == ["@\}~~~", "╰&──╯"]
 }
 
+test "the last screen of a won life shows all that's really in each chamber" {
+  number = each(1..=20)
+  var state = App.new(number)
+  steps = scout.fair_start(number).solution.steps
+  while not state.life.is_over() {
+    if steps.first_where(planned => planned.age == state.life.age()) is some(step) {
+      state.step(step.direction)
+    } else if state.life.threat() is none {
+      state.wait_at_most(1)
+    } else {
+      state.stay()
+    }
+  }
+
+  (shown, now) = (type_keys(edit state, ""), state.life.now)
+  expect now.olm.fate is some(:nested)
+  for at in 0..grid.chamber_count {
+    cells = chamber_row(shown, at, 1) + chamber_row(shown, at, 2)
+    expect cells.contains("@") == (at == now.olm.at) and cells.contains("&") == (at == now.olm.at)
+    expect cells.contains("§") == now.cave.colonies.has(at)
+    expect cells.contains("╰") == now.cave.pools.has(at)
+    expect cells.contains("░") == (now.cave.mud[at] is not none)
+    expect cells.contains("!") == (now.cave.threat(at) is not none)
+  }
+}
+
 test "the guide explains a way that's in doubt" {
   expect screen_after("?").contains(". ? .  opened, but may have silted up")
 }
