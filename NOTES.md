@@ -52,8 +52,10 @@ None.
 - Mud harms nobody, and affects nothing but nesting. A pair in a muddy pool may leave, or nest in the
   month that it settles. Starving in that month loses, and nesting at exactly 100 wins.
 - The olm knows when a pool will settle whenever it can smell that pool. Otherwise the map counts
-  down from what it last smelled, perhaps wrongly. The map's years are rounded up, and a mate that's
-  in a muddy pool with the olm is drawn as a head in the mud, so as not to hide them.
+  down from what it last smelled, perhaps wrongly. The map's years are rounded up.
+- A chamber shows all that the olm knows to be in it. A pool has the lower of its two rows, and the olm,
+  a threat, the mate and a colony take what's left in that order. One that gets no row is a mark, in
+  the pool or else on the end of a tail. The stream's ripples show only if the lower row is free.
 - In a muddy pool, with or without a mate, the status line counts down to its settling, unless the
   olm has no steps left. It warns if the olm would starve by then without a meal, or if its century
   would end earlier. It names both only if the olm would starve within its century.
@@ -105,6 +107,7 @@ None.
   has to go from before "It sweeps you downstream." `m` and `w` count as waits here, and a step doesn't.
 - Older news scrolls off the journal a row at a time, so its top row may begin in mid-sentence.
 - Every cave can be won by the age of 50, in spite of its mud. When a life ends, the whole cave is
-  shown as it really is, with the age and steps of a route that would have won.
+  shown as it really is, with the age and steps of a route that would have won. It marks the threats
+  that are still to strike, and so not a roof that has fallen, or a trout that won't strike again.
 - What the player has chosen to wait for is kept for the next life.
 - Nothing is saved, and q quits at once.

@@ -23,6 +23,9 @@ A crack that opens while you're away is drawn as open for six years, which is th
 passage lasts. From then until you feel it again, it's drawn as `. ? .`, or `.?` in a side wall: it may
 still be open, or may have silted up.
 
+In a crowded chamber, `&` alone is the mate and `§` a colony. So `╰§4░╯` is a muddy pool with a colony,
+and `&~~{@` is you with your mate.
+
     stet build
     tmp/main              # a random cave
     tmp/main --cave 12    # one of caves 1 to 9999, the same each time

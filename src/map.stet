@@ -24,7 +24,14 @@ pub data Scene {
   is_flooding: Bool = false,
 }
 
-data Figure { text: Str, ink: Ink }
+data Figure {
+  text: Text,
+  ink: Ink,
+  // The one character that stands for it, if it may have to do without a row of its own.
+  mark: Text? = none,
+  // The columns that it can give up to such marks, and still be recognized.
+  spare: List<Int> = [],
+}
 
 table threat_shape(peril: Peril) -> Str {
   :rockfall => "!▼▼▼!"
@@ -156,13 +163,10 @@ fn Scene.smells(self, source: Source, at: Chamber) -> Bool {
   @memory.scents.has(Scent { source, at })
 }
 
-// A chamber has room for two figures, so these are in order of importance.
+// All that's known to be in a chamber but its pool, with those that most need a row first.
 fn Scene.figures(self, at: Chamber) -> List<Figure> {
   var figures = List<Figure>()
-  if at == @olm_at {
-    figures.push(Figure { text: if @faces_left { "@\}~~~" } else { "~~~\{@" }, ink: :olm })
-  }
-
+  if at == @olm_at { figures.push(swimmer("@", :olm, @faces_left)) }
   for felt in @memory.threats {
     if felt.at == at {
       figures.push(Figure { text: threat_shape(felt.threat.peril), ink: :danger })
@@ -171,44 +175,50 @@ fn Scene.figures(self, at: Chamber) -> List<Figure> {
 
   is_following = at == @olm_at and @has_mate
   if is_following or @smells(:mate, at) {
-    figures.push(Figure {
-      text: if is_following and @faces_left { "&\}~~~" } else { "~~~\{&" },
-      ink: :mate,
-    })
+    figures.push(swimmer("&", :mate, is_following and @faces_left))
   }
 
-  if @smells(:colony, at) { figures.push(Figure { text: "s§s", ink: :colony }) }
+  if @smells(:colony, at) {
+    figures.push(Figure { text: "s§s", ink: :colony, mark: "§" })
+  }
+
   figures
 }
 
-fn Scene.draw_contents(self, edit frame: Frame, at: Chamber) {
-  figures = @figures(at)
-  if figures.first() is some(upper) { @draw_figure(edit frame, at, 1, upper) }
-  if @mud_left(at) is some(months) {
-    @draw_figure(edit frame, at, 2, Figure {
-      text: "╰░{months.ceil_div(year)}░╯",
-      ink: :muddy_pool,
-    })
-
-    // The whole mate would hide the mud.
-    (x, y) = corner_of(at)
-    if figures.get(1)?.ink == :mate { frame.put(x + 3, y + 2, "&", Ink.mate.style(@water(at))) }
-  } else if figures.get(1) is some(lower) and (lower.ink is :mate or not @smells(:pool, at)) {
-    @draw_figure(edit frame, at, 2, lower)
-  } else if @smells(:pool, at) {
-    @draw_figure(edit frame, at, 2, Figure { text: "╰───╯", ink: :pool })
-  } else if @memory.is_known[at] and @is_stream(at) {
-    ripples = if (@month + at) % 2 == 0 { "≈ ≈" } else { " ≈ " }
-    @draw_figure(edit frame, at, 2, Figure { text: ripples, ink: :ripple })
-  }
+// An olm can spare the end of its tail.
+fn swimmer(head: Str, ink: Ink, faces_left: Bool) -> Figure {
+  (text, spare) = if faces_left { ("{head}\}~~~", [4, 3]) } else { ("~~~\{{head}", [0, 1]) }
+  Figure { text, ink, mark: head, spare }
 }
 
-fn Scene.draw_figure(self, edit frame: Frame, at: Chamber, row: Int, figure: Figure) {
+fn Scene.pool(self, at: Chamber) -> Figure? {
+  if @mud_left(at) is some(months) {
+    return Figure { text: "╰░{months.ceil_div(year)}░╯", ink: :muddy_pool, spare: [1] }
+  }
+
+  if @smells(:pool, at) { Figure { text: "╰───╯", ink: :pool, spare: [1] } } else { none }
+}
+
+fn Scene.ripples(self, at: Chamber) -> Figure? {
+  if not (@memory.is_known[at] and @is_stream(at)) { return none }
+  Figure { text: if (@month + at) % 2 == 0 { "≈ ≈" } else { " ≈ " }, ink: :ripple }
+}
+
+// A chamber has two rows. A figure that gets neither is drawn as a mark on one that did.
+fn Scene.draw_contents(self, edit frame: Frame, at: Chamber) {
+  var waiting = @figures(at).reversed()
+  upper = waiting.pop()
+  lower = @pool(at) else waiting.pop() else @ripples(at)
   (x, y) = corner_of(at)
-  frame.put(
-    x + 4 - figure.text.char_count() / 2,
-    y + row,
-    figure.text,
-    figure.ink.style(@water(at)),
-  )
+  water = @water(at)
+  for (row, placed) in [(y + 2, lower), (y + 1, upper)] {
+    figure = placed else continue
+    left = x + 4 - figure.text.char_count() / 2
+    frame.put(left, row, figure.text, figure.ink.style(water))
+    for column in figure.spare {
+      crowded = waiting.pop() else break
+      mark = crowded.mark else panic("nothing threatens a pool, so a threat has a row")
+      frame.put(left + column, row, mark, crowded.ink.style(water))
+    }
+  }
 }

@@ -105,12 +105,20 @@ test "a muddy pool has a shape of its own, whose years are rounded up and count 
 }
 
 test "nothing in a muddy pool hides its mud" {
-  var cave = Cave { ..solid_cave(), pools: [0], colonies: [each(0, 10); 4] }
+  (colony, upper, lower) = each((10, "~~~\{@", "╰░4░╯"), (0, "§~~\{@", "╰§4░╯"))
+  var cave = Cave { ..solid_cave(), pools: [0], colonies: [colony; 4] }
   cave.mud[0] = 40
   alone = scene_in(cave, Olm.new(0, mate_at: 32))
-  expect top_left(alone)[1..3] == ["██~~~\{@██  ·      ·      ·", "██╰░4░╯██"]
+  expect top_left(alone)[1..3] == ["██~~~\{@██  ·      ·      ·", "██{lower}██"]
   expect top_left(Scene { ..alone, has_mate: true })[1..3]
-    == ["██~~~\{@██  ·      ·      ·", "██╰&4░╯██"]
+    == ["██{upper}██  ·      ·      ·", "██╰&4░╯██"]
+}
+
+test "under a threat, the mate and a colony are both marks on the olm's tail" {
+  var cave = Cave { ..solid_cave(), colonies: [0; 4] }
+  cave.hazards[0] = Threat { peril: :trout, due: 4, ends: 16 }
+  hunted = Scene { ..scene_in(cave, Olm.new(0, mate_at: 32)), has_mate: true, faces_left: true }
+  expect block(draw(hunted).text().lines(), 2, 1, 5, 2) == "@\}~§&!<><!"
 }
 
 test "a chamber shows just what's known to be in it, in every mix" {
