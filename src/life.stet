@@ -6,7 +6,7 @@ import ./cave { Cave, Threat, water_stays_sound }
 import ./grid { Chamber, Direction }
 import ./memory { Memory, Scent, begins_true, stays_true }
 import ./news { Event, News, PoolChange, Situation }
-import ./olm { Fate, Olm }
+import ./olm { Fate, Olm, Satiety }
 import ./reasons { should_end_wait }
 
 // A line of the journal. `at` is where the olm was.

@@ -18,6 +18,8 @@ proof fn news_is_true(life: Life, chosen: [Event]) {
   if life.next_month() returns next and not next.is_over() {
     what_ends_a_wait(next.latest, chosen)
     prove next.now.follows(life.now)
+    prove next.latest.has(:uneaten_shrimp(next.now.olm.satiety()))
+      == (next.now.cave.has_shrimp(next.now.olm.at) and not next.latest.has(:meal))
     if next.now.olm.at == life.now.olm.at {
       prove every event: Event {
         tells_of(next.latest, event) == reasons.has_happened(event, life.now, next.now)
@@ -37,6 +39,7 @@ proof fn what_ends_a_wait(latest: [News], chosen: [Event]) {
       any event in chosen { tells_of(latest, event) }
     }
   } by {
+    if item is :uneaten_shrimp(satiety) { prove latest.has(:uneaten_shrimp(satiety)) }
     if item is :scent(scent) { prove latest.has(:scent(scent)) }
     if item is :pool(at, change) { prove latest.has(:pool(at, change)) }
     if item is :ended(fate) { prove latest.has(:ended(fate)) }
@@ -47,7 +50,7 @@ proof fn what_ends_a_wait(latest: [News], chosen: [Event]) {
 spec fn tells_of(latest: [News], event: Event) -> Bool {
   match event {
     :flood => latest.has(:flood)
-    :shrimp => latest.has(:meal) or latest.any(item => item is :uneaten_shrimp(_))
+    :shrimp => latest.has(:meal) or any satiety: Satiety { latest.has(:uneaten_shrimp(satiety)) }
     :scent => latest.has(:met_mate) or any scent: Scent { latest.has(:scent(scent)) }
     :passage => latest.any(item => item is :passage(_, _))
     :meal => latest.has(:meal)
