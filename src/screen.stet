@@ -5,7 +5,7 @@ import extra/tui { Frame, Run }
 import ./app { App, Outcome, Wait }
 import ./calendar { Month, lifespan, year }
 import ./cave { Threat }
-import ./grid { Direction }
+import ./grid { Chamber, Direction }
 import ./life { Entry, Life }
 import ./link { Link }
 import ./map { Scene }
@@ -142,6 +142,18 @@ spec fn felt_flood(life: Life) -> Int? {
   if life.now.cave.stream.has(life.now.olm.at) and due <= life.age() + 4 { due } else { none }
 }
 
+// While the olm lives, a way that its map takes to be open really is.
+pub proof fn open_ways_are_open(life: Life, faces_left: Bool, at: Chamber, direction: Direction) {
+  require not life.is_over()
+
+  claim if scene_of(life, faces_left).passage(at, direction) returns some(shown)
+      and shown.is_open() {
+    grid.exit(at, direction) is some(way) and life.now.cave.passages[way.wall].is_open()
+  }
+
+  memory.is_right_when_sure(life.now.memory, life.now.cave)
+}
+
 fn put_rows(edit frame: Frame, top: Int, lines: [List<Run>]) {
   for row, line in lines { frame.put_row(0, top + row, line) }
 }
@@ -195,6 +207,12 @@ fn status(state: App, life: Life, mud_left: Int?) -> List<Run> {
 
   claim if is_in_mud and is_joined {
     every run in result { run.text != " It's cut off from the stream." }
+  }
+
+  // However near it is to nesting, an olm with no steps left is told when it would die.
+  claim if state.lapse is none and life.threat() is none and life.now.olm.steps_left() == 0 {
+    left = words.span(min(life.now.olm.energy, 100 * 12 - life.age()))
+    any run in result { run.text.ends_with(" in {left}.") }
   }
 
   if state.lapse is not none { return [Ink.faint.run("You lie still…")] }
