@@ -80,6 +80,9 @@ screen is sent to the terminal.
 - A wait can end in a rockfall, a trout or a washout only if that chamber was already under threat
   when it began, in starvation only if the olm was already too weak to step, and in old age only if
   it was already 95. That the screen shows each warning is only tested.
+- Outside a time-lapse, the status line of an olm with no steps left, and under no threat, gives the
+  time until it would starve or its century end, whichever is sooner, even if it's about to nest. The
+  words around that, and the pool's countdown beside it, are only tested.
 
 **Mud**
 - Every pool starts clear. A flood muddies just the pools that open passages, however many, join to
@@ -103,6 +106,10 @@ screen is sent to the terminal.
   else. It also keeps when it felt each wall, and when it last heard a flood.
 - Its journal records only what it sensed. That includes every change in a pool that it can smell,
   unless it's killed in that month. The screen may not have room for all of a month's news.
+- The journal puts an uneaten shrimp down to fullness just when the whole meal wouldn't fit, and else
+  to digesting, with the months that are really left of it. Putting that into words is only tested.
+- While it lives, a way that the map takes to be open really is. How each wall is then drawn, and when
+  a crack gets its `?`, are only tested.
 - While it lives, the playing screen depends only on that memory and journal, the olm's own body,
   whether a mate follows, whether there's a flood, when the water that it feels rising will flood,
   the cave's number, the screen's height, the player's choices, when each wait ended and what it was
@@ -116,6 +123,7 @@ screen is sent to the terminal.
   program checks both each time that it deals a cave. The tests check some caves again by other
   means, and slow/every_cave.stet checks all 9,999.
 - That the screen shows what the olm knows correctly, including every danger and countdown, a pool's
-  mud and the warnings there, what a crowded journal leaves out, why a step or a wait was refused,
-  and that an olm with no steps left is too weak to flee.
+  mud and the warnings there, all that's in a crowded chamber, what a crowded journal leaves out and
+  that it keeps what ended a wait, why a step or a wait was refused, and that an olm with no steps
+  left is too weak to flee.
 - Which letter chooses which event, and the terminal itself.

@@ -151,6 +151,7 @@ pub proof fn open_ways_are_open(life: Life, faces_left: Bool, at: Chamber, direc
     grid.exit(at, direction) is some(way) and life.now.cave.passages[way.wall].is_open()
   }
 
+  // The map takes a way to be open only where the olm is sure that it is.
   memory.is_right_when_sure(life.now.memory, life.now.cave)
 }
 
@@ -363,7 +364,7 @@ fn journal(life: Life, waits: [Wait], fresh_after: Int, row_count: Int) -> List<
   copy rows.last_items(row_count)
 }
 
-// The map shows the scents too. "It sweeps you downstream" needs the flood before it.
+// The map shows the scents too. "It sweeps you downstream" reads best with the flood before it.
 table importance(item: News) -> Int {
   :scent(_)                   => 0
   :meal or :uneaten_shrimp(_) => 1
