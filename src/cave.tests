@@ -1,4 +1,4 @@
-import ./fixtures { dig, joined_to_stream, never_due, solid_cave }
+import ./fixtures { dig, joined_to_stream, never_due, shaft, solid_cave, winding_cave }
 
 // Calls `check` with the cave before and after each month of a century.
 fn each_month(seed: u64, check: fn(Cave, Cave)) {
@@ -164,25 +164,16 @@ fn mud_after(take cave: Cave, months: Int) -> Int? {
   cave.mud[9]
 }
 
-// Returns a cave with a flood in month 10, and a shaft from the pool at 9 down to the stream. The
-// shaft's top passage is this one.
-fn shaft(top: Passage) -> Cave {
-  var cave = Cave { ..solid_cave(), next_flood: 10 }
-  dig(edit cave, 9, :down, top)
-  for from in [20, 31, 42] { dig(edit cave, from, :down, :open(never_due)) }
-  cave
-}
-
 test "a flood muddies a pool by the passages as they stand at the end of its month" {
-  expect mud_after(shaft(:open(11)), 9) is none
-  expect mud_after(shaft(each(Passage.open(11), :crack(10))), 10) == 94
-  expect mud_after(shaft(each(Passage.open(10), :crack(11), :rock)), 10) is none
+  expect mud_after(shaft(:open(11), next_flood: 10), 9) is none
+  expect mud_after(shaft(each(Passage.open(11), :crack(10)), next_flood: 10), 10) == 94
+  expect mud_after(shaft(each(Passage.open(10), :crack(11), :rock), next_flood: 10), 10) is none
 }
 
 test "a flood muddies a pool behind silt just if it scours that silt away" {
   var outcomes = Set<Bool>()
   for seed in 0..12 {
-    var cave = Cave { ..shaft(:silt), seed: u64(seed) }
+    var cave = Cave { ..shaft(:silt, next_flood: 10), seed: u64(seed) }
     for _ in 0..10 { cave.pass_month() }
     is_scoured = not cave.open_exits(9).is_empty()
     expect (cave.mud[9] == 94) == is_scoured
@@ -193,18 +184,11 @@ test "a flood muddies a pool behind silt just if it scours that silt away" {
 }
 
 test "mud comes through however many passages" {
-  // One gallery winds through every chamber, from a pool at 0 to a stream at 54.
-  var cave = Cave { ..solid_cave(), stream: [54], pools: [0], next_flood: 1 }
-  for at in 0..chamber_count {
-    if grid.column_of(at) < 10 { dig(edit cave, at, :right, :open(never_due)) }
-  }
-
-  for turn in [10, 11, 32, 33] { dig(edit cave, turn, :down, :open(never_due)) }
-  expect cave.next_month().mud[0] == 85
+  expect Cave { ..winding_cave(), next_flood: 1 }.next_month().mud[0] == 85
 }
 
 test "mud settles in seven years, unless a flood reaches it again, even in that month" {
-  var cut_off = shaft(:open(11)), joined = shaft(:open(never_due))
+  var cut_off = shaft(:open(11), next_flood: 10), joined = shaft(:open(never_due), next_flood: 10)
   next_flood = each(50, 94)
   for _ in 0..10 {
     cut_off.pass_month()

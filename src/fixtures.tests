@@ -3,6 +3,7 @@ import random
 import ./cave { Cave, Passage }
 import ./grid { Chamber, Direction, wall_count }
 import ./life { Life }
+import ./memory { Memory }
 import ./olm { Olm }
 
 pub const never_due = 9999
@@ -26,6 +27,59 @@ pub fn dig(edit cave: Cave, from: Chamber, direction: Direction, passage: Passag
   cave.passages[way.wall] = passage
 }
 
+// Returns the cave with its top row joined by this kind of passage, from 0 to the pool at 9.
+pub fn gallery(passage: Passage = :open(never_due), take cave: Cave = solid_cave()) -> Cave {
+  for from in 0..9 { dig(edit cave, from, :right, passage) }
+  cave
+}
+
+// Returns a cave with a shaft from the pool at 9, through 20, 31 and 42, to the stream at 53. `top`
+// is the pool's own passage. `deep` is the one from 31 to 42, which can't be felt from the pool.
+pub fn shaft(
+  top: Passage = :open(never_due),
+  deep: Passage = :open(never_due),
+  next_flood: Int = never_due,
+) -> Cave {
+  var cave = Cave { ..solid_cave(), next_flood }
+  for from in 44..54 { dig(edit cave, from, :right, :stream) }
+  for from in [20, 42] { dig(edit cave, from, :down, :open(never_due)) }
+  dig(edit cave, 9, :down, top)
+  dig(edit cave, 31, :down, deep)
+  cave
+}
+
+// Returns a cave in which one way winds through every chamber, from a pool at 0 to 54.
+pub fn winding_cave() -> Cave {
+  var cave = Cave { ..solid_cave(), stream: [54], pools: [0] }
+  for at in 0..grid.chamber_count {
+    if grid.column_of(at) < 10 { dig(edit cave, at, :right, :open(never_due)) }
+  }
+
+  for turn in [10, 11, 32, 33] { dig(edit cave, turn, :down, :open(never_due)) }
+  cave
+}
+
+// The chambers that open passages join to the stream. This shares no code with Cave.within.
+pub fn joined_to_stream(cave: Cave) -> Set<Chamber> {
+  var joined = Set.of(cave.stream)
+  loop {
+    size = joined.size
+    for way in joined.keys().flat_map(at => grid.exits(at)) {
+      if cave.passages[way.wall] is :stream | :open(_) { joined.add(way.to) }
+    }
+
+    if joined.size == size { return joined }
+  }
+}
+
+// Returns what an olm remembers once it has been in each of these chambers, with no time passing.
+// Unless a test says otherwise, the mate is sealed in at 32, where nobody goes.
+pub fn memory_of(cave: Cave, visited: [Chamber], mate_at: Chamber = 32) -> Memory {
+  var memory = Memory {}
+  for at in visited { memory.sense(cave, Olm.new(at, mate_at)) }
+  memory
+}
+
 // Calls `check` with the life before and after each of its months. This olm steps at random, but
 // seldom unless it's threatened, so that it usually grows old.
 pub fn each_month(seed: u64, check: fn(Life, Life)) {
@@ -39,18 +93,5 @@ pub fn each_month(seed: u64, check: fn(Life, Life)) {
 
     if life.age() == before.age() { life.wait([], 1) }
     check(before, life)
-  }
-}
-
-// The chambers that open passages join to the stream. This shares no code with Cave.within.
-pub fn joined_to_stream(cave: Cave) -> Set<Chamber> {
-  var joined = Set.of(cave.stream)
-  loop {
-    size = joined.size
-    for way in joined.keys().flat_map(at => grid.exits(at)) {
-      if cave.passages[way.wall] is :stream | :open(_) { joined.add(way.to) }
-    }
-
-    if joined.size == size { return joined }
   }
 }

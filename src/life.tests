@@ -1,6 +1,6 @@
 import ./calendar { decade, lifespan }
 import ./cave { Passage }
-import ./fixtures { dig, never_due, solid_cave }
+import ./fixtures { dig, gallery, never_due, shaft, solid_cave }
 import ./memory { Scent }
 
 fn life_at(at: Chamber, cave: Cave) -> Life { Life.new(cave, Olm.new(at, mate_at: 32)) }
@@ -122,22 +122,13 @@ test "an olm that's swept to the spring isn't threatened by the flood that has j
   life.step(:left)
 }
 
-// Returns a cave whose pool at 9 is open to the stream. A gallery with this kind of passage leads
-// to the pool from 2.
-fn pool_gallery(passage: Passage) -> Cave {
-  var cave = solid_cave()
-  for from in 2..9 { dig(edit cave, from, :right, passage) }
-  for from in [9, 20, 31, 42] { dig(edit cave, from, :down, :open(never_due)) }
-  cave
-}
-
 fn after_month(take life: Life) -> Life {
   life.wait([], 1)
   life
 }
 
 test "a flood's mud is news as far as the flood carries a scent, and so is mud on top of mud" {
-  var cave = Cave { ..pool_gallery(:crack(never_due)), next_flood: 1 }
+  var cave = gallery(:crack(never_due), shaft(next_flood: 1))
   if each(true, false) { cave.mud[9] = each(1, 50) }
   expect after_month(life_at(3, cave)).latest.has(:pool(9, :muddied))
   expect not after_month(life_at(3, cave)).latest.has(:pool(9, :settled))
@@ -145,14 +136,14 @@ test "a flood's mud is news as far as the flood carries a scent, and so is mud o
 }
 
 test "a pool's settling is news as far as still water carries a scent, and isn't a new scent" {
-  var cave = pool_gallery(:open(never_due))
+  var cave = gallery(cave: shaft())
   cave.mud[9] = 1
   expect after_month(life_at(6, cave)).latest == [:pool(9, :settled)]
   expect after_month(life_at(5, cave)).latest == []
 }
 
 test "finding a pool muddy is only a new scent" {
-  var cave = pool_gallery(:open(never_due))
+  var cave = gallery(cave: shaft())
   cave.mud[9] = 50
   var life = life_at(5, cave)
   life.step(:right)

@@ -1,12 +1,10 @@
 import ./cave { Cave, Threat }
-import ./fixtures { dig, each_month, never_due, solid_cave }
+import ./fixtures { dig, each_month, memory_of, never_due, solid_cave }
 import ./memory { FeltThreat }
-import ./olm { Olm }
 
-fn scene_in(cave: Cave, olm: Olm) -> Scene {
-  var memory = Memory {}
-  memory.sense(cave, olm)
-  Scene { memory, month: cave.month, olm_at: olm.at }
+// The scene of an olm that has just hatched in the top left chamber.
+fn corner_scene(cave: Cave, mate_at: Chamber = 32) -> Scene {
+  Scene { memory: memory_of(cave, [0], mate_at), month: 0, olm_at: 0 }
 }
 
 // Returns the first four columns of the first two rows of chambers.
@@ -28,7 +26,7 @@ fn sample_cave() -> Cave {
 }
 
 test "the map shows what's felt and smelled, and leaves the rest dark" {
-  expect top_left(scene_in(sample_cave(), Olm.new(0, mate_at: 3))) == [
+  expect top_left(corner_scene(sample_cave(), mate_at: 3)) == [
     "████████████████",
     "██~~~\{@▀▀!▼▼▼!    ·    ~~~\{&",
     "██▖   ▗▄▄▖   ▗.3╰───╯",
@@ -40,7 +38,7 @@ test "the map shows what's felt and smelled, and leaves the rest dark" {
 }
 
 test "remembered cracks and silt go on growing" {
-  scene = Scene { ..scene_in(sample_cave(), Olm.new(0, mate_at: 32)), month: 13 * year }
+  scene = Scene { ..corner_scene(sample_cave()), month: 13 * year }
   expect scene.passage(0, :down) is some(:open(_)) and scene.passage(1, :right) == :silt
   expect top_left(scene)[2..4] == ["██▖   ▗▄▄▖   ▗::╰───╯", "██▌   ▐██:::::██"]
 }
@@ -88,11 +86,7 @@ test "a way that's drawn as open really is, and only a crack that opened six yea
 }
 
 test "a mate that follows swims below the olm" {
-  scene = Scene {
-    ..scene_in(solid_cave(), Olm.new(0, mate_at: 32)),
-    has_mate: true,
-    faces_left: true,
-  }
+  scene = Scene { ..corner_scene(solid_cave()), has_mate: true, faces_left: true }
 
   expect top_left(scene)[1..3] == ["██@\}~~~██  ·      ·      ·", "██&\}~~~██"]
 }
@@ -101,14 +95,14 @@ test "a muddy pool has a shape of its own, whose years are rounded up and count 
   var cave = sample_cave()
   cave.mud[2] = 84
   (month, shape) = each((0, "╰░7░╯"), (11, "╰░7░╯"), (12, "╰░6░╯"), (83, "╰░1░╯"), (84, "╰───╯"))
-  expect top_left(Scene { ..scene_in(cave, Olm.new(0, mate_at: 32)), month })[2].ends_with(shape)
+  expect top_left(Scene { ..corner_scene(cave), month })[2].ends_with(shape)
 }
 
 test "nothing in a muddy pool hides its mud" {
   (colony, upper, lower) = each((10, "~~~\{@", "╰░4░╯"), (0, "§~~\{@", "╰§4░╯"))
   var cave = Cave { ..solid_cave(), pools: [0], colonies: [colony; 4] }
   cave.mud[0] = 40
-  alone = scene_in(cave, Olm.new(0, mate_at: 32))
+  alone = corner_scene(cave)
   expect top_left(alone)[1..3] == ["██~~~\{@██  ·      ·      ·", "██{lower}██"]
   expect top_left(Scene { ..alone, has_mate: true })[1..3]
     == ["██{upper}██  ·      ·      ·", "██╰&4░╯██"]
@@ -117,7 +111,7 @@ test "nothing in a muddy pool hides its mud" {
 test "under a threat, the mate and a colony are both marks on the olm's tail" {
   var cave = Cave { ..solid_cave(), colonies: [0; 4] }
   cave.hazards[0] = Threat { peril: :trout, due: 4, ends: 16 }
-  hunted = Scene { ..scene_in(cave, Olm.new(0, mate_at: 32)), has_mate: true, faces_left: true }
+  hunted = Scene { ..corner_scene(cave), has_mate: true, faces_left: true }
   expect block(draw(hunted).text().lines(), 2, 1, 5, 2) == "@\}~§&!<><!"
 }
 
@@ -139,11 +133,7 @@ test "a chamber shows just what's known to be in it, in every mix" {
       panic("there are five")
     }
 
-    var memory = if is_felt {
-      scene_in(solid_cave(), Olm.new(0, mate_at: 32)).memory
-    } else {
-      Memory {}
-    }
+    var memory = if is_felt { memory_of(solid_cave(), [0]) } else { Memory {} }
 
     memory.mud[0] = mud
     if has_pool { memory.scents.push(Scent { source: :pool, at: 0 }) }

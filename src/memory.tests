@@ -1,43 +1,30 @@
-import ./fixtures { dig, each_month, never_due, solid_cave }
-
-fn first_impression(cave: Cave, olm: Olm) -> Memory {
-  var memory = Memory {}
-  memory.sense(cave, olm)
-  memory
-}
-
-// Returns a cave whose top row is joined by this kind of passage, up to the pool at 9.
-fn gallery(passage: Passage) -> Cave {
-  var cave = solid_cave()
-  for from in 0..9 { dig(edit cave, from, :right, passage) }
-  cave
-}
+import ./fixtures { each_month, gallery, memory_of }
 
 test "it feels threats and walls one open passage away, and no farther" {
-  var cave = gallery(:open(never_due))
+  var cave = gallery()
   threat = Threat { peril: :rockfall, due: 4, ends: 5 }
   for at in [1, 2, 11] { cave.hazards[at] = threat }
-  memory = first_impression(cave, Olm.new(0, mate_at: 32))
+  memory = memory_of(cave, [0])
   expect memory.felt == [0, 1] and memory.threats == [FeltThreat { at: 1, threat }]
   expect memory.passages.count(passage => passage is not none) == 4
 }
 
 test "a scent crosses three open passages" {
-  cave = gallery(:open(never_due))
-  expect first_impression(cave, Olm.new(5, mate_at: 2)).scents == [Scent { source: :mate, at: 2 }]
-  expect first_impression(cave, Olm.new(6, mate_at: 2)).scents == [Scent { source: :pool, at: 9 }]
-  expect first_impression(gallery(:silt), Olm.new(8, mate_at: 7)).scents == []
+  cave = gallery()
+  expect memory_of(cave, [5], mate_at: 2).scents == [Scent { source: :mate, at: 2 }]
+  expect memory_of(cave, [6], mate_at: 2).scents == [Scent { source: :pool, at: 9 }]
+  expect memory_of(gallery(:silt), [8], mate_at: 7).scents == []
 }
 
 test "a flood carries a scent six passages, through anything but rock" {
   cave = Cave { ..gallery(each(:silt, :crack(50), :open(50))), is_flooding: true }
-  expect first_impression(cave, Olm.new(3, mate_at: 14)).scents == [Scent { source: :pool, at: 9 }]
-  expect first_impression(cave, Olm.new(2, mate_at: 13)).scents == []
+  expect memory_of(cave, [3], mate_at: 14).scents == [Scent { source: :pool, at: 9 }]
+  expect memory_of(cave, [2], mate_at: 13).scents == []
 }
 
 test "a scent is remembered until the olm can tell that it has gone" {
-  cave = gallery(:open(never_due))
-  var memory = first_impression(cave, Olm.new(4, mate_at: 1))
+  cave = gallery()
+  var memory = memory_of(cave, [4], mate_at: 1)
   memory.sense(cave, Olm.new(5, mate_at: 0))
   expect memory.scents == [Scent { source: :mate, at: 1 }]
   memory.sense(cave, Olm.new(4, mate_at: 0))
@@ -45,16 +32,16 @@ test "a scent is remembered until the olm can tell that it has gone" {
 }
 
 test "it never remembers the mate in two places" {
-  cave = gallery(:open(never_due))
-  var memory = first_impression(cave, Olm.new(4, mate_at: 1))
+  cave = gallery()
+  var memory = memory_of(cave, [4], mate_at: 1)
   memory.sense(cave, Olm.new(5, mate_at: 3))
   expect memory.scents == [Scent { source: :mate, at: 3 }]
 }
 
 test "a pool's mud is remembered as it was last smelled" {
-  var cave = gallery(:open(never_due))
+  var cave = gallery()
   cave.mud[9] = 30
-  var memory = first_impression(cave, Olm.new(5, mate_at: 32))
+  var memory = memory_of(cave, [5])
   expect memory.mud[9] is none
   memory.sense(cave, Olm.new(6, mate_at: 32))
   expect memory.mud[9] == 30
@@ -69,7 +56,7 @@ test "a pool's mud is remembered as it was last smelled" {
 // Whether an olm that felt this passage in month 0, and then left, takes it to be open later on.
 fn is_open_later(passage: Passage, month: Month, flood: Month? = none) -> Bool? {
   cave = gallery(passage)
-  var memory = first_impression(cave, Olm.new(0, mate_at: 32))
+  var memory = memory_of(cave, [0])
   if flood is some(heard) {
     memory.sense(Cave { ..cave, month: heard, is_flooding: true }, Olm.new(22, mate_at: 32))
   }
@@ -94,7 +81,7 @@ test "it counts on a passage to close on time, and on silt until the next flood"
 test "it's sure of rock and the stream for good, and never of a wall that it hasn't felt" {
   expect is_open_later(:rock, 1200, flood: 5) == false
   expect is_open_later(:stream, 1200, flood: 5) == true
-  expect first_impression(gallery(:rock), Olm.new(22, mate_at: 32)).is_open(0, 0) is none
+  expect memory_of(gallery(:rock), [22]).is_open(0, 0) is none
 }
 
 test "it's never wrong about a wall that it's sure of" (seed: u64) {

@@ -1,5 +1,5 @@
 import ./cave { Passage, Threat }
-import ./fixtures { dig, never_due, solid_cave }
+import ./fixtures { dig, gallery, never_due, solid_cave }
 
 // The mate is sealed in where nobody goes.
 fn alone_at(at: Chamber) -> Olm { Olm.new(at, mate_at: 32) }
@@ -86,13 +86,6 @@ test "a flood is a free ride down the stream, unless the spring is too near" {
   expect after_flood(44).at == 47 and after_flood(44).energy == 1001 - 6
   expect after_flood(51).at == 54 and after_flood(51).fate is none
   expect after_flood(52).fate == :killed(:washout)
-}
-
-// Returns a cave whose top row is one open gallery, with the pool at 9.
-fn gallery() -> Cave {
-  var cave = solid_cave()
-  for from in 0..9 { dig(edit cave, from, :right, :open(never_due)) }
-  cave
 }
 
 test "a mate that can smell the olm comes straight to it" {
