@@ -1,7 +1,10 @@
 import random
 import extra/tui
 import ./cave { Cave, Passage, Peril, Threat }
-import ./fixtures { dig, each_month, joined_to_stream, never_due, solid_cave }
+import ./fixtures {
+  dig, each_month_of_life, joined_to_stream, lie_still_until, never_due, olm_aged, short_stream,
+  solid_cave, swim_across, tired_life,
+}
 import ./grid
 import ./life { Entry }
 import ./news { Danger, News }
@@ -89,7 +92,7 @@ test "at any age, and in a flood, the screen ignores what the olm can't sense" {
   state = App.new(1)
   var oldest_in_flood = 0
   for seed in 0..8 {
-    each_month(u64(seed), (life, _) => {
+    each_month_of_life(u64(seed), (life, _) => {
       (cave, body) = (life.now.cave, life.now.olm)
       if cave.is_flooding { oldest_in_flood = max(oldest_in_flood, life.age()) }
       if not (cave.is_flooding or life.threat() is not none or life.age() % 25 == 0) { return }
@@ -182,7 +185,7 @@ test "every danger is put into words in the month that it's noticed, whatever th
   state = App { ..App.new(1), outcome }
   var seen = Set<Text>()
   for seed in 0..30 {
-    each_month(
+    each_month_of_life(
       u64(seed),
       (_, life) => for item in life.latest {
         :danger(danger) = item else continue
@@ -211,19 +214,12 @@ test "an uneaten shrimp's sentence gives the real reason, and the first month fo
   var seen = Set<Text>()
   for seed in 0..12 {
     // It begins at a colony, and takes a step every so many months, until it starves or grows old.
-    var cave = Cave {
-      ..solid_cave(),
-      seed: u64(seed),
-      stream: [10, 21],
-      colonies: [10, 10, 21, 21],
-    }
-
-    dig(edit cave, 10, :down, :stream)
+    cave = Cave { ..short_stream(), seed: u64(seed), colonies: [10, 10, 21, 21] }
     var life = Life.new(cave, Olm.new(10, mate_at: 32)), last_meal = 0
     while not life.is_over() {
       before = life.age()
       if before % (5 + 2 * seed) == 4 or life.threat() is not none {
-        life.step(if life.now.olm.at == 10 { :down } else { :up }) catch _ {}
+        swim_across(edit life) catch _ {}
       }
 
       if life.age() == before { life.wait([], 1) }
@@ -312,7 +308,7 @@ test "no mix of a flood's other news pushes its dangers off the screen" {
       if next_flood == 1 { :open(never_due) } else { :crack(next_flood - 1) },
     )
     var life = Life.new(cave, Olm.new(33, mate_at))
-    while life.age() < next_flood - 1 { life.wait([], next_flood - 1 - life.age()) }
+    lie_still_until(edit life, next_flood - 1)
     life.step(:down)
     expect life.latest.has(:danger(:swept_away))
     if life.now.cave.has_shrimp(47) { has_seen_shrimp = true }
@@ -402,7 +398,7 @@ test "a refused wait leaves the countdown in view, and as many dangers as a mont
   var cave = Cave { ..solid_cave(), next_flood: 964 }
   dig(edit cave, 43, :down, :open(never_due))
   var life = Life.new(cave, Olm.new(43, mate_at: 32))
-  while life.age() < 959 { life.wait([], 959 - life.age()) }
+  lie_still_until(edit life, 959)
   life.step(:down)
   var state = App { ..App.new(1), life }
   state.wait()
@@ -419,7 +415,7 @@ test "the status line counts down to whatever is about to kill the olm, or carry
   state = App.new(1)
   var seen = Set<Text>()
   for seed in 0..40 {
-    each_month(u64(seed), (life, _) => {
+    each_month_of_life(u64(seed), (life, _) => {
       (cave, body) = (life.now.cave, life.now.olm)
       strikes_at = life.threat()?.due else never_due
       (opening, months) = match life.threat() {
@@ -461,7 +457,7 @@ test "a countdown gives the death that an olm lying still really meets, and its 
   state = App.new(1)
   var seen = Set<Text>()
   for seed in 0..40 {
-    each_month(u64(seed), (life, _) => {
+    each_month_of_life(u64(seed), (life, _) => {
       if life.threat() is none and life.now.olm.energy > 25 { return }
       dead = foreseeable_death(life) else return
       opening = match dead.fate {
@@ -480,22 +476,10 @@ test "a countdown gives the death that an olm lying still really meets, and its 
   expect seen.size == 5
 }
 
-fn weak_life_at_99() -> Life {
-  var cave = Cave { ..solid_cave(), stream: [10, 21] }
-  dig(edit cave, 10, :down, :stream)
-  var life = Life.new(cave, Olm.new(10, mate_at: 32))
-  while life.age() < 96 * 12 { life.wait([], 1) }
-  while life.now.olm.steps_left() > 0 {
-    life.step(if life.now.olm.at == 10 { :down } else { :up })
-  }
-
-  life
-}
-
 test "a weak olm of 99 isn't promised more time than its century has left" {
-  life = weak_life_at_99()
+  life = tired_life(96 * 12, steps_left: 0)
   months_left = 1200 - life.age()
-  expect 0 < months_left < life.now.olm.energy
+  expect life.age() / 12 == 99 and 0 < months_left < life.now.olm.energy
   expect message_rows(App.new(1), life)[0].contains("in {words.span(months_left)}.")
 }
 
@@ -517,18 +501,12 @@ fn life_under_threat(body: Olm, peril: Peril, months: Int) -> Life {
 fn thin_olms() -> List<Olm> {
   var found = List<Olm>()
   for seed in 0..40 {
-    each_month(u64(seed), (life, _) => if life.now.olm.energy <= 30 { found.push(life.now.olm) })
+    each_month_of_life(u64(seed), (life, _) => if life.now.olm.energy <= 30 {
+      found.push(life.now.olm)
+    })
   }
 
-  // Away from its colony, it can't eat again.
-  body = weak_life_at_99().now.olm
-  var oldest = Life.new(Cave { ..solid_cave(), month: body.age, colonies: [0; 4] }, body)
-  while not oldest.is_over() {
-    found.push(oldest.now.olm)
-    oldest.wait([], 1)
-  }
-
-  found
+  found + last_months(tired_life(96 * 12, steps_left: 0))
 }
 
 test "under any threat, the status line advises a move just if the olm has a step left" {
@@ -568,13 +546,6 @@ fn life_in_mud(body: Olm, months: Int) -> Life {
   Life.new(cave, body)
 }
 
-// Returns an olm that has lain still until this age, at the colony in 10 or else fasting.
-fn olm_aged(age: Int, at: grid.Chamber) -> Olm {
-  var life = Life.new(solid_cave(), Olm.new(at, mate_at: 32))
-  while life.age() < age { life.wait([], age - life.age()) }
-  life.now.olm
-}
-
 test "in a muddy pool, the line warns of starving by the month that it settles" {
   // This olm would starve in 51 months.
   body = olm_aged(950, at: 0)
@@ -593,20 +564,10 @@ test "in a muddy pool, the line warns of a century that ends before the month th
     == "The pool settles in 4 years 3 months. Your century will be over first."
 }
 
-// Returns a well fed olm that began to swim to and fro at 92, until it had so many steps left.
-fn tired_old_olm(steps: Int) -> Olm {
-  var cave = Cave { ..solid_cave(), month: 92 * 12, stream: [10, 21], colonies: [0; 4] }
-  dig(edit cave, 10, :down, :stream)
-  var life = Life.new(cave, olm_aged(92 * 12, at: 10))
-  while life.now.olm.steps_left() > steps {
-    life.step(if life.now.olm.at == 10 { :down } else { :up })
-  }
-
-  life.now.olm
-}
-
 test "if the century ends before a pool settles, the line names hunger too only if that's sooner" {
-  (state, hungry, fed) = (App.new(1), tired_old_olm(1), tired_old_olm(2))
+  state = App.new(1)
+  hungry = tired_life(92 * 12, steps_left: 1).now.olm
+  fed = tired_life(92 * 12, steps_left: 2).now.olm
   expect hungry.age + hungry.energy < 1200 < hungry.age + 83
   expect message_rows(state, life_in_mud(hungry, 83))[0]
     == "The pool settles in 6 years 11 months. You'll starve or end your century first."
@@ -620,18 +581,9 @@ test "in a muddy pool, a lone olm with no steps left keeps its own countdown" {
     == "You're too weak to swim, and will starve in 2 years 1 month."
 }
 
-// Returns an olm in each month from when it has no steps left until it dies. It lay at a colony
-// until this age, and then swam to and fro.
-fn spent_olms(age: Int, mate_at: grid.Chamber) -> List<Olm> {
-  var fed = Life.new(solid_cave(), Olm.new(10, mate_at))
-  while fed.age() < age { fed.wait([], age - fed.age()) }
-  var cave = Cave { ..solid_cave(), month: age, stream: [10, 21], colonies: [0; 4] }
-  dig(edit cave, 10, :down, :stream)
-  var life = Life.new(cave, fed.now.olm), found = List<Olm>()
-  while life.now.olm.steps_left() > 0 {
-    life.step(if life.now.olm.at == 10 { :down } else { :up })
-  }
-
+// Returns the olm in each month that's left of this life, as it lies still.
+fn last_months(take life: Life) -> List<Olm> {
+  var found = List<Olm>()
   while not life.is_over() {
     found.push(life.now.olm)
     life.wait([], 1)
@@ -644,7 +596,7 @@ test "in mud with no steps left, the line foretells a nest just if one comes, an
   state = App.new(1)
   var seen = Set<Text>()
   for (age, mate_at) in [(1, 10), (1, 32), (96 * 12, 10), (96 * 12, 32)] {
-    for body in spent_olms(age, mate_at) {
+    for body in last_months(tired_life(age, steps_left: 0, mate_at)) {
       dead = foreseeable_death(life_in_mud(body, 84)) else panic("it can't outlast that mud")
       (starves, left) = (dead.fate is some(:starved), words.span(dead.age - body.age))
       for months in 1..=26 {

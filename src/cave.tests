@@ -1,13 +1,5 @@
-import ./fixtures { dig, joined_to_stream, never_due, shaft, solid_cave, winding_cave }
-
-// Calls `check` with the cave before and after each month of a century.
-fn each_month(seed: u64, check: fn(Cave, Cave)) {
-  var cave = Cave.new(seed)
-  for _ in 0..lifespan {
-    before = cave
-    cave.pass_month()
-    check(before, cave)
-  }
+import ./fixtures {
+  dig, each_month_of_cave, joined_to_stream, never_due, shaft, solid_cave, winding_cave,
 }
 
 test "the stream can be swum from the left edge to the right" (seed: u64) {
@@ -21,7 +13,7 @@ test "the stream can be swum from the left edge to the right" (seed: u64) {
 
 test "passages dissolve and silt up on time, and only a flood clears silt" {
   var dissolved = 0, silted = 0, scoured = 0
-  each_month(
+  each_month_of_cave(
     u64(each(0..4)),
     (before, after) => for wall, was in before.passages {
       now = after.passages[wall]
@@ -48,7 +40,7 @@ test "passages dissolve and silt up on time, and only a flood clears silt" {
 
 test "floods come three to nine years apart" {
   var floods = List<Int>()
-  each_month(u64(each(0..8)), (_, cave) => if cave.is_flooding { floods.push(cave.month) })
+  each_month_of_cave(u64(each(0..8)), (_, cave) => if cave.is_flooding { floods.push(cave.month) })
   expect floods.size >= 11
   for index in 1..floods.size { expect 36 <= floods[index] - floods[index - 1] < 108 }
 }
@@ -60,7 +52,7 @@ test "the pools are apart, and off the stream" (seed: u64) {
 
 test "colonies shift, but only through open passages" {
   var shifts = 0
-  each_month(
+  each_month_of_cave(
     u64(each(0..4)),
     (before, after) => for index, from in before.colonies {
       if after.colonies[index] == from { continue }
@@ -74,7 +66,7 @@ test "colonies shift, but only through open passages" {
 
 test "shrimp are common at a colony, and only a flood takes them far from one or from the stream" {
   var at_colony = 0
-  each_month(1, (_, cave) => {
+  each_month_of_cave(1, (_, cave) => {
     if cave.has_shrimp(cave.colonies[0]) { at_colony += 1 }
     for at in 0..chamber_count {
       if cave.is_flooding or cave.stream.has(at) or not cave.has_shrimp(at) { continue }
@@ -124,7 +116,7 @@ fn can_escape(cave: Cave, from: Chamber, steps_left: Int) -> Bool {
 
 test "every threat gives four months of warning, and can be escaped" {
   var perils = Set<Peril>()
-  each_month(
+  each_month_of_cave(
     u64(each(0..12)),
     (before, after) => for at in 0..chamber_count {
       threat = after.threat(at) else continue
@@ -139,13 +131,13 @@ test "every threat gives four months of warning, and can be escaped" {
 }
 
 test "nothing threatens a pool" {
-  each_month(u64(each(0..8)), (_, cave) => {
+  each_month_of_cave(u64(each(0..8)), (_, cave) => {
     expect cave.pools.all(pool => cave.threat(pool) is none and cave.strike(pool) is none)
   })
 }
 
 test "a flood washes out the last three chambers, and carries the rest to where no trout is" {
-  each_month(u64(each(0..8)), (_, cave) => if cave.is_flooding {
+  each_month_of_cave(u64(each(0..8)), (_, cave) => if cave.is_flooding {
     for index, at in cave.stream {
       if index >= cave.stream.size - 3 {
         expect cave.strike(at) == :washout and cave.threat(at) is none
@@ -204,7 +196,7 @@ test "mud settles in seven years, unless a flood reaches it again, even in that 
 
 test "a pool is muddy for just the seven years after the last flood that reached it" (seed: u64) {
   var last_reached = Map<Chamber, Int>()
-  each_month(seed, (_, cave) => {
+  each_month_of_cave(seed, (_, cave) => {
     if cave.is_flooding {
       for at in joined_to_stream(cave) { last_reached[at] = cave.month }
     }
@@ -220,7 +212,7 @@ test "a pool is muddy for just the seven years after the last flood that reached
 }
 
 test "mud changes nothing else in the cave" {
-  each_month(u64(each(0..4)), (before, after) => {
+  each_month_of_cave(u64(each(0..4)), (before, after) => {
     clean = Cave { ..before, mud: [none; chamber_count] }.next_month()
     expect Cave { ..clean, mud: after.mud } == after
   })

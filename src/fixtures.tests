@@ -1,9 +1,11 @@
 // Small caves for tests to dig in, and whole lives for them to watch.
 import random
+import ./calendar { lifespan }
 import ./cave { Cave, Passage }
 import ./grid { Chamber, Direction, wall_count }
 import ./life { Life }
 import ./memory { Memory }
+import ./news { Event }
 import ./olm { Olm }
 
 pub const never_due = 9999
@@ -80,9 +82,57 @@ pub fn memory_of(cave: Cave, visited: [Chamber], mate_at: Chamber = 32) -> Memor
   memory
 }
 
+// Returns the life after one wait.
+pub fn after_wait(take life: Life, chosen: [Event], limit: Int = lifespan) -> Life {
+  life.wait(chosen, limit)
+  life
+}
+
+// Waits, through any warnings, until this age in months.
+pub fn lie_still_until(edit life: Life, age: Int) {
+  while life.age() < age { life.wait([], age - life.age()) }
+}
+
+// Returns an olm that has lain still until this age, at the colony in 10 or else fasting.
+pub fn olm_aged(age: Int, at: Chamber, mate_at: Chamber = 32) -> Olm {
+  var life = Life.new(solid_cave(), Olm.new(at, mate_at))
+  lie_still_until(edit life, age)
+  life.now.olm
+}
+
+// Returns a cave whose stream is only 10 and 21, for an olm to swim to and fro in.
+pub fn short_stream() -> Cave {
+  var cave = Cave { ..solid_cave(), stream: [10, 21] }
+  dig(edit cave, 10, :down, :stream)
+  cave
+}
+
+pub fn swim_across(edit life: Life) {
+  life.step(if life.now.olm.at == 10 { :down } else { :up })
+}
+
+// Returns the life of an olm that lay at a colony until this age, and then swam to and fro with no
+// food until it had so many steps left.
+pub fn tired_life(from_age: Int, steps_left: Int, mate_at: Chamber = 32) -> Life {
+  cave = Cave { ..short_stream(), month: from_age, colonies: [0; 4] }
+  var life = Life.new(cave, olm_aged(from_age, at: 10, mate_at))
+  while life.now.olm.steps_left() > steps_left { swim_across(edit life) }
+  life
+}
+
+// Calls `check` with the cave before and after each month of a century.
+pub fn each_month_of_cave(seed: u64, check: fn(Cave, Cave)) {
+  var cave = Cave.new(seed)
+  for _ in 0..lifespan {
+    before = cave
+    cave.pass_month()
+    check(before, cave)
+  }
+}
+
 // Calls `check` with the life before and after each of its months. This olm steps at random, but
 // seldom unless it's threatened, so that it usually grows old.
-pub fn each_month(seed: u64, check: fn(Life, Life)) {
+pub fn each_month_of_life(seed: u64, check: fn(Life, Life)) {
   var rng = random.new(seed)
   var life = Life.new(Cave.new(seed), Olm.new(rng.below(55), mate_at: rng.below(55)))
   while not life.is_over() {

@@ -1,14 +1,9 @@
 import ./calendar { decade, lifespan }
 import ./cave { Passage }
-import ./fixtures { dig, gallery, never_due, shaft, solid_cave }
+import ./fixtures { after_wait, dig, gallery, never_due, shaft, solid_cave }
 import ./memory { Scent }
 
 fn life_at(at: Chamber, cave: Cave) -> Life { Life.new(cave, Olm.new(at, mate_at: 32)) }
-
-fn after_wait(take life: Life, chosen: [Event]) -> Life {
-  life.wait(chosen, lifespan)
-  life
-}
 
 test "a wait ends at the first thing chosen, and passes over the rest" {
   var cave = Cave { ..solid_cave(), next_flood: 30 }
@@ -122,24 +117,19 @@ test "an olm that's swept to the spring isn't threatened by the flood that has j
   life.step(:left)
 }
 
-fn after_month(take life: Life) -> Life {
-  life.wait([], 1)
-  life
-}
-
 test "a flood's mud is news as far as the flood carries a scent, and so is mud on top of mud" {
   var cave = gallery(:crack(never_due), shaft(next_flood: 1))
   if each(true, false) { cave.mud[9] = each(1, 50) }
-  expect after_month(life_at(3, cave)).latest.has(:pool(9, :muddied))
-  expect not after_month(life_at(3, cave)).latest.has(:pool(9, :settled))
-  expect not after_month(life_at(2, cave)).latest.any(item => item is :pool(_, _))
+  expect after_wait(life_at(3, cave), [], limit: 1).latest.has(:pool(9, :muddied))
+  expect not after_wait(life_at(3, cave), [], limit: 1).latest.has(:pool(9, :settled))
+  expect not after_wait(life_at(2, cave), [], limit: 1).latest.any(item => item is :pool(_, _))
 }
 
 test "a pool's settling is news as far as still water carries a scent, and isn't a new scent" {
   var cave = gallery(cave: shaft())
   cave.mud[9] = 1
-  expect after_month(life_at(6, cave)).latest == [:pool(9, :settled)]
-  expect after_month(life_at(5, cave)).latest == []
+  expect after_wait(life_at(6, cave), [], limit: 1).latest == [:pool(9, :settled)]
+  expect after_wait(life_at(5, cave), [], limit: 1).latest == []
 }
 
 test "finding a pool muddy is only a new scent" {

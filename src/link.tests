@@ -1,5 +1,7 @@
 import ./cave { Passage }
-import ./fixtures { dig, each_month, joined_to_stream, memory_of, never_due, shaft, winding_cave }
+import ./fixtures {
+  dig, each_month_of_life, joined_to_stream, memory_of, never_due, shaft, winding_cave,
+}
 import ./olm { Olm }
 
 test "it can't tell by a passage that it has never felt" {
@@ -43,7 +45,7 @@ test "the way to the stream may be however many passages" {
 }
 
 test "an olm that has just felt the whole cave is always sure, and right" {
-  each_month(
+  each_month_of_life(
     u64(each(0..6)),
     (_, life) => for pool in life.now.cave.pools {
       truth: Link = if joined_to_stream(life.now.cave).has(pool) { :open } else { :cut_off }

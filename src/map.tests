@@ -1,5 +1,5 @@
 import ./cave { Cave, Threat }
-import ./fixtures { dig, each_month, memory_of, never_due, solid_cave }
+import ./fixtures { dig, each_month_of_life, memory_of, never_due, solid_cave }
 import ./memory { FeltThreat }
 
 // The scene of an olm that has just hatched in the top left chamber.
@@ -53,7 +53,7 @@ fn block(lines: [Str], left: Int, top: Int, columns: Int, rows: Int) -> Text {
 test "a way that's drawn as open really is, and only a crack that opened six years ago is in doubt" {
   var seen = Set<Text>()
   for seed in 0..12 {
-    each_month(u64(seed), (_, life) => {
+    each_month_of_life(u64(seed), (_, life) => {
       if life.age() % 7 != 0 { return }
       now = life.now
       shown = draw(Scene { memory: now.memory, month: life.age(), olm_at: now.olm.at }).text()

@@ -1,4 +1,4 @@
-import ./fixtures { each_month, gallery, memory_of }
+import ./fixtures { each_month_of_life, gallery, memory_of }
 
 test "it feels threats and walls one open passage away, and no farther" {
   var cave = gallery()
@@ -85,7 +85,7 @@ test "it's sure of rock and the stream for good, and never of a wall that it has
 }
 
 test "it's never wrong about a wall that it's sure of" (seed: u64) {
-  each_month(
+  each_month_of_life(
     seed,
     (_, life) => for wall, passage in life.now.cave.passages {
       if life.now.memory.is_open(wall, life.age()) is some(is_open) {

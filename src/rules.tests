@@ -3,7 +3,7 @@
 import random
 import ./calendar { lifespan }
 import ./cave { Cave, Passage }
-import ./fixtures { dig, each_month, solid_cave }
+import ./fixtures { after_wait, dig, each_month_of_life, lie_still_until, solid_cave }
 import ./grid { Chamber, Direction }
 import ./life { Life }
 import ./news { Event, News }
@@ -31,11 +31,6 @@ fn each_move(seed: u64, events: [Event], check: fn(Life, Move)) -> Life {
     life.wait(chosen, limit)
   }
 
-  life
-}
-
-fn after_wait(take life: Life, chosen: [Event], limit: Int) -> Life {
-  life.wait(chosen, limit)
   life
 }
 
@@ -137,7 +132,7 @@ test "a wait doesn't end for a trout nearby that a flood will flush out" {
 
 test "the olm remembers just the walls, scents and mud that it has sensed" (seed: u64) {
   var known = Knowledge {}
-  each_month(seed, (life, _) => {
+  each_month_of_life(seed, (life, _) => {
     _ = known.learn(life.now.cave, life.now.olm)
     expect Set.of(life.now.memory.scents) == known.scents
     for wall, passage in life.now.memory.passages { expect passage == known.walls.get(wall) }
@@ -156,7 +151,7 @@ fn pool_news(before: Life, after: Life) -> List<News> {
 }
 
 test "the journal tells of just the changes in pools that the olm can smell" (seed: u64) {
-  each_month(seed, (before, after) => {
+  each_month_of_life(seed, (before, after) => {
     is_killed = after.now.olm.fate is some(:killed(_))
     expected = if is_killed { List<News>() } else { pool_news(before, after) }
     expect after.latest.filter(item => item is :pool(_, _)) == expected
@@ -190,7 +185,7 @@ test "until the pair nest, mud makes no difference to steps, scents, shrimp or t
 }
 
 test "the mate comes only through open passages, and then follows for good" (seed: u64) {
-  each_month(seed, (before, after) => {
+  each_month_of_life(seed, (before, after) => {
     now = after.now
     match (before.now.olm.mate, now.olm.mate) {
       (:following, mate) => expect mate is :following
@@ -219,7 +214,7 @@ fn can_flee(life: Life) -> Bool {
 }
 
 test "an olm with three steps left can flee any threat that finds it lying still" (seed: u64) {
-  each_month(seed, (before, after) => {
+  each_month_of_life(seed, (before, after) => {
     is_found = before.threat() is none and after.now.olm.steps == before.now.olm.steps
     if is_found and after.now.olm.steps_left() >= 3 { expect can_flee(after) }
   })
@@ -233,7 +228,7 @@ test "fleeing a washout at the spring can take all three steps" {
   for from in 51..54 { dig(edit cave, from, :right, :stream) }
   dig(edit cave, 43, :down, :open(next_flood - 5))
   var life = Life.new(cave, Olm.new(43, mate_at: 32))
-  while life.age() < next_flood - 6 { life.wait([], 1) }
+  lie_still_until(edit life, next_flood - 6)
   life.step(:down)
   while life.threat() is none { life.wait([], lifespan) }
   expect life.now.olm.steps_left() == steps_left and can_flee(life) == (steps_left == 3)

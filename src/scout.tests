@@ -1,4 +1,5 @@
 import ./calendar { lifespan }
+import ./fixtures { lie_still_until }
 import ./life { Life }
 import /test/reach { can_reach_a_pool }
 
@@ -6,7 +7,7 @@ test "following a cave's solution wins the real game, after fifteen years at lea
   start = fair_start(each(1..=12))
   var life = Life.new(start.cave, start.olm)
   for step in start.solution.steps {
-    while life.age() < step.age { life.wait([], step.age - life.age()) }
+    lie_still_until(edit life, step.age)
     life.step(step.direction)
   }
 
