@@ -8,9 +8,18 @@ import ./fixtures {
 import ./grid
 import ./life { Entry }
 import ./news { Danger, News }
+import ./reading { journal_rows, journal_text, status_line }
 import ./screen
 import ./senses
 import ./words
+
+// Only this module can set an App's fields, so these let any test put the game in a given state.
+pub fn with_life(state: App, life: Life) -> App { App { ..state, life } }
+
+pub fn with_outcome(state: App, outcome: Outcome) -> App { App { ..state, outcome } }
+
+// Returns the text of the smallest screen, with this life in place of the game's own.
+pub fn screen_of(state: App, life: Life) -> Text { screen.draw(with_life(state, life), 24).text() }
 
 // Returns the cave with everything changed that's beyond an olm's senses at this place.
 fn with_distance_changed(take cave: Cave, at: grid.Chamber) -> Cave {
@@ -41,8 +50,8 @@ test "the screen gives away nothing that the olm can't sense" {
   cave = Cave.new(u64(each(0..4)))
   at = each(0, 16, 27, 38, 54)
   body = Olm.new(at, mate_at: 5)
-  shown = screen.draw(App { ..state, life: Life.new(cave, body) }, 24)
-  changed = screen.draw(App { ..state, life: Life.new(with_distance_changed(cave, at), body) }, 24)
+  shown = screen.draw(with_life(state, Life.new(cave, body)), 24)
+  changed = screen.draw(with_life(state, Life.new(with_distance_changed(cave, at), body)), 24)
   expect shown.runs() == changed.runs()
 }
 
@@ -97,8 +106,8 @@ test "at any age, and in a flood, the screen ignores what the olm can't sense" {
       if cave.is_flooding { oldest_in_flood = max(oldest_in_flood, life.age()) }
       if not (cave.is_flooding or life.threat() is not none or life.age() % 25 == 0) { return }
       twin = Life.new(with_unsensed_changed(cave, body), body)
-      expect screen.draw(App { ..state, life: Life.new(cave, body) }, 24).runs()
-        == screen.draw(App { ..state, life: twin }, 24).runs()
+      expect screen.draw(with_life(state, Life.new(cave, body)), 24).runs()
+        == screen.draw(with_life(state, twin), 24).runs()
     })
   }
 
@@ -133,7 +142,7 @@ test "two lives that differ only behind rock look the same from hatching until t
   var oldest = 0
   for seed in 0..4 {
     var rng = random.new(seed)
-    var twins = [100, 200].map(far => App { ..start, life: split_life(u64(seed), u64(far + seed)) })
+    var twins = [100, 200].map(far => with_life(start, split_life(u64(seed), u64(far + seed))))
     while not twins[0].shown_life().is_over() {
       expect screen.draw(twins[0], 30).runs() == screen.draw(twins[1], 30).runs()
       move = rng.below(16)
@@ -157,11 +166,6 @@ test "two lives that differ only behind rock look the same from hatching until t
   expect oldest > 60 * 12
 }
 
-// Returns the rows of the smallest screen, from the status line to the end of the journal.
-fn message_rows(state: App, life: Life) -> List<Text> {
-  screen.draw(App { ..state, life }, 24).text().lines()[18..22].map(row => "{row.trim()}")
-}
-
 fn expected_warning(danger: Danger) -> Text {
   match danger {
     :hazard(peril, _) => if peril is :trout { "A trout is on the prowl" } else { "The roof groans" }
@@ -182,14 +186,14 @@ test "every danger is put into words in the month that it's noticed, whatever th
     :nothing_chosen,
     :under_threat,
   )
-  state = App { ..App.new(1), outcome }
+  state = with_outcome(App.new(1), outcome)
   var seen = Set<Text>()
   for seed in 0..30 {
     each_month_of_life(
       u64(seed),
       (_, life) => for item in life.latest {
         :danger(danger) = item else continue
-        expect message_rows(state, life).join(" ").contains(expected_warning(danger))
+        expect journal_text(screen_of(state, life)).contains(expected_warning(danger))
         seen.add(expected_warning(danger))
       },
     )
@@ -232,7 +236,7 @@ test "an uneaten shrimp's sentence gives the real reason, and the first month fo
       months = last_meal + 48 - life.age()
       is_full = body.energy + 75 > 1001
       reason = if is_full { "full" } else { "digesting for {words.span(months)} more" }
-      expect message_rows(state, life).join(" ").contains("A shrimp passes, but you're {reason}.")
+      expect journal_text(screen_of(state, life)).contains("A shrimp passes, but you're {reason}.")
       if is_full {
         seen.add("full, digesting {months > 0 and last_meal > 0}")
       } else if months_to_appetite(body) is some(waited) {
@@ -259,7 +263,7 @@ test "a flood's many scents don't push its danger off the screen" {
   var life = Life.new(cave, Olm.new(44, mate_at: 26))
   life.wait([], 1)
   expect life.latest.count(item => item is :scent(_)) == 7
-  expect message_rows(App.new(1), life).join(" ").contains("It sweeps you downstream.")
+  expect journal_text(screen_of(App.new(1), life)).contains("It sweeps you downstream.")
 }
 
 test "a crowded month leaves out its scents, then its mud, and never its dangers" {
@@ -280,7 +284,7 @@ test "a crowded month leaves out its scents, then its mud, and never its dangers
 
   // A refusal takes one of the journal's three rows.
   (outcome, muddied) = each((Outcome.stepped, 2), (Outcome.refused(:solid_rock), 1))
-  shown = message_rows(App { ..App.new(1), outcome }, life).join(" ")
+  shown = journal_text(screen_of(with_outcome(App.new(1), outcome), life))
   expect shown.contains("A flood roars through. It sweeps you downstream.")
   expect shown.contains("You're 80, and no olm outlives its century.")
   expect shown.count("The flood muddies the pool") == muddied and not shown.contains("You smell")
@@ -289,7 +293,7 @@ test "a crowded month leaves out its scents, then its mud, and never its dangers
 test "no mix of a flood's other news pushes its dangers off the screen" {
   // The olm is warned of hunger in month 726, and it's swept to 47.
   (next_flood, mate_at) = (each(1, 726), each(26, 47))
-  state = App { ..App.new(1), outcome: each(Outcome.stepped, :refused(:solid_rock)) }
+  state = with_outcome(App.new(1), each(Outcome.stepped, :refused(:solid_rock)))
   var has_seen_shrimp = false
   for seed in 0..8 {
     var cave = Cave {
@@ -314,7 +318,7 @@ test "no mix of a flood's other news pushes its dangers off the screen" {
     if life.now.cave.has_shrimp(47) { has_seen_shrimp = true }
     for item in life.latest {
       :danger(danger) = item else continue
-      expect message_rows(state, life).join(" ").contains(expected_warning(danger))
+      expect journal_text(screen_of(state, life)).contains(expected_warning(danger))
     }
   }
 
@@ -337,7 +341,7 @@ fn fits_in(rows: Int, entries: [Entry]) -> Bool {
 // Checks the journal's rows against the month that ended a wait for `chosen`. Returns whether the
 // chosen news was kept ahead of news that would otherwise outrank it.
 fn expect_awaited_news(state: App, chosen: [Event], rows: Int) -> Bool {
-  shown = message_rows(state, state.life)[1..=rows].join(" ")
+  shown = journal_rows(screen_of(state, state.life))[..rows].join(" ")
   month = state.life.journal.filter(entry => entry.month == state.life.age())
   told = month.filter(entry => shown.contains(words.entry(entry)))
   awaited = month.filter(entry => keeping_rank(entry.news) < 3 and entry.news.ends_wait(chosen))
@@ -367,7 +371,7 @@ test "only dangers and the life's end crowd out the last of the news that ended 
   for seed in 0..60 {
     var rng = random.new(seed)
     life = Life.new(Cave.new(u64(seed)), Olm.new(rng.below(55), mate_at: rng.below(55)))
-    var state = App { ..start, life }
+    var state = with_life(start, life)
     while not state.life.is_over() {
       if state.life.threat() is not none or rng.below(4) == 0 {
         state.step(Direction.all[rng.below(4)])
@@ -385,7 +389,8 @@ test "only dangers and the life's end crowd out the last of the news that ended 
       if expect_awaited_news(state, chosen, 3) { promotions += 1 }
 
       // A refusal takes one of the journal's rows, and the player may have chosen anew by then.
-      refused = App { ..state, outcome: :refused(:solid_rock), chosen: [] }
+      var refused = with_outcome(state, :refused(:solid_rock))
+      for event in state.chosen { refused.toggle(event) }
       if expect_awaited_news(refused, chosen, 2) { promotions += 1 }
     }
   }
@@ -400,14 +405,15 @@ test "a refused wait leaves the countdown in view, and as many dangers as a mont
   var life = Life.new(cave, Olm.new(43, mate_at: 32))
   lie_still_until(edit life, 959)
   life.step(:down)
-  var state = App { ..App.new(1), life }
+  var state = with_life(App.new(1), life)
   state.wait()
   expect state.life == life
 
-  rows = message_rows(state, life)
-  expect rows[0].contains("wash you out of the cave in 4 months") and rows[3].contains("Press w")
+  shown = screen_of(state, life)
+  expect status_line(shown).contains("wash you out of the cave in 4 months")
+  expect journal_rows(shown)[2].contains("Press w")
   for danger in [Danger.hunger(0), :age(80), :rising_water] {
-    expect rows[1..3].join(" ").contains(expected_warning(danger))
+    expect journal_rows(shown)[..2].join(" ").contains(expected_warning(danger))
   }
 }
 
@@ -432,7 +438,7 @@ test "the status line counts down to whatever is about to kill the olm, or carry
         none => return
       }
 
-      expect message_rows(state, life)[0].contains("{opening} {words.span(months)}")
+      expect status_line(screen_of(state, life)).contains("{opening} {words.span(months)}")
       seen.add(opening)
     })
   }
@@ -468,7 +474,8 @@ test "a countdown gives the death that an olm lying still really meets, and its 
         else => "century will be over in"
       }
 
-      expect message_rows(state, life)[0].contains("{opening} {words.span(dead.age - life.age())}.")
+      expect status_line(screen_of(state, life))
+        .contains("{opening} {words.span(dead.age - life.age())}.")
       seen.add(opening)
     })
   }
@@ -480,7 +487,7 @@ test "a weak olm of 99 isn't promised more time than its century has left" {
   life = tired_life(96 * 12, steps_left: 0)
   months_left = 1200 - life.age()
   expect life.age() / 12 == 99 and 0 < months_left < life.now.olm.energy
-  expect message_rows(App.new(1), life)[0].contains("in {words.span(months_left)}.")
+  expect status_line(screen_of(App.new(1), life)).contains("in {words.span(months_left)}.")
 }
 
 // Returns this olm in solid rock, with the peril due in its chamber after so many months.
@@ -529,7 +536,7 @@ test "under any threat, the status line advises a move just if the olm has a ste
 
         is_weak = body.energy <= 25
         ending = if is_weak { " You're too weak to flee." } else { advice }
-        expect message_rows(state, life)[0] == countdown + ending
+        expect status_line(screen_of(state, life)) == countdown + ending
         if is_weak { weak_deaths.add("{dead.fate else panic("it has died")}") }
       }
     }
@@ -549,18 +556,18 @@ fn life_in_mud(body: Olm, months: Int) -> Life {
 test "in a muddy pool, the line warns of starving by the month that it settles" {
   // This olm would starve in 51 months.
   body = olm_aged(950, at: 0)
-  state = App { ..App.new(1), outcome: each(Outcome.stepped, :waited(9), :refused(:solid_rock)) }
-  expect message_rows(state, life_in_mud(body, 50))[0]
+  state = with_outcome(App.new(1), each(Outcome.stepped, :waited(9), :refused(:solid_rock)))
+  expect status_line(screen_of(state, life_in_mud(body, 50)))
     == "The pool settles in 4 years 2 months. It's cut off from the stream."
-  expect message_rows(state, life_in_mud(body, 51))[0]
+  expect status_line(screen_of(state, life_in_mud(body, 51)))
     == "The pool settles in 4 years 3 months. Without a meal, you'd starve first."
 }
 
 test "in a muddy pool, the line warns of a century that ends before the month that it settles" {
   (state, body) = (App.new(1), olm_aged(1150, at: 10))
-  expect message_rows(state, life_in_mud(body, 50))[0]
+  expect status_line(screen_of(state, life_in_mud(body, 50)))
     == "The pool settles in 4 years 2 months. It's cut off from the stream."
-  expect message_rows(state, life_in_mud(body, 51))[0]
+  expect status_line(screen_of(state, life_in_mud(body, 51)))
     == "The pool settles in 4 years 3 months. Your century will be over first."
 }
 
@@ -569,15 +576,15 @@ test "if the century ends before a pool settles, the line names hunger too only 
   hungry = tired_life(92 * 12, steps_left: 1).now.olm
   fed = tired_life(92 * 12, steps_left: 2).now.olm
   expect hungry.age + hungry.energy < 1200 < hungry.age + 83
-  expect message_rows(state, life_in_mud(hungry, 83))[0]
+  expect status_line(screen_of(state, life_in_mud(hungry, 83)))
     == "The pool settles in 6 years 11 months. You'll starve or end your century first."
   expect 1200 < fed.age + fed.energy < fed.age + 83
-  expect message_rows(state, life_in_mud(fed, 83))[0]
+  expect status_line(screen_of(state, life_in_mud(fed, 83)))
     == "The pool settles in 6 years 11 months. Your century will be over first."
 }
 
 test "in a muddy pool, a lone olm with no steps left keeps its own countdown" {
-  expect message_rows(App.new(1), life_in_mud(olm_aged(976, at: 0), each(1, 84)))[0]
+  expect status_line(screen_of(App.new(1), life_in_mud(olm_aged(976, at: 0), each(1, 84))))
     == "You're too weak to swim, and will starve in 2 years 1 month."
 }
 
@@ -605,7 +612,7 @@ test "in mud with no steps left, the line foretells a nest just if one comes, an
         while not later.is_over() { later.wait([], 26) }
         nests = later.now.olm.fate is some(:nested)
         settling = "The pool settles in {words.span(later.age() - body.age)}."
-        expect message_rows(state, life)[0] == match (nests, starves) {
+        expect status_line(screen_of(state, life)) == match (nests, starves) {
           (true, true) => "{settling} You'd starve in {left}."
           (true, false) => "{settling} Your century ends in {left}."
           (false, true) => "You're too weak to swim, and will starve in {left}."
@@ -630,7 +637,7 @@ test "in any muddy pool, the whole countdown is followed by a warning, the truth
     while not life.is_over() and life.now.olm.steps_left() > 0 and life.age() < 90 * 12 {
       if life.now.cave.mud[pool] is some(settles) {
         months = settles - life.age()
-        line = message_rows(state, life)[0]
+        line = status_line(screen_of(state, life))
         countdown = "The pool settles in {words.span(months)}."
         if life.now.olm.energy <= months {
           expect line == "{countdown} Without a meal, you'd starve first."
@@ -659,17 +666,17 @@ test "a pool that's cut off one chamber away is no news, and ends no wait" {
   var life = Life.new(cave, Olm.new(42, mate_at: 0))
   life.step(:up)
   state = App.new(1)
-  expect message_rows(state, life)[0]
+  expect status_line(screen_of(state, life))
     == "The pool settles in 6 years 11 months. It's open to the stream."
 
   journal = life.journal
   life.wait(Event.all, 4)
   expect life.age() == 5 and life.journal == journal
-  expect message_rows(state, life)[0]
+  expect status_line(screen_of(state, life))
     == "The pool settles in 6 years 7 months. It's cut off from the stream."
 }
 
 test "the longest line that tells of the stream fits" {
-  expect message_rows(App.new(1), life_in_mud(olm_aged(0, at: 0), 83))[0]
+  expect status_line(screen_of(App.new(1), life_in_mud(olm_aged(0, at: 0), 83)))
     == "The pool settles in 6 years 11 months. It's cut off from the stream."
 }

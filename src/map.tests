@@ -1,6 +1,7 @@
 import ./cave { Cave, Threat }
 import ./fixtures { dig, each_month_of_life, memory_of, never_due, solid_cave }
 import ./memory { FeltThreat }
+import ./reading { cells }
 
 // The scene of an olm that has just hatched in the top left chamber.
 fn corner_scene(cave: Cave, mate_at: Chamber = 32) -> Scene {
@@ -9,9 +10,7 @@ fn corner_scene(cave: Cave, mate_at: Chamber = 32) -> Scene {
 
 // Returns the first four columns of the first two rows of chambers.
 fn top_left(scene: Scene) -> List<Text> {
-  draw(scene).text().lines().first_items(7).map(line => {
-    line.char_list().first_items(30).map(char => "{char}").join("").trim_end()
-  })
+  cells(draw(scene).text(), 0, 0, 30, 7).map(row => "{row.trim_end()}")
 }
 
 fn sample_cave() -> Cave {
@@ -43,13 +42,6 @@ test "remembered cracks and silt go on growing" {
   expect top_left(scene)[2..4] == ["██▖   ▗▄▄▖   ▗::╰───╯", "██▌   ▐██:::::██"]
 }
 
-// Returns a block of the map's cells, row after row.
-fn block(lines: [Str], left: Int, top: Int, columns: Int, rows: Int) -> Text {
-  lines[top..top + rows]
-    .flat_map(line => line.pad_end(width).char_list()[left..left + columns].map(cell => "{cell}"))
-    .join("")
-}
-
 test "a way that's drawn as open really is, and only a crack that opened six years ago is in doubt" {
   var seen = Set<Text>()
   for seed in 0..12 {
@@ -57,15 +49,14 @@ test "a way that's drawn as open really is, and only a crack that opened six yea
       if life.age() % 7 != 0 { return }
       now = life.now
       shown = draw(Scene { memory: now.memory, month: life.age(), olm_at: now.olm.at }).text()
-      lines = shown.lines()
       for at in 0..chamber_count {
         (x, y) = corner_of(at)
         for way in grid.exits(at).filter(way => way.to > at) {
           felt = now.memory.passages[way.wall] else continue
           shape = if way.direction is :down {
-            block(lines, x + 2, y + 3, 5, 1)
+            cells(shown, x + 2, y + 3, 5, 1).join("")
           } else {
-            block(lines, x + 7, y + 1, 2, 2)
+            cells(shown, x + 7, y + 1, 2, 2).join("")
           }
 
           is_in_doubt = shape == ". ? ." or shape == "  .?"
@@ -112,7 +103,7 @@ test "under a threat, the mate and a colony are both marks on the olm's tail" {
   var cave = Cave { ..solid_cave(), colonies: [0; 4] }
   cave.hazards[0] = Threat { peril: :trout, due: 4, ends: 16 }
   hunted = Scene { ..corner_scene(cave), has_mate: true, faces_left: true }
-  expect block(draw(hunted).text().lines(), 2, 1, 5, 2) == "@\}~§&!<><!"
+  expect cells(draw(hunted).text(), 2, 1, 5, 2) == ["@\}~§&", "!<><!"]
 }
 
 test "a chamber shows just what's known to be in it, in every mix" {
@@ -146,11 +137,11 @@ test "a chamber shows just what's known to be in it, in every mix" {
     olm_at = if has_olm { 0 } else { 54 }
     shown =
       draw(Scene { memory, month: 0, olm_at, faces_left, has_mate: has_mate and has_olm }).text()
-    cells = block(shown.lines(), 2, 1, 5, 2)
-    expect cells.contains(if faces_left { "@\}~" } else { "~\{@" }) == has_olm
-    expect cells.count("&") == (if has_mate { 1 } else { 0 })
-    expect cells.count("§") == (if has_colony { 1 } else { 0 })
-    expect marks.all(mark => cells.contains(mark))
-    expect cells.contains("╰") == has_pool and cells.contains("!") == (peril is not none)
+    inside = cells(shown, 2, 1, 5, 2).join("")
+    expect inside.contains(if faces_left { "@\}~" } else { "~\{@" }) == has_olm
+    expect inside.count("&") == (if has_mate { 1 } else { 0 })
+    expect inside.count("§") == (if has_colony { 1 } else { 0 })
+    expect marks.all(mark => inside.contains(mark))
+    expect inside.contains("╰") == has_pool and inside.contains("!") == (peril is not none)
   }
 }

@@ -1,5 +1,6 @@
 // A Session runs the view with no terminal.
 import ./fixtures { joined_to_stream }
+import ./reading { chamber_rows, expect_status, journal_rows, journal_text, way_down }
 
 fn render(edit session: ui.Session, edit state: App) -> Text {
   session.render((edit provider) => with ui.View = edit provider { show(edit state) }).text()
@@ -16,6 +17,17 @@ fn type_keys(edit state: App, keys: Str) -> Text {
   }
 }
 
+// Returns the screen after these keys, with _ for Space. Each time-lapse plays out before the next.
+fn play(edit state: App, keys: Str) -> Text {
+  for key in keys.replace("_", " ").chars {
+    press(edit state, :char(key))
+    while state.lapse is not none { state.advance_lapse() }
+  }
+
+  type_keys(edit state, "")
+}
+
+// Returns the screen after these keys are typed in cave 1.
 fn screen_after(keys: Str) -> Text {
   var state = App.new(1)
   type_keys(edit state, keys)
@@ -331,22 +343,6 @@ test "in cave 31, a step refused for weakness advises waiting for a shrimp, but 
   expect shown.contains("You're too weak to swim.") and not shown.contains("Wait for a shrimp")
 }
 
-// Returns the screen after these keys, with _ for Space. Each time-lapse plays out before the next.
-fn play(edit state: App, keys: Str) -> Text {
-  for key in keys.replace("_", " ").chars {
-    press(edit state, :char(key))
-    while state.lapse is not none { state.advance_lapse() }
-  }
-
-  type_keys(edit state, "")
-}
-
-// Checks the age at the top of the screen, and the whole status line.
-fn expect_status(shown: Str, age: Str, status: Str) {
-  expect shown.starts_with("Age {age} ")
-  expect shown.lines()[18].trim() == status
-}
-
 test "in cave 21, the pool is clear, and the pair nest as they arrive" {
   var state = App.new(21)
   expect play(edit state, "lllklklkl____l__hj_llk")
@@ -504,7 +500,7 @@ test "in cave 1638, a pair with no steps left is told that the pool settles befo
   var state = App.new(1638)
   weak = play(edit state, "lkllllk________l____l_jll_________klk_jh_k_")
   expect_status(weak, "76y 7m", "The pool settles in 8 months. You'd starve in 2 years 1 month.")
-  expect weak.lines()[21].trim() == "76y You're too weak to swim until you eat."
+  expect journal_rows(weak)[2] == "76y You're too weak to swim until you eat."
   expect play(edit state, "_").contains("You nested at 77 years 3 months")
 }
 
@@ -542,19 +538,12 @@ test "a time-lapse in a muddy pool doesn't tell of the stream" {
   expect_status(render(edit session, edit state), "20y 10m", "You lie still…")
 }
 
-// Returns the five cells across a chamber. Rows 1 and 2 are inside it, and row 3 is the way down.
-fn chamber_row(shown: Str, at: grid.Chamber, row: Int) -> Text {
-  cells = shown.lines()[1 + 3 * grid.row_of(at) + row].pad_end(80).char_list()
-  left = 7 * grid.column_of(at) + 2
-  cells[left..left + 5].map(cell => "{cell}").join("")
-}
-
 test "in cave 131, a crack that opened unfelt is drawn as open for six years, and then in doubt" {
   var state = App.new(131)
   hatched_at = state.life.now.olm.at
   sure = play(edit state, "_l_yyyyyymmmmmmm")
-  expect sure.starts_with("Age 10y 4m ") and chamber_row(sure, hatched_at, 3) == "▌   ▐"
-  expect chamber_row(play(edit state, "m"), hatched_at, 3) == ". ? ."
+  expect sure.starts_with("Age 10y 4m ") and way_down(sure, hatched_at) == "▌   ▐"
+  expect way_down(play(edit state, "m"), hatched_at) == ". ? ."
   expect state.life.now.cave.open_exits(hatched_at).any(way => way.direction is :down)
 }
 
@@ -562,13 +551,10 @@ test "in cave 131, a crack that has opened and silted up is in doubt until it's 
   var state = App.new(131)
   hatched_at = state.life.now.olm.at
   unsure = play(edit state, "_l__l")
-  expect unsure.starts_with("Age 12y 5m ") and chamber_row(unsure, hatched_at, 3) == ". ? ."
+  expect unsure.starts_with("Age 12y 5m ") and way_down(unsure, hatched_at) == ". ? ."
   expect not state.life.now.cave.open_exits(hatched_at).any(way => way.direction is :down)
-  expect chamber_row(play(edit state, "hhhhhh"), hatched_at, 3) == ":::::"
+  expect way_down(play(edit state, "hhhhhh"), hatched_at) == ":::::"
 }
-
-// Returns the journal's rows as one line.
-fn journal_text(shown: Str) -> Text { shown.lines()[19..22].map(row => row.trim()).join(" ") }
 
 test "in cave 1117, a starving olm is told how long it's digesting for, and isn't called full" {
   var state = App.new(1117)
@@ -603,26 +589,25 @@ test "in cave 1090, the journal keeps a scent that ended the wait, whatever key 
   expect journal_text(play(edit state, "m")) == journal and state.life.latest.is_empty()
 }
 
-fn own_chamber(shown: Str, state: App) -> List<Text> {
-  [1, 2].map(row => chamber_row(shown, state.life.now.olm.at, row))
-}
-
 test "in cave 509, a washout's mark doesn't hide the mate" {
   var state = App.new(509)
   shown = play(edit state, "___wl_l_h___l__")
-  expect shown.starts_with("Age 20y 5m ") and own_chamber(shown, state) == ["&~~\{@", "!≈≈≈!"]
+  expect shown.starts_with("Age 20y 5m ")
+    and chamber_rows(shown, state.life.now.olm.at) == ["&~~\{@", "!≈≈≈!"]
 }
 
 test "in cave 1921, the olm's muddy pool shows its colony" {
   var state = App.new(1921)
   shown = play(edit state, "lnklk__p_lk")
-  expect shown.starts_with("Age 17y 5m ") and own_chamber(shown, state) == ["~~~\{@", "╰§7░╯"]
+  expect shown.starts_with("Age 17y 5m ")
+    and chamber_rows(shown, state.life.now.olm.at) == ["~~~\{@", "╰§7░╯"]
 }
 
 test "in cave 1638, the winning screen shows the pair in their clear pool" {
   var state = App.new(1638)
   shown = play(edit state, "lkllllk________l____l_jll_________klk_jh_k__")
-  expect shown.contains("You win!") and own_chamber(shown, state) == ["@\}~~~", "╰&──╯"]
+  expect shown.contains("You win!")
+    and chamber_rows(shown, state.life.now.olm.at) == ["@\}~~~", "╰&──╯"]
 }
 
 test "the last screen of a won life shows all that's really in each chamber" {
@@ -642,7 +627,7 @@ test "the last screen of a won life shows all that's really in each chamber" {
   (shown, now) = (type_keys(edit state, ""), state.life.now)
   expect now.olm.fate is some(:nested)
   for at in 0..grid.chamber_count {
-    cells = chamber_row(shown, at, 1) + chamber_row(shown, at, 2)
+    cells = chamber_rows(shown, at).join("")
     expect cells.contains("@") == (at == now.olm.at) and cells.contains("&") == (at == now.olm.at)
     expect cells.contains("§") == now.cave.colonies.has(at)
     expect cells.contains("╰") == now.cave.pools.has(at)
