@@ -1,13 +1,14 @@
-// A Session runs the view with no terminal.
+// Which key does what. The helpers here press keys for other modules' tests too, in a Session,
+// which runs the view with no terminal.
 import ./fixtures { joined_to_stream }
-import ./reading { chamber_rows, expect_status, journal_rows, journal_text, way_down }
+import ./reading { chamber_rows, expect_status, journal_rows, way_down }
 
-fn render(edit session: ui.Session, edit state: App) -> Text {
+pub fn render(edit session: ui.Session, edit state: App) -> Text {
   session.render((edit provider) => with ui.View = edit provider { show(edit state) }).text()
 }
 
 // Returns the screen after these keys are typed, and any time-lapse has played out.
-fn type_keys(edit state: App, keys: Str) -> Text {
+pub fn type_keys(edit state: App, keys: Str) -> Text {
   var session = ui.Session.new((80, 24))
   session.send_keys(keys)
   loop {
@@ -18,7 +19,7 @@ fn type_keys(edit state: App, keys: Str) -> Text {
 }
 
 // Returns the screen after these keys, with _ for Space. Each time-lapse plays out before the next.
-fn play(edit state: App, keys: Str) -> Text {
+pub fn play(edit state: App, keys: Str) -> Text {
   for key in keys.replace("_", " ").chars {
     press(edit state, :char(key))
     while state.lapse is not none { state.advance_lapse() }
@@ -28,13 +29,13 @@ fn play(edit state: App, keys: Str) -> Text {
 }
 
 // Returns the screen after these keys are typed in cave 1.
-fn screen_after(keys: Str) -> Text {
+pub fn screen_after(keys: Str) -> Text {
   var state = App.new(1)
   type_keys(edit state, keys)
 }
 
 // Lies still, through every warning, until the life is over.
-fn wait_to_the_end(edit state: App) {
+pub fn wait_to_the_end(edit state: App) {
   while not state.life.is_over() {
     _ = type_keys(edit state, if state.life.threat() is none { " " } else { "w" })
   }
@@ -556,39 +557,6 @@ test "in cave 131, a crack that has opened and silted up is in doubt until it's 
   expect way_down(play(edit state, "hhhhhh"), hatched_at) == ":::::"
 }
 
-test "in cave 1117, a starving olm is told how long it's digesting for, and isn't called full" {
-  var state = App.new(1117)
-  shown = play(edit state, "llllklllll__hhoohhhlhhh_k______kjjllll__hhlh")
-  expect shown.starts_with("Age 26y 11m ")
-  expect journal_text(shown).contains("A shrimp passes, but you're digesting for 9 months more.")
-  expect journal_text(shown).contains("You're too weak to swim until you eat.")
-}
-
-test "in cave 8, an olm that's digesting is called full only while a meal wouldn't fit" {
-  var state = App.new(8)
-  full = play(edit state, "s_______")
-  expect full.starts_with("Age 12y 2m ")
-  expect journal_text(full).contains("A shrimp passes, but you're full.")
-  later = play(edit state, "_")
-  expect later.starts_with("Age 13y 3m ")
-  expect journal_text(later)
-    .contains("A shrimp passes, but you're digesting for 2 years 4 months more.")
-}
-
-test "in cave 1090, the journal keeps a scent that ended the wait, whatever key comes next" {
-  var state = App.new(1090)
-  shown = play(edit state, "ljlkkljllfk________h__p____________")
-  expect shown.starts_with("Age 54y 4m ") and state.chosen == [:scent]
-  journal = journal_text(shown)
-  expect journal.contains("A flood roars through.")
-  expect journal.contains("You smell a shrimp colony above.")
-    or journal.contains("You smell a shrimp colony below and to the right.")
-
-  // Choosing anew doesn't change what ended that wait, and nor does a quiet month.
-  expect journal_text(play(edit state, "nf")) == journal
-  expect journal_text(play(edit state, "m")) == journal and state.life.latest.is_empty()
-}
-
 test "in cave 509, a washout's mark doesn't hide the mate" {
   var state = App.new(509)
   shown = play(edit state, "___wl_l_h___l__")
@@ -652,12 +620,6 @@ test "the guide explains mud and o, and its last row fits" {
   expect rows.any(row => row.contains("╰░4░╯  muddy: settles in 4 years"))
   expect rows.any(row => row.starts_with("  o ") and row.contains("is muddied, or settles"))
   expect rows[23].contains("w stays a month anyway")
-}
-
-test "in cave 12, a refused step doesn't push the flood's danger out of the journal" {
-  var state = App.new(12)
-  shown = type_keys(edit state, "l{"m".repeat(16)}h{"m".repeat(6)}j")
-  expect shown.contains("That's solid rock.") and shown.contains("It sweeps you")
 }
 
 test "no keys break the screen" (presses: List<u8>) {
