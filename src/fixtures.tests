@@ -120,6 +120,30 @@ pub fn tired_life(from_age: Int, steps_left: Int, mate_at: Chamber = 32) -> Life
   life
 }
 
+// Returns the olm in each month that's left of this life, as it lies still.
+pub fn last_months(take life: Life) -> List<Olm> {
+  var found = List<Olm>()
+  while not life.is_over() {
+    found.push(life.now.olm)
+    life.wait([], 1)
+  }
+
+  found
+}
+
+// Returns the olm once it has died lying still, or none if a meal, its mate or a new threat comes
+// first.
+pub fn foreseeable_death(life: Life) -> Olm? {
+  var later = copy life
+  while not later.is_over() {
+    if later.threat() != life.threat() { return none }
+    later.wait([], 1)
+    if later.latest.has(:meal) or later.now.olm.fate is some(:nested) { return none }
+  }
+
+  later.now.olm
+}
+
 // Calls `check` with the cave before and after each month of a century.
 pub fn each_month_of_cave(seed: u64, check: fn(Cave, Cave)) {
   var cave = Cave.new(seed)
@@ -145,3 +169,6 @@ pub fn each_month_of_life(seed: u64, check: fn(Life, Life)) {
     check(before, life)
   }
 }
+
+// In cave 41, these keys lead the pair to a pool that has just been muddied.
+pub const keys_to_pool_41 = "lllklllljlklk__________kl"

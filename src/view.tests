@@ -1,7 +1,7 @@
 // Which key does what. The helpers here press keys for other modules' tests too, in a Session,
 // which runs the view with no terminal.
-import ./fixtures { joined_to_stream }
-import ./reading { chamber_rows, expect_status, journal_rows, way_down }
+import ./fixtures { keys_to_pool_41 }
+import ./reading { chamber_rows, expect_status, way_down }
 
 pub fn render(edit session: ui.Session, edit state: App) -> Text {
   session.render((edit provider) => with ui.View = edit provider { show(edit state) }).text()
@@ -317,20 +317,6 @@ test "in cave 3, w changes nothing while the olm isn't under threat" {
   expect type_keys(edit state, "w") == before
 }
 
-test "in cave 31, an olm with no steps left is told that it's too weak to flee a trout" {
-  var state = App.new(31)
-  _ = type_keys(edit state, "{"lh".repeat(19)}l")
-  for _ in 0..3 { _ = type_keys(edit state, " ") }
-  shown = type_keys(edit state, "")
-  expect shown.starts_with("Age 4y 1m") and shown.contains(" 0 steps left")
-  expect shown.contains("A trout will find you here in 4 months. You're too weak to flee.")
-  expect not shown.contains("Move!")
-  warned = state.life
-  _ = type_keys(edit state, " ")
-  expect state.life == warned
-  expect type_keys(edit state, "w").starts_with("Age 4y 2m")
-}
-
 test "in cave 31, a step refused for weakness advises waiting for a shrimp, but not under threat" {
   var state = App.new(31)
   expect type_keys(edit state, "{"lh".repeat(20)}l")
@@ -350,16 +336,9 @@ test "in cave 21, the pool is clear, and the pair nest as they arrive" {
     .contains("You nested at 18 years 8 months, after 15 steps and 1 meal.")
 }
 
-const keys_to_pool_41 = "lllklllljlklk__________kl"
-
 test "in cave 41, a wait for a pool ends each time that it's muddied again, and when it settles" {
   var state = App.new(41)
   arrival = play(edit state, keys_to_pool_41)
-  expect_status(
-    arrival,
-    "20y 10m",
-    "The pool settles in 6 years 10 months. It's open to the stream.",
-  )
   expect arrival.contains("21 steps left") and arrival.contains("╰&7░╯")
   expect not arrival.contains("safe")
   for (keys, age) in [("fnpo_", "25y 5m"), ("_", "29y 1m")] {
@@ -410,20 +389,6 @@ test "in cave 5, a flood muddies the other pool, and leaves this one to settle" 
   expect play(edit state, "_").contains("You nested at 30 years 11 months")
 }
 
-test "in cave 19, the olm is warned that it would starve before the pool settles, and does" {
-  var state = App.new(19)
-  hopeful = play(edit state, "lkl__lljllk_k_j_____kjk_j___lkkhfnpo______")
-  expect_status(hopeful, "49y 7m", "The pool settles in 2 years 4 months.")
-  warned = play(edit state, "_")
-  expect_status(
-    warned,
-    "51y 4m",
-    "The pool settles in 7 years. Without a meal, you'd starve first.",
-  )
-  expect hopeful.contains(" 3 steps left") and warned.contains(" 3 steps left")
-  expect play(edit state, "___").contains("You starved at 57 years 11 months")
-}
-
 test "in cave 28, the map shows the muddied pool that the olm smells, and not the other" {
   var state = App.new(28)
   shown = play(edit state, "lkfnpo_")
@@ -448,95 +413,6 @@ test "in cave 50, mud that the olm couldn't smell ends no wait, and shows only o
   )
   expect shown.contains("╰───╯") and not shown.contains("░")
   expect play(edit state, "wwww").contains("╰░7░╯")
-}
-
-test "in cave 41, the pool is open to the stream until its only passage silts up" {
-  var state = App.new(41)
-  arrival = play(edit state, keys_to_pool_41)
-  expect_status(
-    arrival,
-    "20y 10m",
-    "The pool settles in 6 years 10 months. It's open to the stream.",
-  )
-  silted = play(edit state, "___")
-  expect_status(
-    silted,
-    "32y 10m",
-    "The pool settles in 3 years 3 months. It's cut off from the stream.",
-  )
-  expect play(edit state, "_").contains("You nested at 36 years 1 month")
-}
-
-test "in cave 5, an olm that's alone is told of a stream four passages away, until it leaves" {
-  var state = App.new(5)
-  shown = play(edit state, "lkll___ljlk_lhl__h____lk_k_k__h")
-  expect_status(shown, "18y 4m", "The pool settles in 6 years 11 months. It's open to the stream.")
-  expect state.life.now.olm.mate is not :following
-  expect_status(play(edit state, "h"), "18y 5m", "Lead your mate to a clear pool. You could eat.")
-}
-
-test "in cave 39, a pool whose two open passages are dead ends is cut off" {
-  var state = App.new(39)
-  shown = play(edit state, "ljllllkllk__jhhk________h___l______lkkh_")
-  expect_status(
-    shown,
-    "34y 3m",
-    "The pool settles in 4 years 1 month. It's cut off from the stream.",
-  )
-}
-
-test "in cave 31, a flood scours a way into a pool that was cut off" {
-  var state = App.new(31)
-  shown = play(edit state, "lkljlklklk_____jj___lll__hlh_hk_k____ljkh________k_________")
-  expect_status(
-    shown,
-    "60y 7m",
-    "The pool settles in 1 year 11 months. It's cut off from the stream.",
-  )
-  scoured = play(edit state, "_")
-  expect_status(scoured, "61y 0m", "The pool settles in 7 years. It's open to the stream.")
-}
-
-test "in cave 1638, a pair with no steps left is told that the pool settles before it'd starve" {
-  var state = App.new(1638)
-  weak = play(edit state, "lkllllk________l____l_jll_________klk_jh_k_")
-  expect_status(weak, "76y 7m", "The pool settles in 8 months. You'd starve in 2 years 1 month.")
-  expect journal_rows(weak)[2] == "76y You're too weak to swim until you eat."
-  expect play(edit state, "_").contains("You nested at 77 years 3 months")
-}
-
-test "in cave 19, a pair with no steps left that can't outlast the mud is told that it will starve" {
-  var state = App.new(19)
-  weak = play(edit state, "lkl__lljllk_k_j_____kjk_j___lkkhfnpo_________")
-  expect_status(weak, "55y 10m", "You're too weak to swim, and will starve in 2 years 1 month.")
-  expect state.life.now.cave.mud[state.life.now.olm.at] == state.life.age() + 6 * 12 + 2
-}
-
-test "in cave 23, the line stops telling of the stream when the olm has no steps left" {
-  var state = App.new(23)
-  shown = play(edit state, "lk_____jlhlhkjl_____hkjkjlklll___kk___hkll____")
-  expect_status(
-    shown,
-    "43y 10m",
-    "The pool settles in 4 years 9 months. It's cut off from the stream.",
-  )
-  weak = play(edit state, "_")
-  expect_status(weak, "48y 1m", "The pool settles in 6 months. You'd starve in 2 years 1 month.")
-  expect weak.contains(" 0 steps left")
-}
-
-test "in cave 24, the line doesn't give away a way to the stream that the olm can't know of" {
-  var state = App.new(24)
-  shown = play(edit state, "l{"m".repeat(47)}lhhhkll{"m".repeat(233)}lkk")
-  expect joined_to_stream(state.life.now.cave).has(state.life.now.olm.at)
-  expect_status(shown, "24y 3m", "The pool settles in 6 months.")
-}
-
-test "a time-lapse in a muddy pool doesn't tell of the stream" {
-  var state = App.new(41), session = ui.Session.new((80, 24))
-  _ = play(edit state, keys_to_pool_41)
-  session.send_keys("y")
-  expect_status(render(edit session, edit state), "20y 10m", "You lie still…")
 }
 
 test "in cave 131, a crack that opened unfelt is drawn as open for six years, and then in doubt" {
