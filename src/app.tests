@@ -1,6 +1,6 @@
+// Only this module can set an App's fields, so these helpers let any test put the game in a state.
 import ./screen
 
-// Only this module can set an App's fields, so these let any test put the game in a given state.
 pub fn with_life(state: App, life: Life) -> App { App { ..state, life } }
 
 pub fn with_outcome(state: App, outcome: Outcome) -> App { App { ..state, outcome } }

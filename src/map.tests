@@ -1,7 +1,9 @@
+import ./app { App }
 import ./cave { Cave, Threat }
 import ./fixtures { dig, each_month_of_life, memory_of, never_due, solid_cave }
 import ./memory { FeltThreat }
-import ./reading { cells }
+import ./reading { cells, chamber_rows, way_down }
+import ./view { play }
 
 // The scene of an olm that has just hatched in the top left chamber.
 fn corner_scene(cave: Cave, mate_at: Chamber = 32) -> Scene {
@@ -76,10 +78,22 @@ test "a way that's drawn as open really is, and only a crack that opened six yea
   expect seen.size == 4
 }
 
-test "a mate that follows swims below the olm" {
-  scene = Scene { ..corner_scene(solid_cave()), has_mate: true, faces_left: true }
+test "in cave 131, a crack that opened unfelt is drawn as open for six years, and then in doubt" {
+  var state = App.new(131)
+  hatched_at = state.life.now.olm.at
+  sure = play(edit state, "_l_yyyyyymmmmmmm")
+  expect sure.starts_with("Age 10y 4m ") and way_down(sure, hatched_at) == "▌   ▐"
+  expect way_down(play(edit state, "m"), hatched_at) == ". ? ."
+  expect state.life.now.cave.open_exits(hatched_at).any(way => way.direction is :down)
+}
 
-  expect top_left(scene)[1..3] == ["██@\}~~~██  ·      ·      ·", "██&\}~~~██"]
+test "in cave 131, a crack that has opened and silted up is in doubt until it's felt again" {
+  var state = App.new(131)
+  hatched_at = state.life.now.olm.at
+  unsure = play(edit state, "_l__l")
+  expect unsure.starts_with("Age 12y 5m ") and way_down(unsure, hatched_at) == ". ? ."
+  expect not state.life.now.cave.open_exits(hatched_at).any(way => way.direction is :down)
+  expect way_down(play(edit state, "hhhhhh"), hatched_at) == ":::::"
 }
 
 test "a muddy pool has a shape of its own, whose years are rounded up and count down to clear" {
@@ -87,6 +101,21 @@ test "a muddy pool has a shape of its own, whose years are rounded up and count 
   cave.mud[2] = 84
   (month, shape) = each((0, "╰░7░╯"), (11, "╰░7░╯"), (12, "╰░6░╯"), (83, "╰░1░╯"), (84, "╰───╯"))
   expect top_left(Scene { ..corner_scene(cave), month })[2].ends_with(shape)
+}
+
+test "in cave 28, the map shows the muddied pool that the olm smells, and not the other" {
+  var state = App.new(28)
+  shown = play(edit state, "lkfnpo_")
+  expect shown.starts_with("Age 21y 7m") and shown.contains("30 steps left")
+  expect shown.contains("The flood muddies the pool above and to the right.")
+  expect shown.contains("╰░7░╯") and shown.count("╰") == 1 and not shown.contains("safe")
+  expect state.life.now.cave.mud.count(mud => mud == state.life.age() + 84) == 2
+}
+
+test "a mate that follows swims below the olm" {
+  scene = Scene { ..corner_scene(solid_cave()), has_mate: true, faces_left: true }
+
+  expect top_left(scene)[1..3] == ["██@\}~~~██  ·      ·      ·", "██&\}~~~██"]
 }
 
 test "nothing in a muddy pool hides its mud" {
@@ -144,4 +173,18 @@ test "a chamber shows just what's known to be in it, in every mix" {
     expect marks.all(mark => inside.contains(mark))
     expect inside.contains("╰") == has_pool and inside.contains("!") == (peril is not none)
   }
+}
+
+test "in cave 509, a washout's mark doesn't hide the mate" {
+  var state = App.new(509)
+  shown = play(edit state, "___wl_l_h___l__")
+  expect shown.starts_with("Age 20y 5m ")
+    and chamber_rows(shown, state.life.now.olm.at) == ["&~~\{@", "!≈≈≈!"]
+}
+
+test "in cave 1921, the olm's muddy pool shows its colony" {
+  var state = App.new(1921)
+  shown = play(edit state, "lnklk__p_lk")
+  expect shown.starts_with("Age 17y 5m ")
+    and chamber_rows(shown, state.life.now.olm.at) == ["~~~\{@", "╰§7░╯"]
 }

@@ -1,4 +1,5 @@
 import ./memory { Scent }
+import ./view { screen_after }
 
 // Returns what two rows of the journal make of a month's news in chamber 47.
 fn two_rows(month: [News], chosen: [Event]) -> Text {
@@ -19,4 +20,8 @@ test "the chosen news outlasts even the flood, if any sentence of it fits beside
     == "A flood roars through. It sweeps you downstream. {warned}"
   expect two_rows(swept + [:scent(short)] + warnings, each([], [:flood, :scent]))
     == "A flood roars through. It sweeps you downstream. {warned}"
+}
+
+test "a life begins with forty steps" {
+  expect screen_after("").starts_with("Age 0y 0m    {"●".repeat(40)} 40 steps left")
 }
