@@ -1,7 +1,7 @@
 // The last screen of a life, and the keys that begin another.
 import ./app { App }
 import ./grid
-import ./reading { chamber_rows }
+import ./reading { chamber_rows, journal_text }
 import ./scout
 import ./view { play, screen_after, type_keys }
 
@@ -49,6 +49,22 @@ test "the last screen of a won life shows all that's really in each chamber" {
     expect cells.contains("░") == (now.cave.mud[at] is not none)
     expect cells.contains("!") == (now.cave.threat(at) is not none)
   }
+}
+
+test "in cave 33, the last screen says how the olm died, and how it could have won" {
+  var state = App.new(33)
+  shown = play(edit state, "k_kwww")
+  expect shown.contains("You were crushed at 10 months, after 2 steps and 0 meals.")
+  expect shown.contains("This is the whole cave, as it is now.")
+  expect journal_text(shown).contains("The roof comes down.")
+  expect shown.contains("An olm that knew the future could have nested at 21, in 12 steps.")
+}
+
+test "in cave 60, the olm dies of old age" {
+  var state = App.new(60)
+  shown = play(edit state, "kk_k{"_".repeat(21)}")
+  expect shown.contains("You died of old age at 100 years, after 3 steps and 5 meals.")
+  expect journal_text(shown).ends_with("100y Your century is over. The water goes on dripping.")
 }
 
 test "the end shows the whole cave, and offers another life" {

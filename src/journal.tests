@@ -11,9 +11,43 @@ import ./grid { Direction }
 import ./life { Entry, Life }
 import ./news { Danger, Event, News }
 import ./olm { Olm }
-import ./reading { journal_rows, journal_text, status_line }
-import ./view { play, type_keys }
+import ./palette { Ink }
+import ./reading { journal_rows, journal_text, status_line, styles_of }
+import ./view { frame_of, play, type_keys }
 import ./words
+
+test "the journal tells of each kind of change in a passage, and of meeting the mate" {
+  (number, keys, age, sentence) = each(
+    (46, "_", "2y 2m", "The crack above dissolves open."),
+    (23, "k_", "2y 1m", "The silt to the right is scoured away."),
+    (11, "k_", "3y 7m", "Silt closes the passage below."),
+    (16, "____k_______", "35y 0m", "Another olm touches your snout, and stays."),
+  )
+
+  var state = App.new(number)
+  shown = play(edit state, keys)
+  expect shown.starts_with("Age {age} ") and journal_text(shown).contains(sentence)
+}
+
+test "in cave 131, a taller screen shows more of the journal, and only fresh news has its color" {
+  var state = App.new(131)
+  _ = play(edit state, "_l__")
+  warned = frame_of(edit state, 100, 30)
+  rows = warned.text().lines()[19..28].map(row => row.trim()).filter(row => not row.is_empty())
+  expect rows.size == 5
+  expect rows[0] == "3y The stream is rising." and rows[4] == "12y The stream is rising."
+  for row in rows[..4] {
+    expect Set.of(styles_of(warned, row)) == Set.of([Ink.faint.style()])
+  }
+
+  expect styles_of(warned, "The stream is rising.") == [Ink.faint.style(), Ink.danger.style()]
+
+  _ = play(edit state, "l")
+  later = frame_of(edit state, 100, 30)
+  expect styles_of(later, "The stream is rising.") == [Ink.faint.style(), Ink.faint.style()]
+  expect status_line(later.text())
+    == "A flood is 3 months away. Stay to ride it downstream, or step aside."
+}
 
 fn expected_warning(danger: Danger) -> Text {
   match danger {

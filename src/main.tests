@@ -44,3 +44,9 @@ test "--cave chooses the cave" {
   Stdin.after(2s, "q")
   expect main() == 0 and Stdout.out.contains("Cave 42")
 }
+
+test "it doesn't start with a cave that doesn't exist" {
+  Env.arguments = ["--cave", each("0", "10000")]
+  expect main() == 2 and Log.lines.any(line => line.contains("--cave must be 1 to 9999"))
+  expect Stdout.out.is_empty()
+}

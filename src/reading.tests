@@ -1,4 +1,5 @@
-// Helpers that read the parts of a screen's text. But for `cells`, they assume 80 by 24.
+// Helpers that read the parts of a screen. But for the first two, they assume 80 by 24.
+import extra/tui { Frame, Style }
 import ./grid { Chamber }
 
 // Returns the rows of a block of cells.
@@ -6,6 +7,11 @@ pub fn cells(shown: Str, left: Int, top: Int, columns: Int, rows: Int) -> List<T
   shown.lines()[top..top + rows].map(line => {
     line.pad_end(left + columns).char_list()[left..left + columns].map(cell => "{cell}").join("")
   })
+}
+
+// Returns the style of each stretch of the screen that has this text in one style, from the top.
+pub fn styles_of(frame: Frame, text: Str) -> List<Style> {
+  frame.runs().flat_map(row => row.filter(run => run.text.contains(text)).map(run => run.style))
 }
 
 // Returns the two rows inside a chamber.

@@ -70,7 +70,7 @@ test "a time-lapse in a muddy pool doesn't tell of the stream" {
   var state = App.new(41), session = ui.Session.new((80, 24))
   _ = play(edit state, keys_to_pool_41)
   session.send_keys("y")
-  expect_status(render(edit session, edit state), "20y 10m", "You lie still…")
+  expect_status(render(edit session, edit state).text(), "20y 10m", "You lie still…")
 }
 
 test "in a muddy pool, a lone olm with no steps left keeps its own countdown" {

@@ -1,6 +1,7 @@
 // Which way each key steps, and what the player is told when a step is refused.
 import ./app { App }
-import ./view { screen_after, type_keys }
+import ./reading { journal_rows }
+import ./view { play, screen_after, type_keys }
 
 test "an arrow or its letter takes a step" {
   expect screen_after("\x1b[C").contains("39 steps left")
@@ -42,4 +43,28 @@ test "in cave 31, a step refused for weakness advises waiting for a shrimp, but 
   shown = type_keys(edit state, "l")
   expect state.outcome == :refused(:too_weak) and state.life.threat() is not none
   expect shown.contains("You're too weak to swim.") and not shown.contains("Wait for a shrimp")
+}
+
+test "in cave 4, a crack and silt each refuse a step in their own words" {
+  var state = App.new(4)
+  expect journal_rows(play(edit state, "k"))
+    .has("That's only a crack. Wait, and the water will widen it.")
+  shown = play(edit state, "j")
+  expect journal_rows(shown).has("That way is silted up. A flood might clear it.")
+  expect shown.starts_with("Age 0y 0m ") and shown.contains(" 40 steps left")
+}
+
+test "a step into a chamber that's about to be struck is refused, and takes no time" {
+  (number, keys, age, reason) = each(
+    (4, "_llj", "2y 4m", "You won't go in there while the roof is falling."),
+    (13, "l__", "2y 1m", "You won't go in there while the trout is hunting."),
+    (26, "___l____www", "16y 5m", "You won't go in there with the flood about to hit."),
+  )
+
+  var state = App.new(number)
+  _ = play(edit state, keys)
+  before = state.life
+  shown = play(edit state, "k")
+  expect shown.starts_with("Age {age} ") and journal_rows(shown).has(reason)
+  expect state.life == before
 }

@@ -1,8 +1,14 @@
 // How keys are read, and the time-lapse. The helpers here press keys for other modules' tests too.
 // A Session runs the view with no terminal.
 
-pub fn render(edit session: ui.Session, edit state: App) -> Text {
-  session.render((edit provider) => with ui.View = edit provider { show(edit state) }).text()
+pub fn render(edit session: ui.Session, edit state: App) -> Frame {
+  session.render((edit provider) => with ui.View = edit provider { show(edit state) })
+}
+
+// Returns the screen as it is, with its colors, on a terminal of this size.
+pub fn frame_of(edit state: App, columns: Int = 80, rows: Int = 24) -> Frame {
+  var session = ui.Session.new((columns, rows))
+  render(edit session, edit state)
 }
 
 // Returns the screen after these keys are typed, and any time-lapse has played out.
@@ -10,7 +16,7 @@ pub fn type_keys(edit state: App, keys: Str) -> Text {
   var session = ui.Session.new((80, 24))
   session.send_keys(keys)
   loop {
-    shown = render(edit session, edit state)
+    shown = render(edit session, edit state).text()
     if state.lapse is none { return shown }
     session.advance(lapse_frame_time)
   }
@@ -45,26 +51,34 @@ test "the letters choose what to wait for" {
     .contains("Choose something to wait for first, with f, s, n, p, e or o.")
 }
 
+test "an arrow with Shift, or a letter with Ctrl or Alt, isn't a key" {
+  var state = App.new(12)
+  before = frame_of(edit state).runs()
+  _ = type_keys(edit state, each("\x1b[1;2C", "\x0c", "\x1bl"))
+  expect frame_of(edit state).runs() == before
+  expect type_keys(edit state, "l").contains("39 steps left")
+}
+
 test "a terminal that's too small says so, and takes no steps" {
   var state = App.new(1), session = ui.Session.new(each((79, 24), (80, 23)))
   session.send_keys("lq")
-  expect render(edit session, edit state).contains("needs a terminal of 80 by 24")
+  expect render(edit session, edit state).text().contains("needs a terminal of 80 by 24")
   expect state.life.age() == 0 and session.has_quit()
 }
 
 test "a wait plays back month by month, and leaves the life as it was decided" {
   var state = App.new(1), session = ui.Session.new((80, 24))
   session.send_keys("fnpy")
-  expect render(edit session, edit state).starts_with("Age 0y 0m")
+  expect render(edit session, edit state).text().starts_with("Age 0y 0m")
   decided = state.life
   for month in 1..12 {
     session.advance(lapse_frame_time)
-    shown = render(edit session, edit state)
+    shown = render(edit session, edit state).text()
     expect shown.starts_with("Age 0y {month}m") and shown.contains("You lie still")
   }
 
   session.advance(lapse_frame_time)
-  expect render(edit session, edit state).contains("You waited 1 year.")
+  expect render(edit session, edit state).text().contains("You waited 1 year.")
   expect state.life == decided
 }
 
@@ -72,7 +86,7 @@ test "a decade plays back three months at a time, in under two seconds" {
   var state = App.new(12), session = ui.Session.new((80, 24))
   session.send_keys("kfnpd")
   for age in 1..=121 by 3 {
-    expect render(edit session, edit state).starts_with("Age {age / 12}y {age % 12}m")
+    expect render(edit session, edit state).text().starts_with("Age {age / 12}y {age % 12}m")
     session.advance(40ms)
   }
 
