@@ -16,9 +16,18 @@ test "following a cave's solution wins the real game, after fifteen years at lea
   expect 15 * 12 < life.age() <= 50 * 12
 }
 
-test "a number keeps the cave that it had before there was mud, if that can still be won by fifty" {
+// Players tell each other a cave's number, so no change to the game should deal them another cave.
+test "a number goes on giving the cave that players know it by" {
   expect fair_start(34).cave.seed == 15928955646837030576
-    and fair_start(35).cave.seed != 11772363608930768964
+  expect fair_start(35).cave.seed == 4705098727673376166
+}
+
+test "a cave that's sealed for long enough is still passed over if it can't be won by fifty" {
+  // This is the third cave that number 35 draws, and the one that it gives is the fourth.
+  cave = Cave.new(11772363608930768964)
+  hatchling = Olm.new(cave.stream[0], mate_at: 6)
+  expect is_sealed(cave, hatchling.at, cave.pools + [6]) and find_route(cave, hatchling) is none
+  expect fair_start(35).cave != cave
 }
 
 test "no route at all reaches a pool by the age of fifteen" {
