@@ -1,6 +1,5 @@
 // What the journal says, and what it keeps of a month that has more news than fits.
 import random
-import extra/tui
 import ./app { App, Outcome, screen_of, with_life, with_outcome }
 import ./cave { Cave, Passage }
 import ./fixtures {
@@ -8,13 +7,11 @@ import ./fixtures {
   swim_across,
 }
 import ./grid { Direction }
-import ./life { Entry, Life }
-import ./news { Danger, Event, News }
+import ./memory { Scent }
+import ./news { Danger }
 import ./olm { Olm }
-import ./palette { Ink }
 import ./reading { journal_rows, journal_text, status_line, styles_of }
 import ./view { frame_of, play, type_keys }
-import ./words
 
 test "the journal tells of each kind of change in a passage, and of meeting the mate" {
   (number, keys, age, sentence) = each(
@@ -337,4 +334,25 @@ test "in cave 1090, the journal keeps a scent that ended the wait, whatever key 
   // Choosing anew doesn't change what ended that wait, and nor does a quiet month.
   expect journal_text(play(edit state, "nf")) == journal
   expect journal_text(play(edit state, "m")) == journal and state.life.latest.is_empty()
+}
+
+// Returns what two rows of the journal make of a month's news in chamber 47.
+fn two_rows(month: [News], chosen: [Event]) -> Text {
+  entries = month.map(item => Entry { month: 960, at: 47, news: item })
+  rows = fitted_paragraph(entries, chosen, 2, is_fresh: true)
+  "{rows.flat_map(row => row.map(run => run.text)).join("").trim()}"
+}
+
+test "the chosen news outlasts even the flood, if any sentence of it fits beside the dangers" {
+  (short, long) = (Scent { source: :pool, at: 25 }, Scent { source: :colony, at: 37 })
+  swept: List<News> = [:flood, :danger(:swept_away)]
+  warnings: List<News> = [:danger(:hunger(0)), :danger(:age(80))]
+  warned = "You're too weak to swim until you eat. You're 80, and no olm outlives its century."
+
+  expect two_rows(swept + [:scent(short), :scent(long)] + warnings, [:scent])
+    == "It sweeps you downstream. You smell a pool above. {warned}"
+  expect two_rows(swept + [:scent(long)] + warnings, [:scent])
+    == "A flood roars through. It sweeps you downstream. {warned}"
+  expect two_rows(swept + [:scent(short)] + warnings, each([], [:flood, :scent]))
+    == "A flood roars through. It sweeps you downstream. {warned}"
 }

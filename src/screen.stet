@@ -2,15 +2,16 @@
 part proofs/screen
 
 import extra/tui { Frame, Run }
-import ./app { App, Outcome, Wait }
+import ./app { App, Outcome }
 import ./calendar { Month, lifespan, year }
 import ./cave { Threat }
 import ./grid { Chamber, Direction }
-import ./life { Entry, Life }
+import ./journal
+import ./life { Life }
 import ./link { Link }
 import ./map { Scene }
 import ./memory { FeltThreat, Memory }
-import ./news { Event, News }
+import ./news { Event }
 import ./olm { Fate, full_steps }
 import ./palette { Ink }
 import ./words
@@ -58,9 +59,10 @@ fn page_of(state: App, journal_rows: Int) -> Page {
   life = state.shown_life()
   scene = scene_of(life, state.faces_left)
   lines = if complaint(state.outcome, life.threat() is not none) is some(text) {
-    journal(life, state.waits, state.fresh_after, journal_rows - 1) + [[Ink.silt.run(text)]]
+    journal.last_rows(life, state.waits, state.fresh_after, journal_rows - 1)
+      + [[Ink.silt.run(text)]]
   } else {
-    journal(life, state.waits, state.fresh_after, journal_rows)
+    journal.last_rows(life, state.waits, state.fresh_after, journal_rows)
   }
 
   (captions, footer) = if life.now.olm.fate is some(fate) {
@@ -329,94 +331,6 @@ fn goal(life: Life) -> Run {
   Ink.plain.run("{aim}.{if body.has_appetite() { " You could eat." } else { "" }}")
 }
 
-fn news_ink(item: News) -> Ink {
-  match item {
-    :danger(_) => :danger
-    :ended(fate) => if fate is :nested { :pool } else { :danger }
-    :met_mate => :mate
-    :scent(scent) => match scent.source {
-      :mate => :mate
-      :pool => :pool
-      :colony => :colony
-    }
-    :pool(_, :muddied) => :muddy_pool
-    :pool(_, :settled) => :pool
-    :meal | :uneaten_shrimp(_) => :colony
-    :flood | :passage(_, _) => :plain
-  }
-}
-
-// Returns the journal's last rows. Each month that had any news is a paragraph.
-fn journal(life: Life, waits: [Wait], fresh_after: Int, row_count: Int) -> List<List<Run>> {
-  // At a colony, the shrimp of earlier months would crowd out all else.
-  notable =
-    life.journal.filter(entry => entry.news is not :uneaten_shrimp(_) or entry.month == life.age())
-  var rows = List<List<Run>>()
-  for entries in notable.chunks_by(entry => entry.month).list().last_items(row_count) {
-    month = entries[0].month
-    chosen = waits.last_where(wait => wait.ended == month)?.chosen else []
-    for index, row in fitted_paragraph(entries, chosen, row_count, is_fresh: month > fresh_after) {
-      label = if index == 0 { "{month / year}y " } else { "" }
-      rows.push([Ink.faint.run(label.pad_start(5))] + row)
-    }
-  }
-
-  copy rows.last_items(row_count)
-}
-
-// The map shows the scents too. "It sweeps you downstream" reads best with the flood before it.
-table importance(item: News) -> Int {
-  :scent(_)                   => 0
-  :meal or :uneaten_shrimp(_) => 1
-  :met_mate or :passage(_, _) => 1
-  :pool(_, _)                 => 1
-  :flood                      => 2
-  :danger(_) or :ended(_)     => 3
-}
-
-// Leaves out the least important news until the rest fits. `chosen` is what the olm was waiting
-// for, if this month ended a wait.
-fn fitted_paragraph(
-  entries: [Entry],
-  chosen: [Event],
-  row_count: Int,
-  is_fresh: Bool,
-) -> List<List<Run>> {
-  var kept = copy entries
-  loop {
-    lines = paragraph(kept, is_fresh)
-    if lines.size <= row_count { return lines }
-    spared = awaited_entry(kept, chosen, row_count)
-    least = kept.find_min_by(entry => (entry == spared, importance(entry.news)))
-      else panic("one sentence always fits")
-    _ = kept.remove(least)
-  }
-}
-
-// Of the chosen news that would fit beside the dangers and the life's end, returns the last that
-// would be left out.
-fn awaited_entry(entries: [Entry], chosen: [Event], row_count: Int) -> Entry? {
-  entries.sorted_by(entry => importance(entry.news)).last_where(entry => {
-    with_dangers = entries.filter(other => other == entry or is_vital(other.news))
-    entry.news.ends_wait(chosen)
-      and not is_vital(entry.news)
-      and paragraph(with_dangers, is_fresh: false).size <= row_count
-  })
-}
-
-fn is_vital(item: News) -> Bool { item is :danger(_) | :ended(_) }
-
-fn paragraph(entries: [Entry], is_fresh: Bool) -> List<List<Run>> {
-  var sentences = List<Run>()
-  for entry in entries {
-    // A flood may bring the scents of two colonies that lie the same way.
-    ink = if is_fresh { news_ink(entry.news) } else { Ink.faint }
-    sentences.push_unique(ink.run("{words.entry(entry)} "))
-  }
-
-  tui.wrap(sentences, width - 5)
-}
-
 fn choices(chosen: [Event]) -> List<Run> {
   [Ink.plain.run("Wait for:")] + Event.all.flat_map(event => {
     (ink, mark) = if chosen.has(event) { (Ink.plain, "x") } else { (Ink.faint, " ") }
@@ -431,7 +345,10 @@ fn key_row(keys: [(Str, Str)]) -> List<Run> {
 fn epitaph(life: Life, fate: Fate) -> List<Run> {
   body = life.now.olm
   tally = "{body.steps.with_noun("step", "steps")} and {body.meals.with_noun("meal", "meals")}"
-  [news_ink(:ended(fate)).run("{words.verdict(fate)} at {words.span(body.age)}, after {tally}.")]
+  [
+    journal.news_ink(:ended(fate))
+      .run("{words.verdict(fate)} at {words.span(body.age)}, after {tally}."),
+  ]
 }
 
 fn par(state: App) -> Text {
