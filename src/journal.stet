@@ -11,6 +11,23 @@ import ./words
 // Each paragraph has the olm's age in a margin on its left.
 const margin = 5
 
+// A month with too much news leaves it out in this order.
+type Priority =
+  | scent  // The map shows these too.
+  | ordinary
+  | flood    // "It sweeps you downstream" reads best with the flood before it.
+  | awaited  // One sentence of the news that the player was waiting for.
+  | vital    // A danger, or the life's end.
+
+table priority(item: News) -> Priority {
+  :scent(_)                   => :scent
+  :meal or :uneaten_shrimp(_) => :ordinary
+  :met_mate or :passage(_, _) => :ordinary
+  :pool(_, _)                 => :ordinary
+  :flood                      => :flood
+  :danger(_) or :ended(_)     => :vital
+}
+
 // Returns the journal's last rows. Each month that had any news is a paragraph.
 pub fn last_rows(life: Life, waits: [Wait], fresh_after: Int, row_count: Int) -> List<List<Run>> {
   // At a colony, the shrimp of earlier months would crowd out all else.
@@ -37,39 +54,37 @@ fn fitted_paragraph(
   row_count: Int,
   is_fresh: Bool,
 ) -> List<List<Run>> {
+  var lines = paragraph(entries, is_fresh)
+  if lines.size <= row_count { return lines }
+
+  awaited = awaited_entry(entries, chosen, row_count)
   var kept = copy entries
-  loop {
-    lines = paragraph(kept, is_fresh)
-    if lines.size <= row_count { return lines }
-    spared = awaited_entry(kept, chosen, row_count)
-    least = kept.find_min_by(entry => (entry == spared, importance(entry.news)))
-      else panic("one sentence always fits")
+  while lines.size > row_count {
+    least = kept.find_min_by(entry => {
+      Int(if entry == awaited { Priority.awaited } else { priority(entry.news) })
+    }) else panic("one sentence always fits")
+
     _ = kept.remove(least)
+    lines = paragraph(kept, is_fresh)
   }
+
+  lines
 }
 
-// The map shows the scents too. "It sweeps you downstream" reads best with the flood before it.
-table importance(item: News) -> Int {
-  :scent(_)                   => 0
-  :meal or :uneaten_shrimp(_) => 1
-  :met_mate or :passage(_, _) => 1
-  :pool(_, _)                 => 1
-  :flood                      => 2
-  :danger(_) or :ended(_)     => 3
-}
-
-// Of the chosen news that would fit beside the dangers and the life's end, returns the last that
-// would be left out.
+// Picks the sentence that shows why the wait ended: the most important of the chosen news that has
+// room, and the last of those if they tie. Vital news is kept anyway, so it's never the one.
 fn awaited_entry(entries: [Entry], chosen: [Event], row_count: Int) -> Entry? {
-  entries.sorted_by(entry => importance(entry.news)).last_where(entry => {
-    with_dangers = entries.filter(other => other == entry or is_vital(other.news))
-    entry.news.ends_wait(chosen)
-      and not is_vital(entry.news)
-      and paragraph(with_dangers, is_fresh: false).size <= row_count
-  })
+  chosen_news = entries.filter(entry => entry.news.ends_wait(chosen) and not is_vital(entry))
+  by_priority = chosen_news.sorted_by(entry => Int(priority(entry.news)))
+  by_priority.last_where(entry => fits_beside_vital_news(entry, entries, row_count))
 }
 
-fn is_vital(item: News) -> Bool { item is :danger(_) | :ended(_) }
+fn fits_beside_vital_news(entry: Entry, entries: [Entry], row_count: Int) -> Bool {
+  together = entries.filter(other => other == entry or is_vital(other))
+  paragraph(together, is_fresh: false).size <= row_count
+}
+
+fn is_vital(entry: Entry) -> Bool { priority(entry.news) is :vital }
 
 fn paragraph(entries: [Entry], is_fresh: Bool) -> List<List<Run>> {
   var sentences = List<Run>()
