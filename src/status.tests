@@ -1,15 +1,13 @@
 // The status line's countdowns to a threat, a flood, starvation and the century's end.
 // status_in_mud.tests has what it says in a muddy pool.
-import ./app { App, screen_of }
-import ./cave { Cave, Peril, Threat }
+import ./app { screen_of }
+import ./cave { Cave, Peril }
 import ./fixtures {
   each_month_of_life, foreseeable_death, last_months, never_due, solid_cave, tired_life,
 }
-import ./life { Life }
 import ./olm { Olm }
 import ./reading { status_line }
 import ./view { type_keys }
-import ./words
 
 test "the status line counts down to whatever is about to kill the olm, or carry it off" {
   state = App.new(1)

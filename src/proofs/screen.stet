@@ -16,6 +16,8 @@ proof fn same_page(a: App, b: App, rows: Int) {
 
   prove scene_of(one, a.faces_left) == scene_of(other, b.faces_left)
   prove every mud_left: Int? {
-    if status(a, one, mud_left) returns x and status(b, other, mud_left) returns y { x == y }
+    if status.line(a, one, mud_left) returns x and status.line(b, other, mud_left) returns y {
+      x == y
+    }
   }
 }
