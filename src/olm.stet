@@ -21,6 +21,11 @@ pub type Refusal = solid_rock | only_a_crack | silted_up | too_weak | deadly(Per
 // Why the olm lets a shrimp pass.
 pub type Satiety = full | digesting(months: Int)
 
+// How and when an olm would die if it lay still, and no meal or threat came.
+pub data Deadline { cause: Decline, months: Int }
+
+pub type Decline = hunger | century
+
 pub type Olm {
   pub readonly at: Chamber,
   pub readonly age: Month = 0,
@@ -61,6 +66,15 @@ pub fn Olm.steps_left(self) -> Int {
   claim if @energy > 0 { 25 * result < @energy <= 25 * (result + 1) }
 
   max(@energy - 1, 0) / (step_cost + 1)
+}
+
+pub fn Olm.deadline(self) -> Deadline {
+  century_left = lifespan - @age
+  if @energy <= century_left {
+    Deadline { cause: :hunger, months: @energy }
+  } else {
+    Deadline { cause: :century, months: century_left }
+  }
 }
 
 pub fn Olm.has_appetite(self) -> Bool {

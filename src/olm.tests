@@ -1,5 +1,5 @@
 import ./cave { Passage, Threat }
-import ./fixtures { dig, gallery, never_due, solid_cave }
+import ./fixtures { dig, gallery, never_due, solid_cave, tired_life }
 
 // The mate is sealed in where nobody goes.
 fn alone_at(at: Chamber) -> Olm { Olm.new(at, mate_at: 32) }
@@ -66,6 +66,20 @@ test "at a colony it eats every four years or so, and dies at a hundred" {
 
   expect olm.fate == :old_age and olm.age == 1200 and meal_ages.size >= 15
   for index in 1..meal_ages.size { expect meal_ages[index] - meal_ages[index - 1] >= 48 }
+}
+
+test "its deadline is how and when it really dies, if it lies still with no food" {
+  var causes = Set<Decline>()
+  for from_age in 1145..1155 {
+    body = tired_life(from_age, steps_left: 0).now.olm
+    var cave = Cave { ..solid_cave(), month: body.age, colonies: [0; 4] }, olm = copy body
+    rest(edit olm, edit cave, lifespan)
+    cause: Decline = if olm.fate is some(:starved) { :hunger } else { :century }
+    expect body.deadline() == Deadline { cause, months: olm.age - body.age }
+    causes.add(cause)
+  }
+
+  expect causes.size == 2
 }
 
 test "a rockfall kills in the month that it's due" {

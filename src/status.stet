@@ -1,14 +1,15 @@
 // The status line, which says what matters most just now.
 import extra/tui { Run }
 import ./app { App }
-import ./calendar { Month, lifespan }
+import ./calendar { lifespan }
 import ./cave { Threat }
 import ./life { Life }
 import ./link { Link }
+import ./olm { Deadline, Olm }
 import ./palette { Ink }
 import ./words
 
-// One line on what matters most just now. Nothing hides a threat to the olm's life.
+// `mud_left` is how long the olm's own pool will stay muddy, if it's in a muddy one.
 pub fn line(state: App, life: Life, mud_left: Int?) -> List<Run> {
   spec is_in_mud = mud_left is not none and life.now.cave.pools.has(life.now.olm.at)
   spec is_joined = life.now.cave.is_joined_to_stream(life.now.olm.at)
@@ -28,52 +29,64 @@ pub fn line(state: App, life: Life, mud_left: Int?) -> List<Run> {
     any run in result { run.text.ends_with(" in {left}.") }
   }
 
-  if state.lapse is not none { return [Ink.faint.run("You lie still…")] }
   body = life.now.olm
   is_weak = body.steps_left() == 0
-  if is_weak and body.mate is :following and mud_left is some(months) {
-    if months < body.energy and months <= lifespan - life.age() {
-      return settling_in_time(months, body.energy, life.age())
+
+  // The first case that applies wins, so only a time-lapse can hide a threat. A threat never hides
+  // a pool's countdown either, since nothing threatens a pool.
+  match (life.threat(), mud_left) {
+    _ if state.lapse is not none => [Ink.faint.run("You lie still…")]
+    (some(threat), _) => [Ink.danger.run(under_threat(threat, body))]
+    (_, some(months)) if is_weak and body.mate is :following and outlasts_mud(body, months) =>
+      settling_in_time(months, body.deadline())
+    _ if is_weak => [Ink.danger.run(too_weak(body.deadline()))]
+    (_, some(months)) => {
+      proof if is_in_mud { link.is_never_wrong(life.now.memory, life.now.cave, body.at) }
+      settling(months, body, link.to_stream(life.now.memory, body.at, life.age()))
     }
-  }
-
-  if life.threat() is not none or is_weak {
-    return [Ink.danger.run(nearest_death(life.threat(), body.energy, life.age(), is_weak))]
-  }
-
-  if mud_left is some(months) {
-    proof if is_in_mud {
-      link.is_never_wrong(life.now.memory, life.now.cave, life.now.olm.at)
-    }
-
-    stream_link = link.to_stream(life.now.memory, life.now.olm.at, life.age())
-    return settling(months, life.now.olm.energy, life.age(), stream_link)
-  }
-
-  match state.outcome {
-    _ if life.now.feels_rising_water() and life.now.cave.stream.has(life.now.olm.at) => {
+    _ if life.now.feels_rising_water() and life.now.cave.stream.has(body.at) => {
       left = words.span(life.now.cave.next_flood - life.age())
       [Ink.key.run("A flood is {left} away. Stay to ride it downstream, or step aside.")]
     }
-    :waited(months) => [Ink.faint.run("You waited {words.span(months)}. "), goal(life)]
-    :nothing_yet | :stepped | :refused(_) | :nothing_chosen | :under_threat => [goal(life)]
+    _ if state.outcome is :waited(months) => [
+      Ink.faint.run("You waited {words.span(months)}. "),
+      goal(body),
+    ]
+    else => [goal(body)]
   }
 }
 
 // Counts down to the nearest death, and advises a move only if the olm has a step left.
-fn nearest_death(threat: Threat?, energy: Size, age: Month, is_weak: Bool) -> Text {
-  century_left = lifespan - age
-  warning = match threat {
-    some(coming) if coming.due <= age + min(energy, century_left) => {
-      countdown = words.countdown(coming, age)
-      if is_weak { countdown } else { "{countdown} {words.way_to_flee(coming.peril)}" }
-    }
-    _ if energy > century_left => "Your century will be over in {words.span(century_left)}."
-    some(_) => "You will starve in {words.span(energy)}."
-    none => "You're too weak to swim, and will starve in {words.span(energy)}."
-  }
+fn under_threat(threat: Threat, body: Olm) -> Text {
+  deadline = body.deadline()
+  strikes_first = threat.due <= body.age + deadline.months
+  countdown = if strikes_first { words.countdown(threat, body.age) } else { death(deadline) }
+  if body.steps_left() == 0 { return "{countdown} You're too weak to flee." }
+  if strikes_first { "{countdown} {words.way_to_flee(threat.peril)}" } else { countdown }
+}
 
-  if is_weak and threat is not none { "{warning} You're too weak to flee." } else { warning }
+fn death(deadline: Deadline) -> Text {
+  match deadline.cause {
+    :hunger => "You will starve in {words.span(deadline.months)}."
+    :century => "Your century will be over in {words.span(deadline.months)}."
+  }
+}
+
+fn too_weak(deadline: Deadline) -> Text {
+  match deadline.cause {
+    :hunger => "You're too weak to swim, and will starve in {words.span(deadline.months)}."
+    :century => death(deadline)
+  }
+}
+
+// Whether the olm would live to nest, with no meal, in a pool that settles after so many months.
+// Starving in that very month loses, but nesting at exactly 100 wins.
+fn outlasts_mud(body: Olm, months: Int) -> Bool {
+  deadline = body.deadline()
+  match deadline.cause {
+    :hunger => months < deadline.months
+    :century => months <= deadline.months
+  }
 }
 
 table link_sentence(stream_link: Link) -> Str {
@@ -84,44 +97,42 @@ table link_sentence(stream_link: Link) -> Str {
 
 // Counts down to a clear pool. It warns an olm that wouldn't live to nest in it, and tells any
 // other what it knows of the way to the stream.
-fn settling(months: Int, energy: Size, age: Month, stream_link: Link) -> List<Run> {
+fn settling(months: Int, body: Olm, stream_link: Link) -> List<Run> {
   // Whatever the olm knows of the stream, it gets the whole countdown, and any warning.
   claim result.size == 2 and result[0].text == "The pool settles in {words.span(months)}."
-  claim if energy <= months or age + months > 100 * 12 {
+  claim if body.energy <= months or body.age + months > 100 * 12 {
     result[1].text == " You'll starve or end your century first."
       or result[1].text == " Without a meal, you'd starve first."
       or result[1].text == " Your century will be over first."
   }
 
-  century_left = lifespan - age
-  remark = match (energy <= min(months, century_left), century_left < months) {
-    (true, true) => Ink.danger.run(" You'll starve or end your century first.")
-    (true, false) => Ink.danger.run(" Without a meal, you'd starve first.")
-    (false, true) => Ink.danger.run(" Your century will be over first.")
-    (false, false) => Ink.plain.run(link_sentence(stream_link))
+  remark = match body.deadline().cause {
+    _ if outlasts_mud(body, months) => Ink.plain.run(link_sentence(stream_link))
+    :century => Ink.danger.run(" Your century will be over first.")
+    // A meal wouldn't save this one.
+    :hunger if body.age + months > lifespan =>
+      Ink.danger.run(" You'll starve or end your century first.")
+    :hunger => Ink.danger.run(" Without a meal, you'd starve first.")
   }
 
   [pool_countdown(months), remark]
 }
 
 // Both countdowns, for a pair that's too weak to leave but will live to nest.
-fn settling_in_time(months: Int, energy: Size, age: Month) -> List<Run> {
-  century_left = lifespan - age
-  death = if century_left < energy {
-    " Your century ends in {words.span(century_left)}."
-  } else {
-    " You'd starve in {words.span(energy)}."
+fn settling_in_time(months: Int, deadline: Deadline) -> List<Run> {
+  remark = match deadline.cause {
+    :hunger => " You'd starve in {words.span(deadline.months)}."
+    :century => " Your century ends in {words.span(deadline.months)}."
   }
 
-  [pool_countdown(months), Ink.danger.run(death)]
+  [pool_countdown(months), Ink.danger.run(remark)]
 }
 
 fn pool_countdown(months: Int) -> Run {
   Ink.muddy_pool.run("The pool settles in {words.span(months)}.")
 }
 
-fn goal(life: Life) -> Run {
-  body = life.now.olm
+fn goal(body: Olm) -> Run {
   aim = if body.mate is :following {
     "Lead your mate to a clear pool"
   } else {

@@ -5,7 +5,6 @@ import ./cave { Cave, Peril }
 import ./fixtures {
   each_month_of_life, foreseeable_death, last_months, never_due, solid_cave, tired_life,
 }
-import ./olm { Olm }
 import ./reading { status_line }
 import ./view { type_keys }
 
