@@ -2,7 +2,7 @@
 part proofs/screen
 
 import extra/tui { Frame, Run }
-import ./app { App, Outcome }
+import ./app { App }
 import ./calendar { year }
 import ./grid { Chamber, Direction }
 import ./journal
@@ -57,7 +57,7 @@ fn journal_height(height: Int) -> Int { height - map.height - 5 }
 fn page_of(state: App, journal_rows: Int) -> Page {
   life = state.shown_life()
   scene = scene_of(life, state.faces_left)
-  lines = if complaint(state.outcome, life.threat() is not none) is some(text) {
+  lines = if words.complaint(state.outcome, life.threat() is not none) is some(text) {
     journal.last_rows(life, state.waits, state.fresh_after, journal_rows - 1)
       + [[Ink.silt.run(text)]]
   } else {
@@ -67,8 +67,8 @@ fn page_of(state: App, journal_rows: Int) -> Page {
   (captions, footer) = if life.now.olm.fate is some(fate) {
     keys = key_row([("r", "this cave again"), ("c", "next cave"), ("q", "quit")])
     (
-      [epitaph(life, fate), faint_row("This is the whole cave, as it is now.")],
-      [faint_row(par(state)), keys],
+      [epitaph(life, fate), faint_row(words.whole_cave)],
+      [faint_row(words.par(state.scouted)), keys],
     )
   } else {
     waits: List<(Str, Str)> = if life.threat() is none {
@@ -197,16 +197,6 @@ fn ways_out(scene: Scene) -> List<Run> {
   })
 }
 
-// Why the last key did nothing.
-fn complaint(outcome: Outcome, is_threatened: Bool) -> Str? {
-  match outcome {
-    :refused(reason) => words.refusal(reason, is_threatened)
-    :nothing_chosen => "Choose something to wait for first, with f, s, n, p, e or o."
-    :under_threat => "You won't wait while this chamber is under threat. Press w to stay anyway."
-    :nothing_yet | :stepped | :waited(_) => none
-  }
-}
-
 fn choices(chosen: [Event]) -> List<Run> {
   [Ink.plain.run("Wait for:")] + Event.all.flat_map(event => {
     (ink, mark) = if chosen.has(event) { (Ink.plain, "x") } else { (Ink.faint, " ") }
@@ -219,15 +209,5 @@ fn key_row(keys: [(Str, Str)]) -> List<Run> {
 }
 
 fn epitaph(life: Life, fate: Fate) -> List<Run> {
-  body = life.now.olm
-  tally = "{body.steps.with_noun("step", "steps")} and {body.meals.with_noun("meal", "meals")}"
-  [
-    journal.news_ink(:ended(fate))
-      .run("{words.verdict(fate)} at {words.span(body.age)}, after {tally}."),
-  ]
-}
-
-fn par(state: App) -> Text {
-  best = state.scouted
-  "An olm that knew the future could have nested at {best.age / year}, in {best.steps} steps."
+  [journal.news_ink(:ended(fate)).run(words.epitaph(life.now.olm, fate))]
 }

@@ -35,23 +35,19 @@ pub fn line(state: App, life: Life, mud_left: Int?) -> List<Run> {
   // The first case that applies wins, so only a time-lapse can hide a threat. A threat never hides
   // a pool's countdown either, since nothing threatens a pool.
   match (life.threat(), mud_left) {
-    _ if state.lapse is not none => [Ink.faint.run("You lie still…")]
+    _ if state.lapse is not none => [Ink.faint.run(words.lying_still)]
     (some(threat), _) => [Ink.danger.run(under_threat(threat, body))]
     (_, some(months)) if is_weak and body.mate is :following and outlasts_mud(body, months) =>
       settling_in_time(months, body.deadline())
-    _ if is_weak => [Ink.danger.run(too_weak(body.deadline()))]
+    _ if is_weak => [Ink.danger.run(words.too_weak_to_swim(body.deadline()))]
     (_, some(months)) => {
       proof if is_in_mud { link.is_never_wrong(life.now.memory, life.now.cave, body.at) }
       settling(months, body, link.to_stream(life.now.memory, body.at, life.age()))
     }
-    _ if life.now.feels_rising_water() and life.now.cave.stream.has(body.at) => {
-      left = words.span(life.now.cave.next_flood - life.age())
-      [Ink.key.run("A flood is {left} away. Stay to ride it downstream, or step aside.")]
-    }
-    _ if state.outcome is :waited(months) => [
-      Ink.faint.run("You waited {words.span(months)}. "),
-      goal(body),
+    _ if life.now.feels_rising_water() and life.now.cave.stream.has(body.at) => [
+      Ink.key.run(words.flood_to_ride(life.now.cave.next_flood - life.age())),
     ]
+    _ if state.outcome is :waited(months) => [Ink.faint.run("{words.waited(months)} "), goal(body)]
     else => [goal(body)]
   }
 }
@@ -60,23 +56,9 @@ pub fn line(state: App, life: Life, mud_left: Int?) -> List<Run> {
 fn under_threat(threat: Threat, body: Olm) -> Text {
   deadline = body.deadline()
   strikes_first = threat.due <= body.age + deadline.months
-  countdown = if strikes_first { words.countdown(threat, body.age) } else { death(deadline) }
-  if body.steps_left() == 0 { return "{countdown} You're too weak to flee." }
+  countdown = if strikes_first { words.countdown(threat, body.age) } else { words.death(deadline) }
+  if body.steps_left() == 0 { return "{countdown} {words.too_weak_to_flee}" }
   if strikes_first { "{countdown} {words.way_to_flee(threat.peril)}" } else { countdown }
-}
-
-fn death(deadline: Deadline) -> Text {
-  match deadline.cause {
-    :hunger => "You will starve in {words.span(deadline.months)}."
-    :century => "Your century will be over in {words.span(deadline.months)}."
-  }
-}
-
-fn too_weak(deadline: Deadline) -> Text {
-  match deadline.cause {
-    :hunger => "You're too weak to swim, and will starve in {words.span(deadline.months)}."
-    :century => death(deadline)
-  }
 }
 
 // Whether the olm would live to nest, with no meal, in a pool that settles after so many months.
@@ -87,12 +69,6 @@ fn outlasts_mud(body: Olm, months: Int) -> Bool {
     :hunger => months < deadline.months
     :century => months <= deadline.months
   }
-}
-
-table link_sentence(stream_link: Link) -> Str {
-  :open    => " It's open to the stream."
-  :cut_off => " It's cut off from the stream."
-  :unsure  => ""
 }
 
 // Counts down to a clear pool. It warns an olm that wouldn't live to nest in it, and tells any
@@ -107,12 +83,11 @@ fn settling(months: Int, body: Olm, stream_link: Link) -> List<Run> {
   }
 
   remark = match body.deadline().cause {
-    _ if outlasts_mud(body, months) => Ink.plain.run(link_sentence(stream_link))
-    :century => Ink.danger.run(" Your century will be over first.")
+    _ if outlasts_mud(body, months) => Ink.plain.run(words.link_to_stream(stream_link))
+    :century => Ink.danger.run(words.century_first)
     // A meal wouldn't save this one.
-    :hunger if body.age + months > lifespan =>
-      Ink.danger.run(" You'll starve or end your century first.")
-    :hunger => Ink.danger.run(" Without a meal, you'd starve first.")
+    :hunger if body.age + months > lifespan => Ink.danger.run(words.hunger_or_century_first)
+    :hunger => Ink.danger.run(words.hunger_first)
   }
 
   [pool_countdown(months), remark]
@@ -120,24 +95,11 @@ fn settling(months: Int, body: Olm, stream_link: Link) -> List<Run> {
 
 // Both countdowns, for a pair that's too weak to leave but will live to nest.
 fn settling_in_time(months: Int, deadline: Deadline) -> List<Run> {
-  remark = match deadline.cause {
-    :hunger => " You'd starve in {words.span(deadline.months)}."
-    :century => " Your century ends in {words.span(deadline.months)}."
-  }
-
-  [pool_countdown(months), Ink.danger.run(remark)]
+  [pool_countdown(months), Ink.danger.run(words.death_after_settling(deadline))]
 }
 
-fn pool_countdown(months: Int) -> Run {
-  Ink.muddy_pool.run("The pool settles in {words.span(months)}.")
-}
+fn pool_countdown(months: Int) -> Run { Ink.muddy_pool.run(words.settling(months)) }
 
 fn goal(body: Olm) -> Run {
-  aim = if body.mate is :following {
-    "Lead your mate to a clear pool"
-  } else {
-    "Find a mate, and a clear pool"
-  }
-
-  Ink.plain.run("{aim}.{if body.has_appetite() { " You could eat." } else { "" }}")
+  Ink.plain.run(words.goal(body.mate is :following, body.has_appetite()))
 }

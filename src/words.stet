@@ -1,11 +1,14 @@
-// Everything that the game says about the cave, in the second person.
+// Every sentence that the playing screen says, in the second person. Its callers choose which to
+// say, and in what color. The guide has its own words.
+import ./app { Outcome }
 import ./calendar { year }
 import ./cave { Passage, Peril, Threat }
 import ./grid { Chamber, Direction }
 import ./life { Entry }
+import ./link { Link }
 import ./memory { Source }
 import ./news { Change, Danger }
-import ./olm { Fate, Refusal }
+import ./olm { Deadline, Fate, Olm, Refusal }
 
 pub fn span(months: Int) -> Text {
   (years, rest) = (months / year, months % year)
@@ -57,6 +60,8 @@ pub fn passage(kind: Passage, month: Int) -> Text {
     :silt => "silted up"
   }
 }
+
+// The journal
 
 table smell(source: Source) -> Str {
   :mate   => "another olm"
@@ -110,13 +115,19 @@ table ending(fate: Fate) -> Str {
   :killed(:washout)  => "It throws you out into the sun, where they take you for a baby dragon."
 }
 
-pub table verdict(fate: Fate) -> Str {
-  :nested            => "You win! You nested"
-  :starved           => "You starved"
-  :old_age           => "You died of old age"
-  :killed(:rockfall) => "You were crushed"
-  :killed(:trout)    => "You were eaten"
-  :killed(:washout)  => "You were washed out"
+// The status line
+
+pub const lying_still = "You lie still…"
+
+pub fn waited(months: Int) -> Text { "You waited {span(months)}." }
+
+pub fn goal(has_mate: Bool, has_appetite: Bool) -> Text {
+  aim = if has_mate { "Lead your mate to a clear pool." } else { "Find a mate, and a clear pool." }
+  if has_appetite { "{aim} You could eat." } else { aim }
+}
+
+pub fn flood_to_ride(months: Int) -> Text {
+  "A flood is {span(months)} away. Stay to ride it downstream, or step aside."
 }
 
 pub fn countdown(threat: Threat, month: Int) -> Text {
@@ -133,7 +144,56 @@ pub table way_to_flee(peril: Peril) -> Str {
   :washout            => "Go upstream or aside!"
 }
 
-pub table refusal(reason: Refusal, is_threatened: Bool) -> Str {
+pub const too_weak_to_flee = "You're too weak to flee."
+
+pub fn death(deadline: Deadline) -> Text {
+  match deadline.cause {
+    :hunger => "You will starve in {span(deadline.months)}."
+    :century => "Your century will be over in {span(deadline.months)}."
+  }
+}
+
+pub fn too_weak_to_swim(deadline: Deadline) -> Text {
+  match deadline.cause {
+    :hunger => "You're too weak to swim, and will starve in {span(deadline.months)}."
+    :century => death(deadline)
+  }
+}
+
+pub fn settling(months: Int) -> Text { "The pool settles in {span(months)}." }
+
+// What may follow the pool's countdown, each with the space that goes before it
+
+pub const hunger_first = " Without a meal, you'd starve first."
+pub const century_first = " Your century will be over first."
+pub const hunger_or_century_first = " You'll starve or end your century first."
+
+pub fn death_after_settling(deadline: Deadline) -> Text {
+  match deadline.cause {
+    :hunger => " You'd starve in {span(deadline.months)}."
+    :century => " Your century ends in {span(deadline.months)}."
+  }
+}
+
+pub table link_to_stream(stream_link: Link) -> Str {
+  :open    => " It's open to the stream."
+  :cut_off => " It's cut off from the stream."
+  :unsure  => ""
+}
+
+// A key that's refused
+
+// Why the last key did nothing.
+pub fn complaint(outcome: Outcome, is_threatened: Bool) -> Str? {
+  match outcome {
+    :refused(reason) => refusal(reason, is_threatened)
+    :nothing_chosen => "Choose something to wait for first, with f, s, n, p, e or o."
+    :under_threat => "You won't wait while this chamber is under threat. Press w to stay anyway."
+    :nothing_yet | :stepped | :waited(_) => none
+  }
+}
+
+table refusal(reason: Refusal, is_threatened: Bool) -> Str {
   :solid_rock        | _     => "That's solid rock."
   :only_a_crack      | _     => "That's only a crack. Wait, and the water will widen it."
   :silted_up         | _     => "That way is silted up. A flood might clear it."
@@ -142,6 +202,29 @@ pub table refusal(reason: Refusal, is_threatened: Bool) -> Str {
   :deadly(:rockfall) | _     => "You won't go in there while the roof is falling."
   :deadly(:trout)    | _     => "You won't go in there while the trout is hunting."
   :deadly(:washout)  | _     => "You won't go in there with the flood about to hit."
+}
+
+// The last screen
+
+pub const whole_cave = "This is the whole cave, as it is now."
+
+pub fn epitaph(body: Olm, fate: Fate) -> Text {
+  tally = "{body.steps.with_noun("step", "steps")} and {body.meals.with_noun("meal", "meals")}"
+  "{verdict(fate)} at {span(body.age)}, after {tally}."
+}
+
+table verdict(fate: Fate) -> Str {
+  :nested            => "You win! You nested"
+  :starved           => "You starved"
+  :old_age           => "You died of old age"
+  :killed(:rockfall) => "You were crushed"
+  :killed(:trout)    => "You were eaten"
+  :killed(:washout)  => "You were washed out"
+}
+
+// `scouted` is how the scout's olm ended up in this cave.
+pub fn par(scouted: Olm) -> Text {
+  "An olm that knew the future could have nested at {scouted.age / year}, in {scouted.steps} steps."
 }
 
 expect [span(1), span(12), span(26)] == ["1 month", "1 year", "2 years 2 months"]
