@@ -1,13 +1,9 @@
 // The olm is blind: two lives that differ only beyond its senses have the same screen.
 import random
-import ./app { App, with_life }
+import ./app { with_life }
 import ./cave { Cave, Threat }
 import ./fixtures { each_month_of_life }
-import ./grid { Direction }
-import ./life { Life }
-import ./news { Event }
 import ./olm { Olm }
-import ./screen
 import ./senses
 
 // Returns the cave with everything changed that's beyond an olm's senses at this place.
@@ -39,8 +35,8 @@ test "the screen gives away nothing that the olm can't sense" {
   cave = Cave.new(u64(each(0..4)))
   at = each(0, 16, 27, 38, 54)
   body = Olm.new(at, mate_at: 5)
-  shown = screen.draw(with_life(state, Life.new(cave, body)), 24)
-  changed = screen.draw(with_life(state, Life.new(with_distance_changed(cave, at), body)), 24)
+  shown = draw(with_life(state, Life.new(cave, body)), 24)
+  changed = draw(with_life(state, Life.new(with_distance_changed(cave, at), body)), 24)
   expect shown.runs() == changed.runs()
 }
 
@@ -95,8 +91,8 @@ test "at any age, and in a flood, the screen ignores what the olm can't sense" {
       if cave.is_flooding { oldest_in_flood = max(oldest_in_flood, life.age()) }
       if not (cave.is_flooding or life.threat() is not none or life.age() % 25 == 0) { return }
       twin = Life.new(with_unsensed_changed(cave, body), body)
-      expect screen.draw(with_life(state, Life.new(cave, body)), 24).runs()
-        == screen.draw(with_life(state, twin), 24).runs()
+      expect draw(with_life(state, Life.new(cave, body)), 24).runs()
+        == draw(with_life(state, twin), 24).runs()
     })
   }
 
@@ -133,7 +129,7 @@ test "two lives that differ only behind rock look the same from hatching until t
     var rng = random.new(seed)
     var twins = [100, 200].map(far => with_life(start, split_life(u64(seed), u64(far + seed))))
     while not twins[0].shown_life().is_over() {
-      expect screen.draw(twins[0], 30).runs() == screen.draw(twins[1], 30).runs()
+      expect draw(twins[0], 30).runs() == draw(twins[1], 30).runs()
       move = rng.below(16)
       for edit state in twins {
         match move {
@@ -148,7 +144,7 @@ test "two lives that differ only behind rock look the same from hatching until t
     }
 
     // The end shows the whole cave.
-    expect screen.draw(twins[0], 30).runs() != screen.draw(twins[1], 30).runs()
+    expect draw(twins[0], 30).runs() != draw(twins[1], 30).runs()
     oldest = max(oldest, twins[0].life.age())
   }
 

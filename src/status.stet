@@ -32,8 +32,8 @@ pub fn line(state: App, life: Life, mud_left: Int?) -> List<Run> {
   body = life.now.olm
   is_weak = body.steps_left() == 0
 
-  // The first case that applies wins, so only a time-lapse can hide a threat. A threat never hides
-  // a pool's countdown either, since nothing threatens a pool.
+  // The first case that applies wins. A time-lapse is over by the month of a threat, so nothing
+  // hides one. Nor does a threat hide a pool's countdown, since nothing threatens a pool.
   match (life.threat(), mud_left) {
     _ if state.lapse is not none => [Ink.faint.run(words.lying_still)]
     (some(threat), _) => [Ink.danger.run(under_threat(threat, body))]
