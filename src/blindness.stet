@@ -49,8 +49,8 @@ spec fn felt_flood(life: Life) -> Int? {
 pub proof fn open_ways_are_open(life: Life, faces_left: Bool, at: Chamber, direction: Direction) {
   require not life.is_over()
 
-  claim if scene_of(life, faces_left).passage(at, direction) returns some(shown)
-      and shown.is_open() {
+  claim if scene_of(life, faces_left).wall(at, direction) returns shown
+      and shown.is_open() == true {
     grid.exit(at, direction) is some(way) and life.now.cave.passages[way.wall].is_open()
   }
 

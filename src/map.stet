@@ -1,9 +1,9 @@
 // Draws the cave as the olm knows it. This module is never given the real cave.
 import extra/tui { Color, Frame, Style }
 import ./calendar { Month, year }
-import ./cave { Passage, Peril }
+import ./cave { Peril }
 import ./grid { Chamber, Direction, chamber_count }
-import ./memory { Memory, Scent, Source }
+import ./memory { Expectation, Memory, Scent, Source }
 import ./palette { Ink }
 
 // A chamber is five cells by two, with a wall two cells thick on its left and one thick above it.
@@ -59,21 +59,10 @@ fn corner_of(at: Chamber) -> (Int, Int) {
   (grid.column_of(at) * chamber_width, grid.row_of(at) * chamber_height)
 }
 
-// What the olm expects of a wall by now. It can feel how fast a crack or silt is growing, but it
-// can't know what floods have done since it left. It's none for a crack that has opened unfelt, and
-// may have silted up since.
-pub fn Scene.passage(self, at: Chamber, direction: Direction) -> Passage? {
-  way = grid.exit(at, direction) else return :rock
-  passage = @memory.passages[way.wall] else panic("a known chamber's walls are known")
-  match passage {
-    :crack(_) => if try @memory.is_open(way.wall, @month) {
-      :open(Int.max_value())
-    } else {
-      passage
-    }
-    :open(closes) if closes <= @month => :silt
-    else => passage
-  }
+// What the olm expects of one of a known chamber's walls by now.
+pub fn Scene.wall(self, at: Chamber, direction: Direction) -> Expectation {
+  way = grid.exit(at, direction) else return :known(:rock)
+  @memory.expectation(way.wall, @month) else panic("a known chamber's walls are known")
 }
 
 // How many months the olm expects a pool to stay muddy, or none if it expects it to be clear.
@@ -83,7 +72,7 @@ pub fn Scene.mud_left(self, at: Chamber) -> Int? {
 }
 
 fn Scene.is_stream(self, at: Chamber) -> Bool {
-  Direction.all.any(direction => @passage(at, direction) is some(:stream))
+  Direction.all.any(direction => @wall(at, direction) is :known(:stream))
 }
 
 fn Scene.water(self, at: Chamber) -> Color {
@@ -119,12 +108,10 @@ fn draw_rock(edit frame: Frame, left: Int, top: Int, lines: [Str], background: C
 fn Scene.draw_wall(self, edit frame: Frame, at: Chamber, direction: Direction, x: Int, y: Int) {
   is_flat = direction is :up | :down
   water = @water(at)
-  passage =
-    @passage(at, direction) else return draw_narrowing(edit frame, x, y, is_flat, "?", water)
-  match passage {
-    :rock =>
+  match @wall(at, direction) {
+    :known(:rock) =>
       draw_rock(edit frame, x, y, if is_flat { ["█████"][..] } else { ["██", "██"][..] }, water)
-    :crack(opens) => {
+    :known(:crack(opens)) => {
       count = (opens - @month).ceil_div(year)
       years = if count < 10 { "▒{count}" } else { "{count}" }
       put_lines(
@@ -135,16 +122,20 @@ fn Scene.draw_wall(self, edit frame: Frame, at: Chamber, direction: Direction, x
         Ink.crack.style(palette.rock_shades[0]),
       )
     }
-    :silt => put_lines(
+    // A flood clears only a third of the silt, and taking an open way to be shut wastes no steps.
+    // So the map shows no doubt here, though the status line can't call a pool cut off by such a
+    // wall.
+    :known(:silt) | :maybe_scoured => put_lines(
       edit frame,
       x,
       y,
       if is_flat { ":::::" } else { "::\n::" },
       Ink.silt.style(palette.mud),
     )
-    :open(closes) if closes <= @month + narrowing_months =>
+    :maybe_silted => draw_narrowing(edit frame, x, y, is_flat, "?", water)
+    :known(:open(closes)) if closes <= @month + narrowing_months =>
       draw_narrowing(edit frame, x, y, is_flat, "{(closes - @month).ceil_div(year)}", water)
-    :open(_) | :stream => {
+    :known(:open(_) | :stream) | :opened => {
       draw_rock(edit frame, x, y, if is_flat { ["▌   ▐"][..] } else { ["▀▀", "▄▄"][..] }, water)
     }
   }

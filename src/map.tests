@@ -40,8 +40,16 @@ test "the map shows what's felt and smelled, and leaves the rest dark" {
 
 test "remembered cracks and silt go on growing" {
   scene = Scene { ..corner_scene(sample_cave()), month: 13 * year }
-  expect scene.passage(0, :down) is some(:open(_)) and scene.passage(1, :right) == :silt
+  expect scene.wall(0, :down) == :opened and scene.wall(1, :right) == :known(:silt)
   expect top_left(scene)[2..4] == ["██▖   ▗▄▄▖   ▗::╰───╯", "██▌   ▐██:::::██"]
+}
+
+test "silt is still drawn as silt after a flood that may have scoured it" {
+  var scene = Scene { ..corner_scene(sample_cave()), month: 13 * year }
+  before = top_left(scene)
+  scene.memory.last_flood = 12 * year
+  expect scene.wall(1, :down) == :maybe_scoured and scene.wall(1, :right) == :maybe_scoured
+  expect top_left(scene) == before
 }
 
 test "a way that's drawn as open really is, and only a crack that opened six years ago is in doubt" {

@@ -16,6 +16,23 @@ pub data Scent { source: Source, at: Chamber }
 
 pub data FeltThreat { at: Chamber, threat: Threat }
 
+// What the olm expects of a wall that it has felt. It can feel how fast a crack or silt is growing,
+// but it can't know what floods have done since it left.
+pub type Expectation =
+  | known(Passage)  // It's as it was felt, or has silted up on time with no flood since.
+  | opened          // A crack has opened unfelt, too lately to have silted up.
+  | maybe_silted    // A crack opened unfelt, long enough ago to have silted up.
+  | maybe_scoured   // It was silted up, but there has been a flood since.
+
+// This is none if the olm can't be sure.
+pub fn Expectation.is_open(self) -> Bool? {
+  match self {
+    :known(passage) => passage.is_open()
+    :opened => true
+    :maybe_silted | :maybe_scoured => none
+  }
+}
+
 pub data Memory {
   // The chambers that it can feel now, which are its own and those one open passage away.
   felt: List<Chamber> = [],
@@ -37,16 +54,29 @@ pub fn Memory.of_everything(cave: Cave, olm: Olm) -> Memory {
   memory
 }
 
+// This is none for a wall that the olm has never felt.
+pub fn Memory.expectation(self, wall: Wall, month: Month) -> Expectation? {
+  felt = try @passages[wall]
+  match felt {
+    _ if @felt_in[wall] == month => :known(felt)
+    :crack(opens) if opens <= month => if opens > month - min_open_months {
+      :opened
+    } else {
+      :maybe_silted
+    }
+    :open(closes) if closes <= month => @expectation_of_silt(since: closes)
+    :silt => @expectation_of_silt(since: @felt_in[wall])
+    else => :known(felt)
+  }
+}
+
+fn Memory.expectation_of_silt(self, since: Int) -> Expectation {
+  if @has_heard_flood_after(since) { :maybe_scoured } else { :known(:silt) }
+}
+
 // Whether a wall is open in this month, or none if the olm can't be sure.
 pub fn Memory.is_open(self, wall: Wall, month: Month) -> Bool? {
-  passage = try @passages[wall]
-  match passage {
-    _ if @felt_in[wall] == month => passage.is_open()
-    :crack(opens) if opens <= month => if opens > month - min_open_months { true } else { none }
-    :open(closes) if closes <= month => if @has_heard_flood_after(closes) { none } else { false }
-    :silt if @has_heard_flood_after(@felt_in[wall]) => none
-    else => passage.is_open()
-  }
+  (try @expectation(wall, month)).is_open()
 }
 
 fn Memory.has_heard_flood_after(self, month: Int) -> Bool {

@@ -128,7 +128,7 @@ fn header(life: Life, cave_number: Int) -> List<Run> {
 
 fn ways_out(scene: Scene) -> List<Run> {
   Direction.all.map(direction => {
-    passage = scene.passage(scene.olm_at, direction) else panic("the olm feels its own walls")
+    :known(passage) = scene.wall(scene.olm_at, direction) else panic("the olm feels its own walls")
     ink: Ink = match passage {
       :rock => :faint
       :crack(_) => :crack
