@@ -29,9 +29,14 @@ data Figure {
   ink: Ink,
   // The one character that stands for it, if it may have to do without a row of its own.
   mark: Text? = none,
-  // The columns that it can give up to such marks, and still be recognized.
+  // The columns that it can give up to such marks, in order, and still be recognized.
   spare: List<Int> = [],
 }
+
+// Each figure's spare columns. The comments show them given up to the mate, and then a colony.
+const tail_on_left: List<Int> = [0, 1]   // &§~{@
+const tail_on_right: List<Int> = [4, 3]  // @}~§&
+const inside_pool: List<Int> = [1]       // ╰&4░╯
 
 table threat_shape(peril: Peril) -> Str {
   :rockfall => "!▼▼▼!"
@@ -155,39 +160,43 @@ fn Scene.smells(self, source: Source, at: Chamber) -> Bool {
 }
 
 // All that's known to be in a chamber but its pool, with those that most need a row first.
-fn Scene.figures(self, at: Chamber) -> List<Figure> {
-  var figures = List<Figure>()
-  if at == @olm_at { figures.push(swimmer("@", :olm, @faces_left)) }
+fn Scene.figures(self, at: Chamber) -> Deque<Figure> {
+  var figures = Deque<Figure>()
+  if at == @olm_at { figures.push_back(swimmer("@", :olm, @faces_left)) }
   for felt in @memory.threats {
     if felt.at == at {
-      figures.push(Figure { text: threat_shape(felt.threat.peril), ink: :danger })
+      figures.push_back(Figure { text: threat_shape(felt.threat.peril), ink: :danger })
     }
   }
 
   is_following = at == @olm_at and @has_mate
   if is_following or @smells(:mate, at) {
-    figures.push(swimmer("&", :mate, is_following and @faces_left))
+    figures.push_back(swimmer("&", :mate, is_following and @faces_left))
   }
 
   if @smells(:colony, at) {
-    figures.push(Figure { text: "s§s", ink: :colony, mark: "§" })
+    figures.push_back(Figure { text: "s§s", ink: :colony, mark: "§" })
   }
 
   figures
 }
 
-// An olm can spare the end of its tail.
 fn swimmer(head: Str, ink: Ink, faces_left: Bool) -> Figure {
-  (text, spare) = if faces_left { ("{head}\}~~~", [4, 3]) } else { ("~~~\{{head}", [0, 1]) }
+  (text, spare) = if faces_left {
+    ("{head}\}~~~", tail_on_right)
+  } else {
+    ("~~~\{{head}", tail_on_left)
+  }
+
   Figure { text, ink, mark: head, spare }
 }
 
 fn Scene.pool(self, at: Chamber) -> Figure? {
   if @mud_left(at) is some(months) {
-    return Figure { text: "╰░{months.ceil_div(year)}░╯", ink: :muddy_pool, spare: [1] }
+    return Figure { text: "╰░{months.ceil_div(year)}░╯", ink: :muddy_pool, spare: inside_pool }
   }
 
-  if @smells(:pool, at) { Figure { text: "╰───╯", ink: :pool, spare: [1] } } else { none }
+  if @smells(:pool, at) { Figure { text: "╰───╯", ink: :pool, spare: inside_pool } } else { none }
 }
 
 fn Scene.ripples(self, at: Chamber) -> Figure? {
@@ -195,21 +204,28 @@ fn Scene.ripples(self, at: Chamber) -> Figure? {
   Figure { text: if (@month + at) % 2 == 0 { "≈ ≈" } else { " ≈ " }, ink: :ripple }
 }
 
-// A chamber has two rows. A figure that gets neither is drawn as a mark on one that did.
+// A chamber has two rows. A pool takes the lower one, and the figures take what's left, in order.
+// Each that gets no row is drawn as a mark on one that did, from the lower row up.
 fn Scene.draw_contents(self, edit frame: Frame, at: Chamber) {
-  var waiting = @figures(at).reversed()
-  upper = waiting.pop()
-  lower = @pool(at) else waiting.pop() else @ripples(at)
+  var waiting = @figures(at)
+  upper = waiting.pop_front()
+  lower = @pool(at) else waiting.pop_front() else @ripples(at)
+
   (x, y) = corner_of(at)
   water = @water(at)
-  for (row, placed) in [(y + 2, lower), (y + 1, upper)] {
-    figure = placed else continue
-    left = x + 4 - figure.text.char_count() / 2
-    frame.put(left, row, figure.text, figure.ink.style(water))
-    for column in figure.spare {
-      crowded = waiting.pop() else break
-      mark = crowded.mark else panic("nothing threatens a pool, so a threat has a row")
-      frame.put(left + column, row, mark, crowded.ink.style(water))
-    }
+  spare_cells =
+    draw_row(edit frame, lower, x, y + 2, water) + draw_row(edit frame, upper, x, y + 1, water)
+  for index, crowded in waiting {
+    mark = crowded.mark else panic("nothing threatens a pool, so a threat has a row")
+    (column, row) = spare_cells[index]
+    frame.put(column, row, mark, crowded.ink.style(water))
   }
+}
+
+// Centers a figure in the chamber whose walls begin at `x`. Returns the cells that it can spare.
+fn draw_row(edit frame: Frame, placed: Figure?, x: Int, y: Int, water: Color) -> List<(Int, Int)> {
+  figure = placed else return []
+  left = x + 4 - figure.text.char_count() / 2
+  frame.put(left, y, figure.text, figure.ink.style(water))
+  figure.spare.map(column => (left + column, y))
 }
