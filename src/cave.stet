@@ -1,4 +1,6 @@
 // The cave, and how it changes from month to month. Nothing here depends on the olm.
+part cave/layout, cave/search, proofs/cave
+
 import random
 import ./calendar { Month, lifespan, year }
 import ./dice { Dice }
@@ -23,16 +25,6 @@ pub const min_open_months = 6 * year
 pub type Passage = rock | stream | crack(opens: Int) | open(closes: Int) | silt
 
 pub fn Passage.is_open(self) -> Bool { self is :stream | :open(_) }
-
-// What a range is measured through.
-pub type Medium = open_passages | all_but_rock | any_wall
-
-table leads_on(through: Medium, passage: Passage) -> Bool {
-  :open_passages | :stream or :open(_) => true
-  :open_passages | _                   => false
-  :all_but_rock  | :rock               => false
-  _              | _                   => true
-}
 
 fn Passage.is_open_through(self, month: Int) -> Bool {
   self is :stream or (self is :open(closes) and closes > month)
@@ -62,25 +54,6 @@ pub data Cave {
 }
 
 pub spec fn Cave.is_sound(self) -> Bool { @has_sound_hazards() and @has_sound_mud() }
-
-// The stream's passages join its chambers one after another, and touch no others.
-pub spec fn is_one_stream(stream: [Chamber], passages: [Passage; wall_count]) -> Bool {
-  opaque
-
-  is_joined = every index in 1..stream.size {
-    grid.wall_between(stream[index], stream[index - 1]) is some(wall) and passages[wall] is :stream
-  }
-
-  stream.size >= 2 and is_joined and keeps_to(stream, passages)
-}
-
-spec fn keeps_to(stream: [Chamber], passages: [Passage; wall_count]) -> Bool {
-  every at: Chamber {
-    every to: Chamber {
-      if grid.wall_between(at, to) is some(wall) and passages[wall] is :stream { stream.has(at) }
-    }
-  }
-}
 
 // The pools are off the stream, and each rockfall or trout is in a place where it may be.
 spec fn Cave.has_sound_hazards(self) -> Bool {
@@ -114,98 +87,6 @@ spec fn Cave.may_hold(self, at: Chamber, hazard: Threat) -> Bool {
     and (has_way_out or hazard.due <= @month)
 }
 
-pub fn Cave.new(seed: u64) -> Cave {
-  claim result.is_sound() and result.has_sound_water()
-  claim every at: Chamber { result.mud[at] is none }
-
-  var rng = random.new(seed)
-  stream = lay_stream(edit rng)
-  passages = lay_passages(stream, edit rng)
-  pools = [
-    grid.chamber_at(rng.between(2, 5), rng.below(2)),
-    grid.chamber_at(rng.between(7, grid.columns - 1), 0),
-  ]
-
-  var colonies = [Chamber(0); colony_count]
-  for index in 0..colony_count {
-    colonies[index] =
-      grid.chamber_at(rng.between(2 * index + 1, 2 * index + 3), rng.below(grid.rows))
-  }
-
-  Cave { seed, passages, stream, pools, colonies, next_flood: rng.between(2 * year, 4 * year) }
-}
-
-// The stream crosses the cave from left to right, wandering among the lower three rows.
-fn lay_stream(edit rng: random.Rng) -> List<Chamber> {
-  claim every at in result { at >= 2 * grid.columns }
-  claim result.size >= 2 and is_path(result)
-
-  var stream = List<Chamber>(), row = grid.rows - 2
-  for column in 0..grid.columns {
-    invariant column == 0 or stream[stream.size - 1] == row * grid.columns + column - 1
-
-    stream.push(grid.chamber_at(column, row))
-    next_row = row + rng.between(-1, 1)
-    is_inside = 0 < column < grid.columns - 1 and grid.rows - 3 <= next_row < grid.rows
-    if is_inside and next_row != row {
-      row = next_row
-      stream.push(grid.chamber_at(column, row))
-    }
-  }
-
-  stream
-}
-
-spec fn is_path(chambers: [Chamber]) -> Bool {
-  every index in 1..chambers.size {
-    grid.wall_between(chambers[index], chambers[index - 1]) is not none
-  }
-}
-
-fn lay_passages(stream: [Chamber], edit rng: random.Rng) -> [Passage; wall_count] {
-  claim if stream.size >= 2 and is_path(stream) { is_one_stream(stream, result) }
-
-  var passages = [Passage.rock; wall_count]
-  for from in 0..chamber_count {
-    for way in grid.exits(from) {
-      if way.to < from { continue }
-      passages[way.wall] = match rng.below(100) {
-        0..=19 => :rock
-        20..=54 => :crack(rng.between(2 * year, 45 * year))
-        55..=87 => :open(rng.between(3 * year, 40 * year))
-        else => :silt
-      }
-    }
-  }
-
-  for index in 1..stream.size {
-    invariant keeps_to(stream, passages)
-    invariant every done in 1..index {
-      if grid.wall_between(stream[done], stream[done - 1]) is some(wall) {
-        passages[wall] is :stream
-      }
-    }
-
-    lay_stream_passage(edit passages, stream[index], stream[index - 1])
-  }
-
-  passages
-}
-
-fn lay_stream_passage(edit passages: [Passage; wall_count], from: Chamber, to: Chamber) {
-  claim every wall: Wall {
-    if grid.wall_between(from, to) == wall {
-      passages[wall] is :stream
-    } else {
-      passages[wall] == (old passages)[wall]
-    }
-  }
-
-  for way in grid.exits(from) {
-    if way.to == to { passages[way.wall] = :stream }
-  }
-}
-
 pub fn Cave.dice(self) -> Dice { Dice { seed: @seed, month: @month } }
 
 pub spec fn Cave.is_open_between(self, a: Chamber, b: Chamber) -> Bool {
@@ -214,70 +95,6 @@ pub spec fn Cave.is_open_between(self, a: Chamber, b: Chamber) -> Bool {
 
 pub fn Cave.open_exits(self, from: Chamber) -> List<Exit> {
   grid.exits(from).filter(way => @passages[way.wall].is_open())
-}
-
-// Whether a path of at most `range` passages joins the two chambers.
-pub spec fn Cave.is_within(self, range: Int, from: Chamber, to: Chamber, through: Medium) -> Bool {
-  if range <= 0 { return to == from }
-  @is_within(range - 1, from, to, through) or any via: Chamber {
-    @is_within(range - 1, from, via, through) and @leads(via, to, through)
-  }
-}
-
-spec fn Cave.leads(self, from: Chamber, to: Chamber, through: Medium) -> Bool {
-  match through {
-    :open_passages => @is_open_between(from, to)
-    :all_but_rock => grid.wall_between(from, to) is some(wall) and @passages[wall] is not :rock
-    :any_wall => grid.wall_between(from, to) is not none
-  }
-}
-
-// Returns the chambers within `range` passages of `from`, nearest first.
-pub fn Cave.within(self, range: Int, from: Chamber, through: Medium) -> List<Chamber> {
-  claim every to: Chamber { result.has(to) == @is_within(range, from, to, through) }
-
-  var found: List<Chamber> = [from], done = 0
-  for reach in 0..range {
-    invariant every to: Chamber { found.has(to) == @is_within(reach, from, to, through) }
-
-    // The chambers that are done lead nowhere new, so only the frontier has to be searched.
-    invariant every inner in 0..done {
-      every to: Chamber {
-        if @leads(found[inner], to, through) { found.has(to) }
-      }
-    }
-
-    spec nearer = found
-    frontier_end = found.size
-    for index in done..frontier_end {
-      invariant every to: Chamber {
-        if found.has(to) { @is_within(reach + 1, from, to, through) }
-      }
-
-      invariant every inner in 0..index {
-        every to: Chamber {
-          if @leads(nearer[inner], to, through) { found.has(to) }
-        }
-      }
-
-      @add_neighbors(edit found, found[index], through)
-    }
-
-    done = frontier_end
-  }
-
-  found
-}
-
-fn Cave.add_neighbors(self, edit found: List<Chamber>, from: Chamber, through: Medium) {
-  claim (old found).is_prefix_of(found)
-  claim every to: Chamber {
-    found.has(to) == ((old found).has(to) or @leads(from, to, through))
-  }
-
-  for way in grid.exits(from) {
-    if leads_on(through, @passages[way.wall]) { found.push_unique(way.to) }
-  }
 }
 
 // Whether a shrimp passes through this chamber in this month.
@@ -343,11 +160,6 @@ pub spec fn Cave.has_weathered(self, before: Cave) -> Bool {
       else => @passages[wall] == before.passages[wall]
     }
   }
-}
-
-// No way to the stream needs more passages than the cave has chambers.
-pub spec fn Cave.is_joined_to_stream(self, at: Chamber) -> Bool {
-  any source in @stream { @is_within(chamber_count, at, source, :open_passages) }
 }
 
 // Whether a flood reaches a pool here in this month.
@@ -454,31 +266,6 @@ fn Cave.stir_mud(edit self) {
   prove every at: Chamber { @is_muddied(at) == (old self).is_muddied(at) } by {
     same_reach(self, old self, chamber_count, at)
   }
-}
-
-pub proof fn water_stays_sound(before: Cave, after: Cave) {
-  require before.is_sound() and before.has_sound_water()
-  require after.month == before.month + 1 and after.stream == before.stream
-  require after.has_weathered(before) and after.has_mud_after(before)
-
-  claim after.has_sound_water()
-}
-
-proof fn same_reach(a: Cave, b: Cave, range: Int, from: Chamber) {
-  require a.passages == b.passages
-
-  claim every to: Chamber {
-    a.is_within(range, from, to, :open_passages) == b.is_within(range, from, to, :open_passages)
-  }
-
-  if range > 0 { same_reach(a, b, range - 1, from) }
-}
-
-fn Cave.is_open_to_stream(self, from: Chamber) -> Bool {
-  claim result == @is_joined_to_stream(from)
-
-  joined = @within(chamber_count, from, :open_passages)
-  @stream.any(at => joined.has(at))
 }
 
 // A flood flushes the trout out, so it never carries the olm to one.

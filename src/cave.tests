@@ -2,15 +2,6 @@ import ./fixtures {
   dig, each_month_of_cave, joined_to_stream, never_due, shaft, solid_cave, winding_cave,
 }
 
-test "the stream can be swum from the left edge to the right" (seed: u64) {
-  cave = Cave.new(seed)
-  expect grid.column_of(cave.stream[0]) == 0
-  expect cave.stream.last().map(spring => grid.column_of(spring)) == grid.columns - 1
-  for index in 1..cave.stream.size {
-    expect cave.open_exits(cave.stream[index - 1]).any(way => way.to == cave.stream[index])
-  }
-}
-
 test "passages dissolve and silt up on time, and only a flood clears silt" {
   var dissolved = 0, silted = 0, scoured = 0
   each_month_of_cave(
@@ -43,11 +34,6 @@ test "floods come three to nine years apart" {
   each_month_of_cave(u64(each(0..8)), (_, cave) => if cave.is_flooding { floods.push(cave.month) })
   expect floods.size >= 11
   for index in 1..floods.size { expect 36 <= floods[index] - floods[index - 1] < 108 }
-}
-
-test "the pools are apart, and off the stream" (seed: u64) {
-  cave = Cave.new(seed)
-  expect Set.of(cave.pools).size == 2 and cave.pools.all(pool => not cave.stream.has(pool))
 }
 
 test "colonies shift, but only through open passages" {
@@ -91,16 +77,6 @@ test "shrimp pass about as often as each place should see them" {
   }
 
   expect 34 * lifespan < passed * months_apart < 46 * lifespan
-}
-
-test "a range follows the passages, and not the distance through rock" {
-  var cave = Cave { ..Cave.new(1), passages: [Passage.rock; wall_count] }
-
-  // These join 0 to 11, 11 to 12 and 12 to 1, which is next to 0.
-  for wall in [1, 22, 3] { cave.passages[wall] = :open(lifespan) }
-  expect cave.within(0, 0, :open_passages) == [0]
-  expect cave.within(2, 0, :open_passages) == [0, 11, 12]
-  expect cave.within(9, 0, :open_passages) == [0, 11, 12, 1]
 }
 
 // Whether an olm that starts to swim now can reach a chamber with no threat before one strikes.
