@@ -35,6 +35,7 @@ pub data Cave {
   next_flood: Int,
 }
 
+// Each hazard, and all mud, is where it may be.
 pub spec fn Cave.is_sound(self) -> Bool { @has_sound_hazards() and @has_sound_mud() }
 
 pub fn Cave.dice(self) -> Dice { Dice { seed: @seed, month: @month } }

@@ -2,7 +2,7 @@
 part proofs/life
 
 import ./calendar { Month }
-import ./cave { Cave, Threat, water_stays_sound }
+import ./cave { Cave, Threat, keeps_one_stream, only_a_flood_freshens_mud }
 import ./grid { Chamber, Direction }
 import ./memory { Memory, Scent, begins_true, stays_true }
 import ./news { Event, News, PoolChange, Situation }
@@ -20,7 +20,8 @@ pub type Life {
 }
   claim @now.olm.age == @now.cave.month
   claim @now.is_sound()
-  claim @now.memory.is_true_to(@now.cave) and @now.cave.has_sound_water()
+  claim @now.memory.is_true_to(@now.cave)
+  claim @now.cave.has_one_stream() and @now.cave.has_fresh_mud_where_flooded()
   claim @now.memory.mud[@now.olm.at] == @now.cave.mud[@now.olm.at]
   // However a life is played, it's won just when the olm has survived, in a clear pool with its
   // mate.
@@ -36,7 +37,8 @@ pub type Life {
 
 pub fn Life.new(take cave: Cave, olm: Olm) -> Life {
   require olm.age == cave.month
-  proved require olm.is_hatchling() and cave.is_sound() and cave.has_sound_water()
+  proved require olm.is_hatchling() and cave.is_sound()
+  proved require cave.has_one_stream() and cave.has_fresh_mud_where_flooded()
 
   claim result.now.memory.is_update_of(Memory {}, result.now.cave, olm)
   claim result.now.olm == olm and result.journal.is_empty()
@@ -216,7 +218,8 @@ fn Life.month_later(take self, resting: Olm) -> Life {
   var next = Situation { cave: @now.cave.next_month(), olm: resting, memory: copy @now.memory }
   next.olm.live_month(next.cave)
   next.memory.sense(next.cave, next.olm)
-  proof water_stays_sound(@now.cave, next.cave)
+  proof keeps_one_stream(@now.cave, next.cave)
+  proof only_a_flood_freshens_mud(@now.cave, next.cave)
   proof stays_true(@now.memory, @now.cave, next.memory, next.cave, next.olm)
   latest = news.between(@now, next, resting.at)
   entries = latest.map(item => Entry { month: next.olm.age, at: next.olm.at, news: item })

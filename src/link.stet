@@ -2,7 +2,7 @@
 part proofs/link
 
 import ./calendar { Month }
-import ./cave { Cave, is_one_stream, settling_months }
+import ./cave { Cave, settling_months }
 import ./grid { Chamber, chamber_count }
 import ./memory { Memory, is_right_when_sure }
 
@@ -24,7 +24,7 @@ pub fn to_stream(memory: Memory, pool: Chamber, month: Month) -> Link {
 
 // Whatever the olm is sure of is true of the real cave.
 pub proof fn is_never_wrong(memory: Memory, cave: Cave, pool: Chamber) {
-  require memory.is_true_to(cave) and cave.has_sound_water()
+  require memory.is_true_to(cave) and cave.has_one_stream() and cave.has_fresh_mud_where_flooded()
   require cave.pools.has(pool) and memory.mud[pool] == cave.mud[pool]
 
   claim if to_stream(memory, pool, cave.month) returns answer and answer != :unsure {

@@ -60,11 +60,13 @@ pub spec fn Situation.follows(self, before: Situation) -> Bool {
   before.is_sound()
     and @is_sound()
     and @cave.has_weathered(before.cave)
-    and @has_mud_after(before)
+    and @pools_follow(before)
     and @olm.energy >= before.olm.energy - 25
 }
 
-pub spec fn Situation.has_mud_after(self, before: Situation) -> Bool {
+// The part of that which the news of pools needs: a month has passed in a sound cave, its pools are
+// where they were, and their mud is what came of last month's.
+pub spec fn Situation.pools_follow(self, before: Situation) -> Bool {
   before.cave.is_sound()
     and @cave.month == before.cave.month + 1
     and @cave.pools == before.cave.pools
@@ -107,7 +109,7 @@ pub fn between(before: Situation, after: Situation, rested_at: Chamber) -> List<
     result.any(item => item is :passage(_, _)) == reasons.has_happened(:passage, before, after)
   }
 
-  claim if after.olm.fate is not some(:killed(_)) and after.has_mud_after(before) {
+  claim if after.olm.fate is not some(:killed(_)) and after.pools_follow(before) {
     every at: Chamber {
       every change: PoolChange {
         result.has(:pool(at, change)) == reasons.is_sensed(:pool(at, change), before, after)
@@ -122,7 +124,7 @@ pub fn between(before: Situation, after: Situation, rested_at: Chamber) -> List<
 
   claim if after.memory.is_update_of(before.memory, after.cave, after.olm)
       and after.is_sound()
-      and after.has_mud_after(before)
+      and after.pools_follow(before)
       and (after.olm.at == rested_at or reasons.is_felt(:swept_away, after)) {
     every item in result { reasons.is_sensed(item, before, after) }
   }
@@ -184,7 +186,7 @@ fn passage_changes(before: Cave, after: Cave, at: Chamber) -> List<News> {
 
 fn pool_changes(before: Situation, after: Situation) -> List<News> {
   claim every item in result { item is :pool(_, _) }
-  claim if after.has_mud_after(before) {
+  claim if after.pools_follow(before) {
     every at: Chamber {
       every change: PoolChange {
         result.has(:pool(at, change)) == reasons.is_sensed(:pool(at, change), before, after)
@@ -194,7 +196,7 @@ fn pool_changes(before: Situation, after: Situation) -> List<News> {
 
   var news = List<News>()
   for index, at in after.cave.pools {
-    invariant if after.has_mud_after(before) {
+    invariant if after.pools_follow(before) {
       every done in after.cave.pools[..index] {
         every change: PoolChange {
           if reasons.is_sensed(:pool(done, change), before, after) { news.has(:pool(done, change)) }

@@ -23,7 +23,8 @@ pub data Start { cave: Cave, olm: Olm, solution: Route }
 
 // Returns the same start for the same number, every time. About one cave in twenty is fair.
 pub fn fair_start(number: CaveNumber) -> Start {
-  claim result.olm.is_hatchling() and result.cave.is_sound() and result.cave.has_sound_water()
+  claim result.olm.is_hatchling() and result.cave.is_sound()
+  claim result.cave.has_one_stream() and result.cave.has_fresh_mud_where_flooded()
   claim every at: Chamber { result.cave.mud[at] is none }
 
   var rng = random.new(number)

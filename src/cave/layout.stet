@@ -2,7 +2,7 @@
 part of cave
 
 pub fn Cave.new(seed: u64) -> Cave {
-  claim result.is_sound() and result.has_sound_water()
+  claim result.is_sound() and result.has_one_stream() and result.has_fresh_mud_where_flooded()
   claim every at: Chamber { result.mud[at] is none }
 
   var rng = random.new(seed)
@@ -87,8 +87,10 @@ fn lay_stream_passage(edit passages: [Passage; wall_count], from: Chamber, to: C
   }
 }
 
+pub spec fn Cave.has_one_stream(self) -> Bool { is_one_stream(@stream, @passages) }
+
 // The stream's passages join its chambers one after another, and touch no others.
-pub spec fn is_one_stream(stream: [Chamber], passages: [Passage; wall_count]) -> Bool {
+spec fn is_one_stream(stream: [Chamber], passages: [Passage; wall_count]) -> Bool {
   opaque
 
   is_joined = every index in 1..stream.size {

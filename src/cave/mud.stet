@@ -16,14 +16,15 @@ spec fn Cave.has_sound_mud(self) -> Bool {
   }
 }
 
-// There's one stream, and the mud is fresh in just the pools that a flood has reached this month.
-pub spec fn Cave.has_sound_water(self) -> Bool {
+// The mud is fresh in just the pools that a flood has reached this month. That's how an olm in a
+// pool can tell whether it's joined to the stream.
+pub spec fn Cave.has_fresh_mud_where_flooded(self) -> Bool {
   opaque
 
-  is_one_stream(@stream, @passages)
-    and every at: Chamber { (@mud[at] == @month + 7 * 12) == @is_muddied(at) }
+  every at: Chamber { (@mud[at] == @month + 7 * 12) == @is_muddied(at) }
 }
 
+// Whether this month's mud is what comes of last month's.
 pub spec fn Cave.has_mud_after(self, before: Cave) -> Bool {
   every at: Chamber { @mud[at] == @mud_from(before.mud[at], at) }
 }
@@ -46,7 +47,7 @@ fn Cave.stir_mud(edit self) {
       mud[other] == if other < at { @mud_from(@mud[other], other) } else { @mud[other] }
     }
 
-    if @is_flooding and @pools.has(at) and @is_open_to_stream(at) {
+    if @is_flooding and @pools.has(at) and @is_joined_to_stream_by_search(at) {
       mud[at] = @month + settling_months
     } else if mud[at] == @month {
       mud[at] = none

@@ -75,12 +75,14 @@ fn Cave.add_neighbors(self, edit found: List<Chamber>, from: Chamber, through: M
   }
 }
 
-// No way to the stream needs more passages than the cave has chambers.
+// Whether open passages, however many, join the chamber to the stream. No way there needs more
+// passages than the cave has chambers.
 pub spec fn Cave.is_joined_to_stream(self, at: Chamber) -> Bool {
   any source in @stream { @is_within(chamber_count, at, source, :open_passages) }
 }
 
-fn Cave.is_open_to_stream(self, from: Chamber) -> Bool {
+// The same question, as the game answers it. The spec above is for claims, and never runs.
+fn Cave.is_joined_to_stream_by_search(self, from: Chamber) -> Bool {
   claim result == @is_joined_to_stream(from)
 
   joined = @within(chamber_count, from, :open_passages)

@@ -1,12 +1,16 @@
-// Lemmas that the claims about mud rest on.
+// Lemmas that the claims about the stream and the mud rest on.
 part of cave
 
-pub proof fn water_stays_sound(before: Cave, after: Cave) {
-  require before.is_sound() and before.has_sound_water()
-  require after.month == before.month + 1 and after.stream == before.stream
-  require after.has_weathered(before) and after.has_mud_after(before)
+pub proof fn keeps_one_stream(before: Cave, after: Cave) {
+  require before.has_one_stream() and after.stream == before.stream and after.has_weathered(before)
 
-  claim after.has_sound_water()
+  claim after.has_one_stream()
+}
+
+pub proof fn only_a_flood_freshens_mud(before: Cave, after: Cave) {
+  require before.is_sound() and after.month == before.month + 1 and after.has_mud_after(before)
+
+  claim after.has_fresh_mud_where_flooded()
 }
 
 proof fn same_reach(a: Cave, b: Cave, range: Int, from: Chamber) {

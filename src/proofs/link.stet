@@ -2,7 +2,7 @@
 part of link
 
 proof fn open_is_true(memory: Memory, cave: Cave, pool: Chamber) {
-  require memory.is_true_to(cave) and is_one_stream(cave.stream, cave.passages)
+  require memory.is_true_to(cave) and cave.has_one_stream()
 
   claim if joined(memory, pool, cave.month, false) returns found {
     every at in found {
@@ -16,7 +16,7 @@ proof fn open_is_true(memory: Memory, cave: Cave, pool: Chamber) {
 }
 
 proof fn cut_off_is_true(memory: Memory, cave: Cave, pool: Chamber) {
-  require memory.is_true_to(cave) and is_one_stream(cave.stream, cave.passages)
+  require memory.is_true_to(cave) and cave.has_one_stream()
 
   claim if joined(memory, pool, cave.month, true) returns found
       and may_hold_stream(memory, found) returns may_hold {
@@ -36,7 +36,7 @@ proof fn cut_off_is_true(memory: Memory, cave: Cave, pool: Chamber) {
 }
 
 proof fn knows_the_stream(memory: Memory, cave: Cave) {
-  require memory.is_true_to(cave) and is_one_stream(cave.stream, cave.passages)
+  require memory.is_true_to(cave) and cave.has_one_stream()
 
   claim every at: Chamber {
     if has_stream_wall(memory, at) { cave.stream.has(at) }
@@ -88,7 +88,7 @@ proof fn none_gets_out(cave: Cave, sealed: [Chamber], from: Chamber, range: Int)
 }
 
 proof fn stream_is_undivided(cave: Cave, sealed: [Chamber], index: Int) {
-  require is_sealed(cave, sealed) and is_one_stream(cave.stream, cave.passages)
+  require is_sealed(cave, sealed) and cave.has_one_stream()
   require 0 <= index < cave.stream.size
 
   claim sealed.has(cave.stream[index]) == sealed.has(cave.stream[0])
