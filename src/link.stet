@@ -103,5 +103,7 @@ fn may_hold_stream(memory: Memory, sealed: [Chamber]) -> Bool {
     if is_known_stream(memory, at) { return sealed.has(at) }
   }
 
+  // The olm has never felt the stream. It would have, in any of the stream's chambers that it
+  // knows, so the stream can only be hiding in a chamber that it doesn't know.
   sealed.any(at => not memory.is_known[at])
 }

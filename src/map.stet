@@ -135,7 +135,7 @@ fn Scene.draw_wall(self, edit frame: Frame, at: Chamber, direction: Direction, x
       x,
       y,
       if is_flat { ":::::" } else { "::\n::" },
-      Ink.silt.style(palette.mud),
+      Ink.silt.style(palette.silt_bed),
     )
     :maybe_silted => draw_narrowing(edit frame, x, y, is_flat, "?", water)
     :known(:open(closes)) if closes <= @month + narrowing_months =>

@@ -9,7 +9,7 @@ import ./reasons
 // What the player can choose to wait for.
 pub type Event = flood | shrimp | scent | passage | meal | pool
 
-pub type Change = dissolved | scoured | silted
+pub type PassageChange = dissolved | scoured | silted
 
 pub type PoolChange = muddied | settled
 
@@ -26,7 +26,7 @@ pub type News =
   | uneaten_shrimp(Satiety)
   | scent(Scent)
   | met_mate
-  | passage(Direction, Change)
+  | passage(Direction, PassageChange)
   | pool(Chamber, PoolChange)
   | danger(Danger)
   | ended(Fate)
@@ -173,7 +173,7 @@ fn passage_changes(before: Cave, after: Cave, at: Chamber) -> List<News> {
   }
 
   grid.exits(at).filter_map(way => {
-    change: Change = match (before.passages[way.wall], after.passages[way.wall]) {
+    change: PassageChange = match (before.passages[way.wall], after.passages[way.wall]) {
       (:crack(_), :open(_)) => :dissolved
       (:silt, :open(_)) => :scoured
       (:open(_), :silt) => :silted

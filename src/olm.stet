@@ -77,13 +77,14 @@ pub fn Olm.deadline(self) -> Deadline {
   }
 }
 
-pub fn Olm.has_appetite(self) -> Bool {
-  @age >= @can_eat_at and @energy + meal_energy <= full_energy
-}
+// The olm eats only if it has room for the whole of a meal.
+fn meal_fits(energy: Int) -> Bool { energy + meal_energy <= full_energy }
+
+pub fn Olm.has_appetite(self) -> Bool { @age >= @can_eat_at and meal_fits(@energy) }
 
 // For an olm that has no appetite. A meal that would fit now still will once it has digested.
 pub fn Olm.satiety(self) -> Satiety {
-  if @energy + meal_energy > full_energy { :full } else { :digesting(@can_eat_at - @age) }
+  if meal_fits(@energy) { :digesting(@can_eat_at - @age) } else { :full }
 }
 
 // Whether by then it will have digested its last meal, and have room for the whole of another.
@@ -161,7 +162,7 @@ pub fn Olm.live_month(edit self, cave: Cave) {
   }
 
   if cave.is_flooding { @at = cave.downstream(@at) }
-  if @age >= @can_eat_at and @energy + meal_energy <= full_energy and cave.has_shrimp(@at) {
+  if @age >= @can_eat_at and meal_fits(@energy) and cave.has_shrimp(@at) {
     @energy += meal_energy
     @meals += 1
     @can_eat_at = @age + digestion_months

@@ -6,7 +6,7 @@ pub const remembered_water: Color = :numbered(234)
 pub const felt_water: Color = :numbered(23)
 pub const stream_water: Color = :numbered(17)
 pub const flood_water: Color = :numbered(25)
-pub const mud: Color = :numbered(58)
+pub const silt_bed: Color = :numbered(58)
 pub const rock_shades: [Color; 3] = [:numbered(239), :numbered(240), :numbered(241)]
 
 pub table Ink | code: u8 | is_bold: Bool {

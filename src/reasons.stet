@@ -3,7 +3,7 @@
 import ./cave { Cave }
 import ./grid { Chamber, Direction }
 import ./memory { Scent, can_feel, can_smell, is_really_there }
-import ./news { Change, Danger, Event, News, PoolChange, Situation }
+import ./news { PassageChange, Danger, Event, News, PoolChange, Situation }
 import ./olm { Olm, Satiety }
 
 // `before` and `after` are one month of lying still apart.
@@ -100,7 +100,12 @@ spec fn is_sated(satiety: Satiety, olm: Olm) -> Bool {
   }
 }
 
-pub spec fn exit_change(before: Cave, after: Cave, at: Chamber, direction: Direction) -> Change? {
+pub spec fn exit_change(
+  before: Cave,
+  after: Cave,
+  at: Chamber,
+  direction: Direction,
+) -> PassageChange? {
   way = try grid.exit(at, direction)
   match (before.is_open_between(at, way.to), after.is_open_between(at, way.to)) {
     (true, false) => :silted

@@ -7,7 +7,7 @@ import ./grid { Chamber, Direction }
 import ./life { Entry }
 import ./link { Link }
 import ./memory { Source }
-import ./news { Change, Danger }
+import ./news { PassageChange, Danger }
 import ./olm { Deadline, Fate, Olm, Refusal }
 
 pub fn span(months: Int) -> Text {
@@ -86,7 +86,7 @@ pub fn entry(noted: Entry) -> Text {
   }
 }
 
-fn passage_change(direction: Direction, change: Change) -> Text {
+fn passage_change(direction: Direction, change: PassageChange) -> Text {
   match change {
     :dissolved => "The crack {side(direction)} dissolves open."
     :scoured => "The silt {side(direction)} is scoured away."
