@@ -56,12 +56,14 @@ fn joined(memory: Memory, from: Chamber, month: Month, if_unsure: Bool) -> List<
 
   var found: List<Chamber> = [from], done = 0
   while done < found.size {
+    // Each chamber that's found was reached from an earlier one.
     invariant every index in 1..found.size {
       any earlier in 0..index {
         leads(memory, found[earlier], found[index], month, if_unsure)
       }
     }
 
+    // The chambers that are done lead nowhere new.
     invariant every index in 0..done {
       every to: Chamber {
         if leads(memory, found[index], to, month, if_unsure) { found.has(to) }
