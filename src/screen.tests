@@ -1,4 +1,4 @@
-import ./reading { cells, styles_of }
+import ./reading { cells, expect_status, styles_of }
 import ./view { frame_of, play, screen_after }
 
 test "a life begins with forty steps" {
@@ -27,4 +27,40 @@ test "a larger screen is centered, and has its keys on the last row" {
   rows = frame_of(edit state, 100, 30).text().lines().map(row => "{row}")
   expect rows[0].starts_with("{" ".repeat(10)}Age 12y 4m ")
   expect rows.size == 30 and rows[29].trim().starts_with("←↑↓→ step")
+}
+
+test "README.md's first wait runs as shown" {
+  var state = App.new(3)
+  state.shows_guide = true
+  shown = play(edit state, "__").lines().map(row => row.trim_end()).join("\n")
+  expect shown == """
+    Age 3y 0m    ●●●●●●●●●●●●●●●●●●●●●●●●●●●●●●●●●●●●●●·· 38 steps left      Cave 3
+
+        ·      ·      ·      ·      ·      ·      ·      ·      ·      ·      ·
+
+
+        ·      ·      ·      ·      ·      ·      ·      ·      ·      ·      ·
+
+    ██▒▒16▒██
+    ██▘   ▝▒▒  ·      ·      ·      ·      ·      ·      ·      ·      ·      ·
+    ██▖   ▗30
+    ██▌   ▐██▒▒23▒██
+    ██~~~\{@▀▀▘   ▝▀▀  ·      ·      ·      ·      ·      ·      ·      ·      ·
+    ██!<><!▄▄▖≈ ≈▗▄▄
+    ██▌   ▐██▒▒▒2▒██
+    ██▘   ▝▒▒  ·      ·      ·      ·      ·      ·      ·      ·      ·      ·
+    ██▖   ▗▒3
+    █████████
+    ↑ open for 14 yr    → the stream        ↓ open for 24 yr    ← rock
+    A trout will find you here in 4 months. Move!
+      3y A trout is on the prowl here.
+
+
+    Wait for: f[x] flood s[ ] shrimp n[x] new scent p[x] passage e[ ] meal o[ ] pool
+    ←↑↓→ step  w stay a month anyway  ? help  q quit
+    """
+
+  fled = play(edit state, "l")
+  expect_status(fled, "3y 1m", "Find a mate, and a clear pool.")
+  expect fled.contains(" 37 steps left")
 }
