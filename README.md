@@ -138,7 +138,7 @@ been read, and end before the screen is sent to the terminal. They don't rule ou
 **Blindness**
 - Each month, the olm's memory gets the truth about the walls and threats that it can feel, and about
   the scents and mud in range. It also keeps when it felt each wall and last heard a flood, and forgets
-  the mate's old scent once it has found the mate. Nothing else in it changes.
+  the mate's old scent once it has found the mate. It learns nothing else.
 - The journal records only what the olm sensed. In any month that doesn't crush, eat or wash out the
   olm, it records every change in a pool that the olm can smell.
 - The journal records an uneaten shrimp as due to fullness just when the whole meal wouldn't fit, and
@@ -146,8 +146,8 @@ been read, and end before the screen is sent to the terminal. They don't rule ou
 - While the olm lives, a way that the map takes to be open really is.
 - While the olm lives, the playing screen depends on nothing that it can't know. It depends only on its
   memory, journal and body, whether a mate follows, whether there's a flood, and when the water that it
-  feels rising will flood. Beyond the olm, it depends on the cave's number, the screen's height, and
-  the player's own choices, waits and last key.
+  feels rising will flood. Beyond the olm, it depends on the cave's number, the screen's height,
+  what the player has chosen, when each wait ended and what it was for, and what came of the last keys.
 
 ## What's only tested
 `stet test --scripts` checks these on examples, and on many lives that are played at random.
