@@ -3,7 +3,7 @@
 import ./cave { Cave }
 import ./grid { Chamber, Direction }
 import ./memory { Scent, can_feel, can_smell, is_really_there }
-import ./news { PassageChange, Danger, Event, News, PoolChange, Situation }
+import ./news { Danger, Event, News, PassageChange, PoolChange, Situation }
 import ./olm { Olm, Satiety }
 
 // `before` and `after` are one month of lying still apart.

@@ -7,7 +7,7 @@ import ./grid { Chamber, Direction }
 import ./life { Entry }
 import ./link { Link }
 import ./memory { Source }
-import ./news { PassageChange, Danger }
+import ./news { Danger, PassageChange }
 import ./olm { Deadline, Fate, Olm, Refusal }
 
 pub fn span(months: Int) -> Text {
